@@ -1,0 +1,64 @@
+import ./grid { ArcLength, Column }
+
+fn Pot.tread(edit self, ring: Ring, side: Side, flow: Direction, length: ArcLength = columns) {
+  @press(Press { arc: Arc { center: Spot { ring, column: 0 }, length }, side, flow })
+}
+
+fn Pot.cell(self, ring: Ring, column: Column) -> Cell { @at(Spot { ring, column }) }
+
+fn Pot.is_round(self, ring: Ring, clay: Int, radius: Int) -> Bool {
+  @ring(ring).count(cell => cell.clay == clay and cell.radius == radius) == columns
+}
+
+test "a whole ring narrows from outside, and widens from inside" {
+  var pot = Pot.new()
+  pot.tread(1, :outside, :left)
+  pot.tread(3, :inside, :up)
+  expect pot.is_round(1, clay: 12, radius: 11)
+  expect pot.is_round(3, clay: 11, radius: 13)
+  expect pot.is_round(4, clay: 13, radius: 12)
+}
+
+test "a short arc leaves a dent, with its clay beside it" {
+  var pot = Pot.new()
+  pot.tread(2, :outside, :left, length: 1)
+  expect pot.cell(2, 0) == Cell { clay: 11, radius: 10, wetness: 80 }
+  expect pot.cell(2, 15) == Cell { clay: 13, radius: 12, wetness: 80 }
+  expect pot.cell(2, 1) == starting_cell
+}
+
+test "pressing the whole ring takes a dent out" {
+  var pot = Pot.new()
+  pot.tread(2, :outside, :up, length: 1)
+  for _ in 0..2 { pot.tread(2, :inside, :right) }
+  expect pot.ring(2).all(cell => cell.radius == 12)
+}
+
+test "clay squeezed past the rim makes a new ring, which can be trodden down again" {
+  var pot = Pot.new()
+  pot.tread(5, :outside, :up)
+  expect pot.is_round(5, clay: 7, radius: 11) and pot.is_round(6, clay: 5, radius: 11)
+  for _ in 0..5 { pot.tread(6, :outside, :down) }
+  expect pot.is_round(5, clay: 12, radius: 11) and pot.ring(6).is_empty()
+}
+
+test "the wall stops at its narrowest and its widest" {
+  var pot = Pot.new()
+  for _ in 0..30 {
+    pot.tread(0, :outside, :down)
+    pot.tread(2, :inside, :up)
+  }
+
+  expect pot.is_round(0, clay: 12, radius: 4) and pot.is_round(2, clay: 1, radius: 22)
+}
+
+test "no presses make a hole, or leave clay in the air" (presses: List<(Press, u8)>) {
+  var pot = Pot.new()
+  for (press, repeats) in presses {
+    for _ in 0..=repeats % 16 { pot.press(press) }
+    expect pot.ring(0).size == columns
+    for at in columns..pot.cells.size {
+      expect pot.cells[at].clay == 0 or pot.cells[at - columns].clay > 0
+    }
+  }
+}
