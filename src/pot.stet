@@ -153,3 +153,90 @@ fn Pot.bend(edit self, arc: Arc, side: Side) {
     }
   }
 }
+
+pub const strain_limit = 50
+
+// How far the cell stands out from the one below it, or in from it.
+pub fn Pot.overhang(self, spot: Spot) -> Int {
+  below = spot.neighbor(:down) else return 0
+  (@at(spot).radius - @at(below).radius).abs()
+}
+
+// This is the number on the screen. It's rounded up, so that it's over the limit exactly when the
+// unrounded one is.
+pub fn Pot.strain(self, spot: Spot) -> Int {
+  claim (result > strain_limit) == @is_overloaded(spot)
+
+  cell = @at(spot)
+  if cell.clay == 0 { 0 } else { (@overhang(spot) * cell.wetness).ceil_div(cell.clay) }
+}
+
+pub spec fn Pot.is_overloaded(self, spot: Spot) -> Bool {
+  if spot.ring == 0 { return false }
+  cell = @at(spot)
+  below = @at(Spot { ring: spot.ring - 1, column: spot.column })
+  cell.clay > 0 and (cell.radius - below.radius).abs() * cell.wetness > strain_limit * cell.clay
+}
+
+// Each cell that's over the limit sags halfway to the one below, and drops a third of its clay on
+// it. If that overloads the cell above, that one holds until the next call, so that its strain is
+// shown first. Returns whether anything slumped.
+pub fn Pot.slump(edit self) -> Bool {
+  claim every spot: Spot {
+    (old self).is_overloaded(spot) != stands((old self).at(spot), @at(spot))
+  }
+
+  // A wall that has dried is safe, whatever its shape.
+  claim every spot: Spot {
+    if (old self).at(spot).wetness == 0 { stands((old self).at(spot), @at(spot)) }
+  }
+
+  before = copy self
+  for at in 0..rings * columns {
+    invariant every spot: Spot {
+      if index(spot) < at and before.is_overloaded(spot) {
+        @has_clay(spot) and @at(spot).radius != before.at(spot).radius
+      } else {
+        stands(before.at(spot), @at(spot))
+      }
+    }
+
+    from = Spot { ring: at / columns, column: at % columns }
+    if before.strain(from) > strain_limit and from.neighbor(:down) is some(below) {
+      cell = before.at(from)
+      support = before.at(below).radius
+      @cells[at].radius = support + (cell.radius - support) / 2
+      @move_clay(from, below, cell.clay / 3)
+    }
+  }
+
+  self != before
+}
+
+pub fn Pot.dry(edit self) {
+  claim every spot: Spot { has_same_shape((old self).at(spot), @at(spot)) }
+
+  for edit cell in @cells { cell.wetness = max(cell.wetness - 1, 0) }
+}
+
+const wetness_per_thimble = 40
+
+// Water wets the arc, and runs down the wall below it.
+pub fn Pot.pour(edit self, arc: Arc) {
+  claim every spot: Spot { has_same_shape((old self).at(spot), @at(spot)) }
+
+  for at, edit cell in @cells {
+    if at / columns <= arc.center.ring and arc.spans(at % columns) {
+      cell.wetness = min(cell.wetness + wetness_per_thimble, 100)
+    }
+  }
+}
+
+pub spec fn has_same_shape(before: Cell, after: Cell) -> Bool {
+  after.clay == before.clay and after.radius == before.radius
+}
+
+// The average over all of the clay. It's rounded up, so it's 0 only once every cell is dry.
+pub fn Pot.wetness(self) -> Int {
+  @cells.sum(cell => cell.clay * cell.wetness).ceil_div(total_clay)
+}

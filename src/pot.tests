@@ -62,3 +62,51 @@ test "no presses make a hole, or leave clay in the air" (presses: List<(Press, u
     }
   }
 }
+
+// The top ring stands out by `overhang`.
+fn flared(overhang: Int) -> Pot {
+  var pot = Pot.new()
+  for _ in 0..overhang { pot.tread(5, :inside, :left) }
+  pot
+}
+
+test "a wall holds at the limit, and slumps just over it" {
+  rim = Spot { ring: 5, column: 0 }
+  var pot = flared(8)
+  for _ in 0..4 { pot.dry() }
+  var drier = copy pot
+  drier.dry()
+  expect drier.strain(rim) == 50 and pot.strain(rim) == 51
+  expect not drier.slump() and drier.is_round(5, clay: 12, radius: 20)
+  expect pot.slump()
+  expect pot.is_round(5, clay: 8, radius: 16) and pot.is_round(4, clay: 16, radius: 12)
+}
+
+test "a slump that overloads the ring above doesn't bring it down at once" {
+  var pot = flared(10)
+  for _ in 0..10 { pot.tread(4, :inside, :left) }
+  pot.tread(5, :inside, :up)
+  pot.tread(5, :inside, :up)
+  expect pot.slump() and pot.cell(4, 0).radius == 17 and pot.cell(5, 0).radius == 22
+  expect pot.slump() and pot.cell(5, 0).radius == 19
+}
+
+test "dry clay doesn't give" (press: Press) {
+  var pot = Pot.new()
+  for _ in 0..80 { pot.dry() }
+  before = copy pot
+  pot.press(press)
+  expect pot.wetness() == 0
+  for ring in 0..rings { expect pot.ring(ring) == before.ring(ring) }
+}
+
+test "water runs down from the arc, and soaks in only so far" {
+  var pot = Pot.new()
+  for _ in 0..30 { pot.dry() }
+  arc = Arc { center: Spot { ring: 2, column: 0 }, length: 3 }
+  pot.pour(arc)
+  expect pot.cell(2, 15).wetness == 90 and pot.cell(0, 1).wetness == 90
+  expect pot.cell(3, 0).wetness == 50 and pot.cell(2, 2).wetness == 50
+  pot.pour(arc)
+  expect pot.cell(2, 0).wetness == 100
+}
