@@ -1,0 +1,161 @@
+// One night's work: the sprite, the wheel and the pot on it.
+import ./grid { Arc, Direction, Spot, columns }
+import ./pot { Pot, Press, Side, stands }
+import ./wheel { Wheel, angle_per_column }
+
+pub const ticks_per_second = 20
+pub const starting_thimbles = 4
+
+// The bowl is at the left end of the floor, and the wheel at the right.
+pub const bowl_tile = 0
+pub const wheel_tile = 4
+
+type Tile = Int where bowl_tile <= it <= wheel_tile
+pub type Place = floor(Tile) | wall(Spot, Side)
+
+// `pull` and `tamp` are steps on the spot, which squeeze the clay up and down.
+pub type Step = walk(Direction) | pull | tamp
+
+pub table Notice | message: Str {
+  slumped        | "The wall slumped! Its strain was over the limit."
+  far_from_wheel | "She has to stand on the floor by the wheel to kick it."
+  far_from_pot   | "She can only climb up from beside the wheel."
+  thimble_filled | "Her thimble is full. Water runs down from the arc that it's poured on."
+  thimble_empty  | "Her thimble is empty. She fills it at the bowl, on the floor."
+  bowl_empty     | "The bowl is empty."
+  nothing_to_wet | "She has to be on the pot to wet it."
+  poured         | "Water runs down the wall."
+}
+
+pub type Studio {
+  pub readonly pot: Pot,
+  pub readonly wheel: Wheel = Wheel {},
+  pub readonly place: Place = :floor(wheel_tile),
+  pub readonly has_water: Bool = false,
+  pub readonly thimbles_in_bowl: Size = starting_thimbles,
+  pub readonly notice: Notice? = none,
+  notice_ticks_left: Size = 0,
+  tick_in_second: Size = 0,
+}
+  // She has to climb down to kick the wheel, and to fetch water.
+  claim every method {
+    @wheel.speed <= old @wheel.speed or old @place == :floor(wheel_tile)
+  }
+  claim every method {
+    old @has_water or not @has_water or @place == :floor(bowl_tile)
+  }
+
+pub fn Studio.new() -> Studio { Studio { pot: Pot.new() } }
+
+fn Studio.announce(edit self, notice: Notice) {
+  @notice = notice
+  @notice_ticks_left = 3 * ticks_per_second
+}
+
+// She presses where she pushes off, so this is the same for every step that she could take.
+pub fn Studio.next_arc(self) -> Arc? {
+  claim (result is none) == (@place is :floor(_))
+  claim if @place is :wall(feet, _) and result is some(arc) {
+    arc.center == feet and arc.length == @wheel.arc_length()
+  }
+
+  :wall(center, _) = @place else return none
+  Arc { center, length: @wheel.arc_length() }
+}
+
+pub fn Studio.step(edit self, step: Step) {
+  // Only the arc that was announced is pressed.
+  claim every spot: Spot {
+    ((old self).next_arc() is some(shown) and shown.covers(spot))
+      or stands((old @pot).at(spot), @pot.at(spot))
+  }
+
+  match @place {
+    :floor(tile) => if step is :walk(direction) { @walk_floor(tile, direction) }
+    :wall(feet, side) => {
+      arc = @next_arc() else panic("she's on the wall")
+      is_crossing = step is :walk(:up) and @pot.is_rim(feet)
+
+      // Crossing smears the clay along the rim, so the wall only grows when she means it to.
+      @pot.press(Press { arc, side, flow: if is_crossing { :right } else { flow_of(step) } })
+      @wheel.bear_step()
+      @place = if is_crossing {
+        :wall(feet, if side is :outside { :inside } else { :outside })
+      } else {
+        landing(@pot, feet, side, step)
+      }
+    }
+  }
+}
+
+fn flow_of(step: Step) -> Direction {
+  match step {
+    :walk(direction) => direction
+    :pull => :up
+    :tamp => :down
+  }
+}
+
+// If the rim is ragged, or she has trodden it away, she drops to the highest clay below her.
+fn landing(clay: Pot, feet: Spot, side: Side, step: Step) -> Place {
+  aim = if step is :walk(direction) { feet.neighbor(direction) } else { some(feet) }
+  if aim is none and side is :outside { return :floor(wheel_tile) }
+
+  var foothold = aim else feet
+  while not clay.has_clay(foothold) {
+    foothold = foothold.neighbor(:down) else panic("the bottom ring always has clay")
+  }
+
+  :wall(foothold, side)
+}
+
+fn Studio.walk_floor(edit self, tile: Tile, direction: Direction) {
+  match direction {
+    :left => {
+      @place = :floor(max(tile - 1, bowl_tile))
+      @fill_thimble_if_at_bowl()
+    }
+    :right => @place = :floor(min(tile + 1, wheel_tile))
+    :up if tile == wheel_tile => {
+      passing = grid.around(columns / 2 - @wheel.angle / angle_per_column)
+      @place = :wall(Spot { ring: 0, column: passing }, :outside)
+    }
+    :up => @announce(:far_from_pot)
+    :down => {}
+  }
+}
+
+fn Studio.fill_thimble_if_at_bowl(edit self) {
+  if @place != :floor(bowl_tile) or @has_water { return }
+  if @thimbles_in_bowl == 0 { return @announce(:bowl_empty) }
+  @thimbles_in_bowl -= 1
+  @has_water = true
+  @announce(:thimble_filled)
+}
+
+pub fn Studio.kick(edit self) {
+  if @place == :floor(wheel_tile) { @wheel.kick() } else { @announce(:far_from_wheel) }
+}
+
+pub fn Studio.pour(edit self) {
+  if not @has_water { return @announce(:thimble_empty) }
+  arc = @next_arc() else return @announce(:nothing_to_wet)
+  @pot.pour(arc)
+  @has_water = false
+  @announce(:poured)
+}
+
+pub fn Studio.tick(edit self) {
+  // Time alone never moves a wall that's within the limit.
+  claim every spot: Spot {
+    (old @pot).is_overloaded(spot) or stands((old @pot).at(spot), @pot.at(spot))
+  }
+
+  @wheel.coast()
+  if @notice_ticks_left == 0 { @notice = none } else { @notice_ticks_left -= 1 }
+  @tick_in_second = (@tick_in_second + 1) % ticks_per_second
+  if @tick_in_second == 0 {
+    if @pot.slump() { @announce(:slumped) }
+    @pot.dry()
+  }
+}
