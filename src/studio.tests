@@ -23,7 +23,7 @@ test "she climbs the outside, crosses the rim and can't leave by the inside" {
 }
 
 test "the same step shapes a ring, an arc or a dent as the wheel coasts down" {
-  (seconds, cells, radius) = each((0, 16, 11), (33, 8, 11), (45, 1, 10))
+  (seconds, cells, radius) = each((0, 16, 11), (16, 8, 11), (25, 1, 10))
   var studio = Studio.new()
   studio.wait(seconds)
   studio.walk(:up, 2)

@@ -6,8 +6,8 @@ pub const angle_per_column = 2000
 const full_turn = columns * angle_per_column
 
 pub const max_speed = 1000
-pub const ring_speed = 500
-pub const dent_speed = 200
+pub const ring_speed = 400
+pub const dent_speed = 160
 
 const speed_per_kick = 250
 const drag_per_tick = 1
@@ -16,8 +16,8 @@ const drag_per_step = 4
 type Speed = Int where 0 <= it <= max_speed
 type Angle = Int where 0 <= it < full_turn
 
-// The potter has only just left, so it starts at full speed.
-pub data Wheel { speed: Speed = max_speed, angle: Angle = 0 }
+// The potter has only just left, so it starts with a few seconds of whole rings left in it.
+pub data Wheel { speed: Speed = 600, angle: Angle = 0 }
 
 pub fn Wheel.coast(edit self) {
   @angle = (@angle + @speed) % full_turn

@@ -1,0 +1,104 @@
+// A simple player, who presses three keys a second, shows that the orders can be made in time.
+import ./grid { Ring, Spot }
+import ./orders { Order }
+import ./pot { Side }
+import ./studio { Step, Studio, ticks_per_second }
+import ./wheel { max_speed, ring_speed }
+
+const ticks_per_key = 7
+
+type Apprentice { order: Order, work: Studio }
+
+fn Apprentice.think(edit self) {
+  for _ in 0..ticks_per_key { @work.tick() }
+}
+
+fn Apprentice.step(edit self, step: Step) {
+  @work.step(step)
+  @think()
+}
+
+fn Apprentice.is_done(self) -> Bool { @order.stars(@work.pot) == 3 or @work.pot.wetness() == 0 }
+
+fn Apprentice.stance(self) -> (Spot, Side) {
+  :wall(feet, side) = @work.place else panic("she isn't on the wall")
+  (feet, side)
+}
+
+fn Apprentice.ring(self) -> Ring { @stance().0.ring }
+
+// How much wider than the order a ring is. It's 0 for one that she hasn't raised yet.
+fn Apprentice.excess(self, ring: Ring) -> Int {
+  cells = @work.pot.ring(ring)
+  if cells.is_empty() { return 0 }
+  (cells.sum(cell => cell.radius) + cells.size / 2) / cells.size - @order.radii[ring]
+}
+
+fn Apprentice.can_pull(self) -> Bool {
+  cell = @work.pot.at(@stance().0)
+  cell.is_soft() and cell.clay >= 6 and @work.pot.ring(@order.radii.size - 1).is_empty()
+}
+
+// Treads her ring toward the order, while there's speed to get home on. She leaves it one too
+// wide, since her last step will be on the way down the outside.
+fn Apprentice.shape(edit self) {
+  for _ in 0..3 {
+    is_needed = if @stance().1 is :outside { @excess(@ring()) > 1 } else { @excess(@ring()) < 0 }
+    if not is_needed or @work.wheel.speed < ring_speed + 12 * @ring() { return }
+    @step(:walk(:left))
+  }
+}
+
+fn Apprentice.prepare(edit self) {
+  if @work.pot.wetness() < 35 {
+    for _ in 0..4 { @step(:walk(:left)) }
+    for _ in 0..4 { @step(:walk(:right)) }
+  }
+
+  while @work.wheel.speed < max_speed - 50 {
+    @work.kick()
+    @think()
+  }
+}
+
+// Brings clay up from below while the pot is too short.
+fn Apprentice.climb_outside(edit self) {
+  @step(:walk(:up))
+  while not @work.pot.is_rim(@stance().0) or @can_pull() {
+    if @can_pull() { @step(:pull) }
+    @step(:walk(:up))
+  }
+}
+
+fn Apprentice.widen(edit self) {
+  var lowest = 0
+  while lowest <= @ring() and @excess(lowest) > 0 { lowest += 1 }
+  if lowest > @ring() { return }
+
+  @step(:walk(:up))
+  while @ring() > lowest { @step(:walk(:down)) }
+  while @stance().1 is :inside {
+    @shape()
+    @step(:walk(:up))
+  }
+}
+
+fn Apprentice.make_trip(edit self) {
+  @climb_outside()
+  @work.pour()
+  @widen()
+  while @work.place is :wall(_, _) and not @is_done() {
+    @shape()
+    @step(:walk(:down))
+  }
+}
+
+test "every order can be made, for three stars, before the clay dries" {
+  var apprentice = Apprentice { order: each(Order.all), work: Studio.new() }
+  while not apprentice.is_done() {
+    apprentice.prepare()
+    apprentice.make_trip()
+  }
+
+  expect apprentice.order.stars(apprentice.work.pot) == 3 and apprentice.work.pot.wetness() > 0
+}
