@@ -56,7 +56,7 @@ fn Apprentice.prepare(edit self) {
   }
 
   while @work.wheel.speed < max_speed - 50 {
-    @work.kick()
+    @work.act(:kick)
     @think()
   }
 }
@@ -85,7 +85,7 @@ fn Apprentice.widen(edit self) {
 
 fn Apprentice.make_trip(edit self) {
   @climb_outside()
-  @work.pour()
+  @work.act(:pour)
   @widen()
   while @work.place is :wall(_, _) and not @is_done() {
     @shape()

@@ -15,6 +15,7 @@ pub type Place = floor(Tile) | wall(Spot, Side)
 
 // `pull` and `tamp` are steps on the spot, which squeeze the clay up and down.
 pub type Step = walk(Direction) | pull | tamp
+pub type Action = step(Step) | kick | pour
 
 pub table Notice | message: Str {
   slumped        | "The wall slumped! Its strain was over the limit."
@@ -61,6 +62,14 @@ pub fn Studio.next_arc(self) -> Arc? {
 
   :wall(center, _) = @place else return none
   Arc { center, length: @wheel.arc_length() }
+}
+
+pub fn Studio.act(edit self, action: Action) {
+  match action {
+    :step(step) => @step(step)
+    :kick => @kick()
+    :pour => @pour()
+  }
 }
 
 pub fn Studio.step(edit self, step: Step) {
@@ -133,11 +142,11 @@ fn Studio.fill_thimble_if_at_bowl(edit self) {
   @announce(:thimble_filled)
 }
 
-pub fn Studio.kick(edit self) {
+fn Studio.kick(edit self) {
   if @place == :floor(wheel_tile) { @wheel.kick() } else { @announce(:far_from_wheel) }
 }
 
-pub fn Studio.pour(edit self) {
+fn Studio.pour(edit self) {
   if not @has_water { return @announce(:thimble_empty) }
   arc = @next_arc() else return @announce(:nothing_to_wet)
   @pot.pour(arc)

@@ -1,0 +1,29 @@
+// The game's colors. Whatever a color says, a character says too, for terminals that have none.
+import extra/tui { Color, Style }
+import ./pot { Wetness }
+
+pub const gold: Color = :rgb(255, 205, 80)
+pub const water: Color = :rgb(90, 170, 255)
+pub const green: Color = :rgb(120, 210, 130)
+pub const red: Color = :rgb(235, 70, 60)
+pub const soot: Color = :rgb(48, 30, 24)
+pub const wood: Color = :rgb(150, 135, 115)
+
+pub const plain = Style {}
+pub const faint = Style { dim: true }
+pub const strong = Style { bold: true }
+pub const alarm = Style { color: red, bold: true, reverse: true }
+pub const sprite = Style { color: soot, background: :rgb(170, 255, 235), bold: true }
+
+pub fn ink(color: Color) -> Style { Style { color } }
+
+// Clay is dark red when it's wet, and pales as it dries. `light` is a percentage.
+pub fn clay(wetness: Wetness, light: Int = 100) -> Color {
+  lit(222 - wetness * 6 / 10, 196 - wetness * 12 / 10, 168 - wetness * 12 / 10, light)
+}
+
+pub fn lit(r: Int, g: Int, b: Int, light: Int) -> Color {
+  :rgb(channel(r, light), channel(g, light), channel(b, light))
+}
+
+fn channel(level: Int, light: Int) -> u8 { u8((level * light / 100).clamp(0, 255)) }

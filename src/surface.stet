@@ -1,0 +1,63 @@
+// Draws the pot's surface, unrolled. It slides to the right as the wheel turns, and carries her
+// along.
+import extra/tui { Frame, Style }
+import ./grid { Ring, Spot, columns, rings }
+import ./palette
+import ./pot { Pot, strain_limit }
+import ./studio { Studio }
+import ./wheel { angle_per_column }
+
+const cell_width = 2
+pub const width = columns * cell_width
+
+pub const sprite_mark = "@"
+pub const arc_mark = "═"
+
+pub fn draw(work: Studio) -> Frame {
+  var frame = Frame.new((width, rings))
+  turned = work.wheel.angle * cell_width / angle_per_column
+  for ring in 0..rings {
+    for along in 0..width {
+      spot = Spot { ring, column: along / cell_width }
+      (mark, style) = look(work, spot, is_left_half: along % cell_width == 0)
+      frame.put((along + turned) % width, rings - 1 - ring, mark, style)
+    }
+  }
+
+  frame
+}
+
+// She takes up only half of her cell, so even the shortest arc shows beside her.
+fn look(work: Studio, spot: Spot, is_left_half: Bool) -> (Str, Style) {
+  if work.next_arc() is some(arc) and arc.covers(spot) {
+    if spot == arc.center and is_left_half { return (sprite_mark, palette.sprite) }
+    if not work.pot.at(spot).is_soft() { return (arc_mark, palette.ink(palette.gold)) }
+    return (arc_mark, Style { color: palette.soot, background: palette.gold })
+  }
+
+  clay_look(work.pot, spot, is_left_half)
+}
+
+fn clay_look(clay: Pot, spot: Spot, is_left_half: Bool) -> (Str, Style) {
+  if not clay.has_clay(spot) { return (" ", palette.plain) }
+  if clay.strain(spot) > strain_limit { return ("!", palette.alarm) }
+
+  // Without some flecks, a round pot wouldn't seem to turn.
+  is_flecked = is_left_half and (spot.column * 3 + spot.ring * spot.ring) % 7 == 0
+  cell = clay.at(spot)
+  relief = cell.radius - median_radius(clay, spot.ring)
+  mark: Str = match relief.sign() {
+    -1 => if is_left_half { "(" } else { ")" }
+    1 => if is_left_half { "/" } else { "\\" }
+    else => if is_flecked { "~" } else { "─" }
+  }
+
+  light = 100 + 10 * relief.clamp(-3, 3)
+  groove = palette.clay(cell.wetness, if mark == "─" { 88 } else { 50 })
+  (mark, Style { color: groove, background: palette.clay(cell.wetness, light) })
+}
+
+fn median_radius(clay: Pot, ring: Ring) -> Int {
+  radii = clay.ring(ring).map(cell => cell.radius).sorted()
+  radii[radii.size / 2]
+}
