@@ -7,12 +7,15 @@ pub const water: Color = :rgb(90, 170, 255)
 pub const green: Color = :rgb(120, 210, 130)
 pub const red: Color = :rgb(235, 70, 60)
 pub const soot: Color = :rgb(48, 30, 24)
+pub const chalk: Color = :rgb(165, 175, 215)
 pub const wood: Color = :rgb(150, 135, 115)
 
 pub const plain = Style {}
 pub const faint = Style { dim: true }
 pub const strong = Style { bold: true }
 pub const alarm = Style { color: red, bold: true, reverse: true }
+
+pub const sprite_mark = "@"
 pub const sprite = Style { color: soot, background: :rgb(170, 255, 235), bold: true }
 
 pub fn ink(color: Color) -> Style { Style { color } }

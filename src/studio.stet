@@ -1,7 +1,7 @@
 // One night's work: the sprite, the wheel and the pot on it.
-import ./grid { Arc, Direction, Spot, columns }
+import ./grid { Arc, Direction, Spot }
 import ./pot { Pot, Press, Side, stands }
-import ./wheel { Wheel, angle_per_column }
+import ./wheel { Wheel }
 
 pub const ticks_per_second = 20
 pub const starting_thimbles = 4
@@ -126,8 +126,7 @@ fn Studio.walk_floor(edit self, tile: Tile, direction: Direction) {
     }
     :right => @place = :floor(min(tile + 1, wheel_tile))
     :up if tile == wheel_tile => {
-      passing = grid.around(columns / 2 - @wheel.angle / angle_per_column)
-      @place = :wall(Spot { ring: 0, column: passing }, :outside)
+      @place = :wall(Spot { ring: 0, column: @wheel.nearest_column() }, :outside)
     }
     :up => @announce(:far_from_pot)
     :down => {}

@@ -10,7 +10,6 @@ import ./wheel { angle_per_column }
 const cell_width = 2
 pub const width = columns * cell_width
 
-pub const sprite_mark = "@"
 pub const arc_mark = "═"
 
 pub fn draw(work: Studio) -> Frame {
@@ -30,7 +29,7 @@ pub fn draw(work: Studio) -> Frame {
 // She takes up only half of her cell, so even the shortest arc shows beside her.
 fn look(work: Studio, spot: Spot, is_left_half: Bool) -> (Str, Style) {
   if work.next_arc() is some(arc) and arc.covers(spot) {
-    if spot == arc.center and is_left_half { return (sprite_mark, palette.sprite) }
+    if spot == arc.center and is_left_half { return (palette.sprite_mark, palette.sprite) }
     if not work.pot.at(spot).is_soft() { return (arc_mark, palette.ink(palette.gold)) }
     return (arc_mark, Style { color: palette.soot, background: palette.gold })
   }

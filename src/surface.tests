@@ -43,7 +43,7 @@ test "a step presses just the cells that were marked" (ticks: u8, path: List<Ste
 test "at every speed, as many cells are pressed as were marked" {
   var work = on_wall(each(0..60) * 10, 1)
   screen = draw(work).text()
-  marked = (screen.count(arc_mark) + screen.count(sprite_mark)) / cell_width
+  marked = (screen.count(arc_mark) + screen.count(palette.sprite_mark)) / cell_width
   work.step(:pull)
   expect marked > 0 and work.pot.ring(0).count(cell => cell.radius < 12) == marked
 }

@@ -2,6 +2,7 @@
 import extra/term_ui as ui
 import extra/tui { Key }
 import ./app { App }
+import ./profile
 import ./studio { Action, ticks_per_second }
 import ./surface
 
@@ -20,7 +21,10 @@ const action_keys: List<(Key, Action)> = [
 pub fn show(edit app: App) {
   play(edit app)
   if ui.is_pressed(:char('q')) { ui.quit() }
-  ui.canvas((edit frame) => frame.put_frame(0, 0, surface.draw(app.work)))
+  ui.canvas((edit frame) => {
+    frame.put_frame(0, 0, surface.draw(app.work))
+    frame.put_frame(surface.width, 0, profile.cross_section(app.work, app.order))
+  })
 }
 
 fn play(edit app: App) {

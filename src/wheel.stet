@@ -1,5 +1,5 @@
 // The kick wheel, whose speed decides how much clay one step presses.
-import ./grid { ArcLength, columns }
+import ./grid { ArcLength, Column, columns }
 
 // Angles are in these units, and a speed is the angle that's turned in one tick.
 pub const angle_per_column = 2000
@@ -27,6 +27,9 @@ pub fn Wheel.coast(edit self) {
 pub fn Wheel.bear_step(edit self) { @speed = max(@speed - drag_per_step, 0) }
 
 pub fn Wheel.kick(edit self) { @speed = min(@speed + speed_per_kick, max_speed) }
+
+// The column that's passing the place where she climbs on.
+pub fn Wheel.nearest_column(self) -> Column { grid.around(columns / 2 - @angle / angle_per_column) }
 
 pub fn Wheel.arc_length(self) -> ArcLength {
   claim (result == columns) == (@speed >= ring_speed)

@@ -1,0 +1,79 @@
+// Draws the pot from the side. A character is two units of radius wide.
+import extra/tui { Color, Frame, Style }
+import ./grid { Ring, Spot, columns, rings }
+import ./orders { Order }
+import ./palette
+import ./pot { Cell, Radius, max_radius }
+import ./studio { Studio }
+
+// There's room for her to stand outside the widest wall.
+const axis = max_radius / 2 + 1
+pub const width = 2 * axis
+
+// Half of a character. Only a solid one shows on a terminal that has no colors.
+type Pixel = solid(Color) | backdrop(Color)
+
+fn Pixel.color(self) -> Color {
+  match self {
+    :solid(color) | :backdrop(color) => color
+  }
+}
+
+// `pixel_at` takes a distance from the axis, which is negative on the left and is never 0.
+fn paint(pixel_at: fn(Ring, Int) -> Pixel) -> Frame {
+  var frame = Frame.new((width, rings))
+  for ring in 0..rings {
+    for column in 0..width {
+      offset = 2 * (column - axis) + (if column < axis { 0 } else { 1 })
+      (mark, style) = glyph(pixel_at(ring, offset), pixel_at(ring, offset + 1))
+      frame.put(column, rings - 1 - ring, mark, style)
+    }
+  }
+
+  frame
+}
+
+fn glyph(left: Pixel, right: Pixel) -> (Str, Style) {
+  match (left, right) {
+    (:solid(color), _) if left == right => ("█", Style { color, background: color })
+    (:solid(color), _) => ("▌", Style { color, background: right.color() })
+    (_, :solid(color)) => ("▐", Style { color, background: left.color() })
+    else => (" ", Style { background: left.color() })
+  }
+}
+
+// The right wall is cut where she stands. The left is cut wherever the wheel has turned to, so it
+// wobbles if the pot is out of round.
+pub fn cross_section(work: Studio, order: Order) -> Frame {
+  right = if work.place is :wall(feet, _) { feet.column } else { work.wheel.nearest_column() }
+  left = grid.around(work.wheel.nearest_column() + columns / 2)
+  var frame = paint((ring, offset) => {
+    cell = work.pot.at(Spot { ring, column: if offset < 0 { left } else { right } })
+    section_pixel(cell, order.radius(ring), offset.abs())
+  })
+
+  if work.place is :wall(feet, side) {
+    cell = work.pot.at(feet)
+    reach = if side is :outside { cell.radius.ceil_div(2) } else { inner_radius(cell) / 2 - 1 }
+    frame.put(axis + reach, rings - 1 - feet.ring, palette.sprite_mark, palette.sprite)
+  }
+
+  frame
+}
+
+// Walls are drawn thinner than they are, so that there's always room for her inside.
+fn inner_radius(cell: Cell) -> Int { max(cell.radius - cell.clay.ceil_div(2), 2) }
+
+fn section_pixel(cell: Cell, wanted: Radius?, distance: Int) -> Pixel {
+  if wanted is some(radius) and distance == radius {
+    is_met = cell.clay > 0 and cell.radius == radius
+    return :solid(if is_met { palette.green } else { palette.chalk })
+  }
+
+  if cell.clay == 0 or distance > cell.radius { return :backdrop(:usual) }
+  if distance > inner_radius(cell) {
+    :solid(palette.clay(cell.wetness))
+  } else {
+    :backdrop(palette.soot)
+  }
+}
