@@ -1,10 +1,12 @@
 // Which screen is shown, and what each key does.
 import extra/term_ui as ui
-import extra/tui { Key }
+import extra/tui { Frame, Key }
 import ./app { App }
-import ./profile
 import ./studio { Action, ticks_per_second }
-import ./surface
+import ./workshop
+
+const width = 80
+const height = 24
 
 const action_keys: List<(Key, Action)> = [
   (:up, :step(:walk(:up))),
@@ -19,12 +21,25 @@ const action_keys: List<(Key, Action)> = [
 
 // This runs again after every key or timer, so it changes the state only inside a handler.
 pub fn show(edit app: App) {
-  play(edit app)
   if ui.is_pressed(:char('q')) { ui.quit() }
-  ui.canvas((edit frame) => {
-    frame.put_frame(0, 0, surface.draw(app.work))
-    frame.put_frame(surface.width, 0, profile.cross_section(app.work, app.order))
+
+  ui.with_size((columns, rows) => {
+    // The game waits, since the arc or the limit might be out of sight.
+    if columns < width or rows < height {
+      return ui.text("Paused. The studio needs a terminal of {width} by {height}. Press q to quit.")
+    }
+
+    play(edit app)
+    ui.canvas((edit frame) => {
+      frame.put_frame((columns - width) / 2, (rows - height) / 2, draw(app))
+    })
   })
+}
+
+fn draw(app: App) -> Frame {
+  var frame = Frame.new((width, height))
+  workshop.draw(edit frame, app.work, app.order)
+  frame
 }
 
 fn play(edit app: App) {

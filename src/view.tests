@@ -1,3 +1,5 @@
+import ./surface
+
 // A Session runs the view with no terminal.
 const up = "\x1b[A"
 const down = "\x1b[B"
@@ -57,4 +59,43 @@ test "a key that arrives together with a tick presses the arc that was on the sc
   player.press(up)
   expect player.app.work.pot.ring(0).all(cell => cell.radius == 11)
   expect player.app.work.wheel.speed == 395
+}
+
+test "the screen gives the limit, and says what the next step will press" {
+  var player = Player.new()
+  expect player.screen().contains("slumps if strain > 50")
+  expect player.screen().contains("Next step: presses nothing")
+  player.press(up)
+  expect player.screen().contains("Next step: presses the whole ring in")
+  player.press(up.repeat(6) + left.repeat(70))
+  expect player.screen().contains("Next step: presses 9 of the ring's 16 cells out")
+  player.press(left.repeat(40))
+  expect player.screen().contains("Next step: dents 1 of the ring's 16 cells out")
+}
+
+test "a strain over the limit is shown, and then the wall slumps" {
+  var player = Player.new()
+  player.press(up.repeat(7) + left.repeat(8))
+  expect player.screen().contains("8  80  13    50") and not player.screen().contains("!")
+  player.press(left)
+  expect player.screen().contains("9  80  13    56!")
+  player.wait(20)
+  expect player.screen().contains("The wall slumped!")
+}
+
+test "the game waits while the terminal is too small to show the arc" {
+  var player = Player.new()
+  player.session.resize(each((79, 24), (80, 23)))
+  expect player.screen().contains("Paused")
+  player.press(up)
+  player.wait(5)
+  expect player.app.work == studio.Studio.new()
+  player.session.resize((120, 40))
+  expect player.screen().contains("Next step")
+}
+
+test "a screen of any size can be drawn" (columns: u8, rows: u8) {
+  var player = Player.new()
+  player.session.resize((Int(columns), Int(rows)))
+  expect player.screen().contains("Next step") == (columns >= 80 and rows >= 24)
 }

@@ -1,0 +1,68 @@
+// Draws a row for each ring, which says what the ring needs and how near it is to slumping.
+import extra/tui { Frame, Style }
+import ./grid { Ring, Spot, columns, rings }
+import ./orders { Order }
+import ./palette
+import ./pot { Cell, Pot, Radius, strain_limit }
+
+pub const heading = "need over wet thk strain"
+
+pub fn draw(clay: Pot, order: Order) -> Frame {
+  var frame = Frame.new((heading.size, rings))
+  for ring in 0..rings {
+    row = rings - 1 - ring
+    cells = clay.ring(ring)
+    (advice, style) = need(cells, order.radius(ring))
+    frame.put(0, row, advice, style)
+    if cells.is_empty() { continue }
+
+    spot = weakest_spot(clay, ring)
+    cell = clay.at(spot)
+    frame.put(6, row, padded(clay.overhang(spot), 3), palette.faint)
+    frame.append(padded(cell.wetness, 4) + padded(cell.clay, 4), palette.faint)
+
+    strain = clay.strain(spot)
+    flag: Str = if strain > strain_limit { "!" } else { "" }
+    frame.put(19, row, "{padded(strain, 4)}{flag}", strain_style(strain))
+  }
+
+  frame
+}
+
+fn padded(number: Int, width: Size) -> Text { "{number}".pad_start(width) }
+
+fn weakest_spot(clay: Pot, ring: Ring) -> Spot {
+  // The ring's one reading never hides a cell that's about to slump.
+  claim result.ring == ring
+  claim every column in 0..columns {
+    if clay.is_overloaded(Spot { ring, column }) { clay.strain(result) > strain_limit }
+  }
+
+  var weakest = Spot { ring, column: 0 }
+  for column in 0..columns {
+    spot = Spot { ring, column }
+    if not clay.has_clay(weakest) or clay.strain(spot) > clay.strain(weakest) { weakest = spot }
+  }
+
+  weakest
+}
+
+fn strain_style(strain: Int) -> Style {
+  if strain > strain_limit { return palette.alarm }
+  palette.ink(if strain > strain_limit * 2 / 3 { palette.gold } else { palette.green })
+}
+
+fn need(cells: [Cell], wanted: Radius?) -> (Text, Style) {
+  radius = wanted else return (if cells.is_empty() { "" } else { "tamp" }, palette.plain)
+  if cells.size < columns { return ("raise", palette.plain) }
+  if cells.all(cell => cell.radius == radius) { return ("ok", palette.ink(palette.green)) }
+
+  excess = (cells.sum(cell => cell.radius) + columns / 2) / columns - radius
+  advice: Text = match excess.sign() {
+    1 => "in {excess}"
+    -1 => "out {-excess}"
+    else => "lumpy"
+  }
+
+  (advice, palette.plain)
+}

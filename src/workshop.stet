@@ -1,0 +1,141 @@
+// Draws the screen on which the game is played.
+import extra/tui { Color, Frame, Style }
+import ./gauges
+import ./grid { columns, rings }
+import ./orders { Order, Stars, star_marks }
+import ./palette { faint, ink, plain, strong }
+import ./pot { max_dent_length, strain_limit }
+import ./profile
+import ./studio { Studio, starting_thimbles }
+import ./surface
+import ./wheel { angle_per_column, max_speed }
+
+const pot_top = 4
+const pot_bottom = pot_top + rings
+const profile_left = surface.width
+const gauges_left = profile_left + profile.width
+
+pub fn draw(edit frame: Frame, work: Studio, order: Order) {
+  draw_order(edit frame, work, order)
+  draw_meters(edit frame, work)
+
+  frame.put(0, pot_top - 1, "surface, unrolled", faint)
+  frame.put_frame(0, pot_top, surface.draw(work))
+  frame.put(profile_left + 9, pot_top - 1, "profile", faint)
+  frame.put_frame(profile_left, pot_top, profile.cross_section(work, order))
+  frame.put(gauges_left, pot_top - 1, gauges.heading, faint)
+  frame.put_frame(gauges_left, pot_top, gauges.draw(work.pot, order))
+  frame.put(gauges_left, pot_bottom + 1, "slumps if strain > {strain_limit}", strong)
+  frame.put(gauges_left, pot_bottom + 2, "strain = overhang ×", faint)
+  frame.put(gauges_left, pot_bottom + 3, "wetness ÷ thickness", faint)
+  draw_floor(edit frame, work)
+
+  frame.put(0, 20, "Next step: {next_step(work)}", ink(palette.gold))
+  if work.notice is some(notice) {
+    frame.put(0, 21, notice.message, if notice is :slumped { palette.alarm } else { strong })
+  } else {
+    frame.put(0, 21, hint(work, order), plain)
+  }
+
+  frame.put(
+    0,
+    23,
+    "arrows walk   space pull up   x tamp down   k kick   w water   p pause   q quit",
+    faint,
+  )
+}
+
+pub fn star_row(stars: Stars) -> Text { "★".repeat(stars) + "☆".repeat(3 - stars) }
+
+fn draw_order(edit frame: Frame, work: Studio, order: Order) {
+  frame.put(0, 0, "A {order.name}. ", strong)
+  frame.append(order.request, faint)
+  frame.put(gauges_left, 0, "match {order.percent_match(work.pot)}% ", strong)
+  frame.append(star_row(order.stars(work.pot)), ink(palette.gold))
+  frame.append(" goal {star_marks[0]}%", faint)
+}
+
+fn draw_meters(edit frame: Frame, work: Studio) {
+  frame.put(0, 1, "wheel ", plain)
+  append_bar(edit frame, work.wheel.speed, max_speed, palette.gold)
+  pace: Str = match work.wheel.arc_length() {
+    _ if work.wheel.speed == 0 => "still"
+    length if length <= max_dent_length => "dents"
+    length if length < columns => "arcs"
+    else => "whole rings"
+  }
+
+  frame.append(" {pace}", plain)
+
+  frame.put(profile_left, 1, "wet ", plain)
+  append_bar(edit frame, work.pot.wetness(), 100, palette.water)
+  frame.append(" {work.pot.wetness()}%", plain)
+
+  frame.put(gauges_left, 1, "thimble ", plain)
+  frame.append(drops(if work.has_water { 1 } else { 0 }, 1), ink(palette.water))
+  frame.append("  bowl ", plain)
+  frame.append(drops(work.thimbles_in_bowl, starting_thimbles), ink(palette.water))
+}
+
+fn drops(full: Size, capacity: Size) -> Text { "●".repeat(full) + "○".repeat(capacity - full) }
+
+fn append_bar(edit frame: Frame, amount: Int, capacity: Int, color: Color) {
+  width = 12
+  filled = (amount * width).ceil_div(capacity)
+  frame.append("━".repeat(filled), Style { color, bold: true })
+  frame.append("·".repeat(width - filled), faint)
+}
+
+fn draw_floor(edit frame: Frame, work: Studio) {
+  wood = ink(palette.wood)
+  frame.put(profile_left + 1, pot_bottom, "▀".repeat(profile.width - 2), wood)
+  frame.put(profile_left + 11, pot_bottom, "▜▛", wood)
+  frame.put(profile_left + 11, pot_bottom + 1, "▐▌", wood)
+  notch = work.wheel.angle / angle_per_column % 4
+  for along in 0..18 {
+    frame.put(
+      profile_left + 3 + along,
+      pot_bottom + 2,
+      if along % 4 == notch { "▒" } else { "█" },
+      wood,
+    )
+  }
+
+  frame.put(10, pot_bottom + 2, "\\", wood)
+  frame.append(if work.thimbles_in_bowl > 0 { "≈≈≈≈" } else { "____" }, ink(palette.water))
+  frame.append("/", wood)
+  frame.put(0, pot_bottom + 3, "▔".repeat(gauges_left - 1), faint)
+  if work.place is :floor(tile) {
+    frame.put(17 + 4 * tile, pot_bottom + 2, palette.sprite_mark, palette.sprite)
+  }
+}
+
+fn next_step(work: Studio) -> Text {
+  arc = work.next_arc() else return "presses nothing, since she's on the floor"
+  way: Str = if work.place is :wall(_, :inside) { "out, from inside" } else { "in, from outside" }
+  if arc.length == columns { return "presses the whole ring {way}" }
+  verb: Str = if arc.length <= max_dent_length { "dents" } else { "presses" }
+  "{verb} {arc.length} of the ring's {columns} cells {way}"
+}
+
+fn hint(work: Studio, order: Order) -> Str {
+  if order.stars(work.pot) > 0 { return "That would fill the order. Press Enter to finish." }
+
+  is_slow = work.wheel.arc_length() < columns
+  needs_water = work.pot.wetness() < 30
+  match work.place {
+    :wall(feet, _) if not work.pot.at(feet).is_soft() =>
+      "The clay is dry here, and won't give without water."
+    _ if needs_water and not work.has_water and work.thimbles_in_bowl > 0 =>
+      "The clay is drying. Fetch water from the bowl, left along the floor."
+    :floor(_) if is_slow => "Stand by the wheel, and kick it a few times with k."
+    :floor(_) => "Press ↑ beside the wheel to climb on. Another kick or two buys more time."
+    :wall(_, :inside) if is_slow =>
+      "The wheel is slow. The way down to it is back up and over the rim."
+    _ if is_slow => "The wheel is slow. Climb down and kick it."
+    _ if needs_water and work.has_water => "Pour from the rim with w, to wet the whole pot."
+    :wall(feet, _) if work.pot.is_rim(feet) =>
+      "At the rim, ↑ crosses to the other side, and space raises a new ring."
+    else => "Walk ← or → to work this ring. The clay moves the way that she does."
+  }
+}
