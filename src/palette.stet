@@ -1,5 +1,6 @@
 // The game's colors. Whatever a color says, a character says too, for terminals that have none.
 import extra/tui { Color, Style }
+import ./grid { Ring }
 import ./pot { Wetness }
 
 pub const gold: Color = :rgb(255, 205, 80)
@@ -25,7 +26,16 @@ pub fn clay(wetness: Wetness, light: Int = 100) -> Color {
   lit(222 - wetness * 6 / 10, 196 - wetness * 12 / 10, 168 - wetness * 12 / 10, light)
 }
 
-pub fn lit(r: Int, g: Int, b: Int, light: Int) -> Color {
+// A sea green that thins toward the rim, and leaves the foot bare.
+pub fn glaze(ring: Ring, light: Int) -> Color {
+  if ring == 0 {
+    clay(70, light)
+  } else {
+    lit(50 + 8 * ring, 135 + 6 * ring, 145 + 3 * ring, light)
+  }
+}
+
+fn lit(r: Int, g: Int, b: Int, light: Int) -> Color {
   :rgb(channel(r, light), channel(g, light), channel(b, light))
 }
 

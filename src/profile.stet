@@ -3,7 +3,7 @@ import extra/tui { Color, Frame, Style }
 import ./grid { Ring, Spot, columns, rings }
 import ./orders { Order }
 import ./palette
-import ./pot { Cell, Radius, max_radius }
+import ./pot { Cell, Pot, Radius, max_radius }
 import ./studio { Studio }
 
 // There's room for her to stand outside the widest wall.
@@ -76,4 +76,24 @@ fn section_pixel(cell: Cell, wanted: Radius?, distance: Int) -> Pixel {
   } else {
     :backdrop(palette.soot)
   }
+}
+
+pub fn sketch(order: Order) -> Frame {
+  paint((ring, offset) => whole_pixel(order.radius(ring), ring, offset, is_glazed: true))
+}
+
+pub fn portrait(clay: Pot, is_glazed: Bool) -> Frame {
+  paint((ring, offset) => {
+    cell = clay.at(Spot { ring, column: if offset < 0 { 0 } else { columns / 2 } })
+    whole_pixel(if cell.clay > 0 { cell.radius } else { none }, ring, offset, is_glazed)
+  })
+}
+
+// An uncut pot, lit from the left.
+fn whole_pixel(ring_radius: Radius?, ring: Ring, offset: Int, is_glazed: Bool) -> Pixel {
+  radius = ring_radius else return :backdrop(:usual)
+  if offset.abs() > radius { return :backdrop(:usual) }
+
+  light = 115 - (offset * 45 / radius + 18).abs()
+  :solid(if is_glazed { palette.glaze(ring, light) } else { palette.clay(0, light) })
 }

@@ -2,6 +2,7 @@
 import extra/term_ui as ui
 import extra/tui { Frame, Key }
 import ./app { App }
+import ./pages
 import ./studio { Action, ticks_per_second }
 import ./workshop
 
@@ -29,7 +30,20 @@ pub fn show(edit app: App) {
       return ui.text("Paused. The studio needs a terminal of {width} by {height}. Press q to quit.")
     }
 
-    play(edit app)
+    match app.phase {
+      :choosing => choose(edit app)
+      :working => play(edit app)
+      :paused => {
+        if ui.is_pressed(:char('p')) or ui.is_pressed(:escape) { app.resume() }
+        if ui.is_pressed(:char('r')) { app.start() }
+        if ui.is_pressed(:char('o')) { app.show_orders() }
+      }
+      :judged => {
+        if ui.is_pressed(:char('r')) { app.start() }
+        if ui.is_pressed(:enter) { app.show_orders() }
+      }
+    }
+
     ui.canvas((edit frame) => {
       frame.put_frame((columns - width) / 2, (rows - height) / 2, draw(app))
     })
@@ -38,8 +52,20 @@ pub fn show(edit app: App) {
 
 fn draw(app: App) -> Frame {
   var frame = Frame.new((width, height))
-  workshop.draw(edit frame, app.work, app.order)
+  match app.phase {
+    :choosing => pages.draw_orders(edit frame, app)
+    :working => workshop.draw(edit frame, app.work, app.order)
+    :paused => pages.draw_help(edit frame)
+    :judged => pages.draw_verdict(edit frame, app.work.pot, app.order)
+  }
+
   frame
+}
+
+fn choose(edit app: App) {
+  if ui.is_pressed(:up) { app.move_choice(-1) }
+  if ui.is_pressed(:down) { app.move_choice(1) }
+  if ui.is_pressed(:enter) { app.start() }
 }
 
 fn play(edit app: App) {
@@ -47,5 +73,7 @@ fn play(edit app: App) {
     if ui.is_pressed(key) { app.act(action, ui.elapsed()) }
   }
 
+  if ui.is_pressed(:enter) { app.finish_if_good() }
+  if ui.is_pressed(:char('p')) or ui.is_pressed(:escape) { app.pause() }
   if ui.every("tick", 1s / ticks_per_second) { app.tick(ui.elapsed()) }
 }

@@ -9,6 +9,12 @@ const left = "\x1b[D"
 type Player { app: App, session: ui.Session }
 
 fn Player.new() -> Player {
+  var player = Player.at_title()
+  player.press("\r")
+  player
+}
+
+fn Player.at_title() -> Player {
   var player = Player { app: App.new(), session: ui.Session.new((80, 24)) }
   _ = player.screen()
   player
@@ -98,4 +104,71 @@ test "a screen of any size can be drawn" (columns: u8, rows: u8) {
   var player = Player.new()
   player.session.resize((Int(columns), Int(rows)))
   expect player.screen().contains("Next step") == (columns >= 80 and rows >= 24)
+}
+
+fn Player.make_cup(edit self) {
+  @press(up)
+  for presses in [5, 4, 3, 3, 3, 3] { @press(left.repeat(presses - 1) + up) }
+}
+
+test "the list of orders wraps around, and Enter begins the chosen one" {
+  var player = Player.at_title()
+  player.press("{down}{up}{up}\r")
+  expect player.screen().contains("A vase.")
+}
+
+test "Enter finishes only a pot that fills the order, and then offers the next order" {
+  var player = Player.new()
+  player.press("\r")
+  expect player.app.phase == :working
+  player.make_cup()
+  player.press("\r")
+  expect player.screen().contains("The cup is done.  ★★★  100% match")
+  player.press("\r")
+  expect player.screen().contains("cup      ★★★") and player.screen().contains("▸ bowl")
+}
+
+test "a pot that dries is judged as it stands, and a worse try doesn't cost stars" {
+  var player = Player.new()
+  player.make_cup()
+  for headline in ["The cup is done.", "The clay has dried."] {
+    for _ in 0..80 * ticks_per_second { player.app.tick(0s) }
+    expect player.app.phase == :working
+    player.wait(1)
+    expect player.screen().contains(headline) and player.app.best_stars(:cup) == 3
+    player.press("r")
+    expect player.app.work == studio.Studio.new()
+  }
+}
+
+test "nothing moves during a pause" {
+  var player = Player.new()
+  player.press("p{up}k")
+  player.wait(30)
+  expect player.screen().contains("Paused")
+  player.press("p")
+  expect player.app.phase == :working and player.app.work == studio.Studio.new()
+}
+
+test "a pause lets her start again, or pick another order" {
+  var player = Player.new()
+  player.press("{up}{up}pr")
+  expect player.app.phase == :working and player.app.work == studio.Studio.new()
+  player.press("po")
+  expect player.screen().contains("▸ cup")
+}
+
+test "whatever she does, the arc and the limit stay on the screen" (choices: List<u8>) {
+  var player = Player.new()
+  player.press(up.repeat(6))
+  for choice in choices.first_items(30) {
+    (key, _) = action_keys[choice % action_keys.size]
+    player.session.send_event(:key(key, :plain))
+    for _ in 0..choice / 8 { player.app.tick(1h) }
+
+    screen = player.screen()
+    marks = if player.app.work.next_arc() is some(arc) { 2 * arc.length - 1 } else { 0 }
+    expect screen.count(surface.arc_mark) == marks
+    expect screen.contains("Next step") and screen.contains("slumps if strain > 50")
+  }
 }

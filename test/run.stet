@@ -1,11 +1,12 @@
-// Types into the built program, PROGRAM, on a terminal of its own, and checks what it draws.
-//
-// Keep this to starting, a key or two and quitting. Test whole screens with a ui.Session.
+// Makes a cup in the built program, PROGRAM, on a terminal of its own, and checks what it draws.
 import exec
 import net
 import settings
 import tasks
 import extra/tui
+
+const up = "\x1b[A"
+const left = "\x1b[D"
 
 // Plays the program's output on `screen`, which is a terminal emulator, until that shows `text`.
 fn wait_for(terminal: net.Conn, edit screen: tui.Pane, text: Str) {
@@ -28,9 +29,16 @@ fn main() {
   :started(child) = exec.start(program, options) else panic("it didn't start")
   terminal = Exec.stream(child, :input) else panic("it has no terminal")
   var screen = tui.Pane.new(80, 24, 0)
-  wait_for(terminal, edit screen, "on the floor")
-  terminal.add("\x1b[A".bytes)
+  wait_for(terminal, edit screen, "Footsteps on the Clay")
+  terminal.add("\r".bytes)
+  wait_for(terminal, edit screen, "79%")
+  terminal.add("kk{up}".bytes)
   wait_for(terminal, edit screen, "presses the whole ring")
+  terminal.add("{left}{left}{left}{left}{up}{left}{left}{left}{up}".bytes)
+  terminal.add("{left}{left}{up}".repeat(4).bytes)
+  wait_for(terminal, edit screen, "match 100%")
+  terminal.add("\r".bytes)
+  wait_for(terminal, edit screen, "In the morning")
   terminal.add("q".bytes)
 
   // Read to the end, since it can't end while the terminal's buffer is full.

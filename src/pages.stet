@@ -1,0 +1,90 @@
+// Draws the screens on which no time passes.
+import extra/tui { Frame, Style }
+import ./app { App }
+import ./grid { rings }
+import ./orders { Order, Stars, star_marks }
+import ./palette { faint, ink, plain, strong }
+import ./pot { Pot, strain_limit }
+import ./profile
+import ./workshop { star_row }
+
+const title = Style { color: palette.gold, bold: true }
+
+fn put_lines(edit frame: Frame, top: Int, text: Str) {
+  for row, line in text.lines() { frame.put(2, top + row, line, plain) }
+}
+
+fn put_on_shelf(edit frame: Frame, left: Size, picture: Frame, caption: Str) {
+  top = 5
+  frame.put_frame(left, top, picture)
+  frame.put(left, top + rings, "▀".repeat(profile.width), ink(palette.wood))
+  frame.put(left + (profile.width - caption.size) / 2, top + rings + 1, caption, faint)
+}
+
+const story = """
+  The potter has gone home, and left his pot turning on the wheel. A studio
+  sprite means to finish it, with no tool but her own weight.
+  """
+
+const first_advice = """
+  Every step presses the clay: in from the outside, and out from the inside.
+  A fast wheel shapes a ring, and a slow one dents it. In play, p shows more.
+  """
+
+pub fn draw_orders(edit frame: Frame, state: App) {
+  frame.put(2, 0, "Footsteps on the Clay", title)
+  put_lines(edit frame, 2, story)
+  for place, order in Order.all {
+    (pointer, style) = if order == state.order { ("▸", strong) } else { (" ", plain) }
+    frame.put(8, 6 + 2 * place, "{pointer} {order.name.pad_end(9)}", style)
+    frame.append(star_row(state.best_stars(order)), ink(palette.gold))
+  }
+
+  put_on_shelf(edit frame, 38, profile.sketch(state.order), state.order.request)
+  put_lines(edit frame, 20, first_advice)
+  frame.put(2, 23, "↑↓ choose an order   Enter begin   q quit", faint)
+}
+
+const help = """
+  arrows  Walk. Each step presses the gold arc that she's standing on, and
+          squeezes clay the way that she goes. At the rim, ↑ crosses over.
+          Steps on the outside narrow the pot, and on the inside widen it.
+  space   Step on the spot, and squeeze clay up. At the rim, that adds a ring.
+  x       Step on the spot, and squeeze clay down. That can wear a rim away.
+  k       Kick the wheel, from the floor beside it.
+  w       Pour her thimble over the arc and all that's below it. She fills it
+          by walking left along the floor to the bowl.
+  Enter   Finish, once the match is {star_marks[0]}%. There are more stars at {star_marks[1]}% and {star_marks[2]}%.
+
+  The profile's pale outline is the order. It turns green where it's met.
+
+  Beside each ring are what it needs, and the overhang, wetness and thickness
+  of its weakest cell. If their strain is over {strain_limit}, it slumps within a second.
+  So move neighboring rings a little at a time, bring clay up to a thin wall,
+  and leave the boldest curves until the clay has stiffened.
+
+  To mend a dent () or a bump /\\, step on its ring while the wheel is fast.
+  """
+
+pub fn draw_help(edit frame: Frame) {
+  frame.put(2, 0, "Paused", title)
+  put_lines(edit frame, 2, help)
+  frame.put(2, 23, "p carry on   r start again   o orders   q quit", faint)
+}
+
+table verdict(stars: Stars) -> Str {
+  0 => "sighs, and puts it in the scrap bucket to soak."
+  1 => "turns it over twice, shrugs, and fires it."
+  2 => "smiles. He must have got further than he thought."
+  3 => "gazes at it, and leaves out a saucer of cream."
+}
+
+pub fn draw_verdict(edit frame: Frame, clay: Pot, order: Order) {
+  stars = order.stars(clay)
+  headline: Text = if stars == 0 { "The clay has dried." } else { "The {order.name} is done." }
+  frame.put(2, 0, "{headline}  {star_row(stars)}  {order.percent_match(clay)}% match", title)
+  frame.put(2, 2, "In the morning the potter {verdict(stars)}", plain)
+  put_on_shelf(edit frame, 12, profile.portrait(clay, is_glazed: stars > 0), "her pot")
+  put_on_shelf(edit frame, 44, profile.sketch(order), "the order")
+  frame.put(2, 23, "Enter orders   r try again   q quit", faint)
+}
