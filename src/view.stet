@@ -22,11 +22,16 @@ const action_keys: List<(Key, Action)> = [
 
 // This runs again after every key or timer, so it changes the state only inside a handler.
 pub fn show(edit app: App) {
-  if ui.is_pressed(:char('q')) { ui.quit() }
-
   ui.with_size((columns, rows) => {
+    fits = columns >= width and rows >= height
+
+    // q is next to w, so one slip mustn't cost a pot.
+    if ui.is_pressed(:char('q')) {
+      if fits and app.phase is :working { app.pause() } else { ui.quit() }
+    }
+
     // The game waits, since the arc or the limit might be out of sight.
-    if columns < width or rows < height {
+    if not fits {
       return ui.text("Paused. The studio needs a terminal of {width} by {height}. Press q to quit.")
     }
 

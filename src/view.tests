@@ -172,3 +172,24 @@ test "whatever she does, the arc and the limit stay on the screen" (choices: Lis
     expect screen.contains("Next step") and screen.contains("slumps if strain > 50")
   }
 }
+
+test "q pauses a pot that's under way, and quits from anywhere else" {
+  var player = Player.new(), cramped = Player.new()
+  player.press("q")
+  expect player.app.phase == :paused and not player.session.has_quit()
+  player.press("q")
+  expect player.session.has_quit()
+
+  cramped.session.resize(each((40, 10), (1, 1)))
+  cramped.press("q")
+  expect cramped.session.has_quit()
+}
+
+test "she's still warned of a slow wheel once the pot is good enough" {
+  var player = Player.new()
+  player.make_cup()
+  player.press(left.repeat(2))
+  expect player.screen().contains("go on for more stars")
+  for _ in 0..10 * ticks_per_second { player.app.tick(0s) }
+  expect player.screen().contains("The wheel is slow")
+}

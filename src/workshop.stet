@@ -119,7 +119,10 @@ fn next_step(work: Studio) -> Text {
 }
 
 fn hint(work: Studio, order: Order) -> Str {
-  if order.stars(work.pot) > 0 { return "That would fill the order. Press Enter to finish." }
+  stars = order.stars(work.pot)
+  if stars == 3 {
+    return "That's worth all three stars. Press Enter to finish."
+  }
 
   is_slow = work.wheel.arc_length() < columns
   needs_water = work.pot.wetness() < 30
@@ -129,11 +132,12 @@ fn hint(work: Studio, order: Order) -> Str {
     _ if needs_water and not work.has_water and work.thimbles_in_bowl > 0 =>
       "The clay is drying. Fetch water from the bowl, left along the floor."
     :floor(_) if is_slow => "Stand by the wheel, and kick it a few times with k."
-    :floor(_) => "Press ↑ beside the wheel to climb on. Another kick or two buys more time."
     :wall(_, :inside) if is_slow =>
       "The wheel is slow. The way down to it is back up and over the rim."
     _ if is_slow => "The wheel is slow. Climb down and kick it."
     _ if needs_water and work.has_water => "Pour from the rim with w, to wet the whole pot."
+    _ if stars > 0 => "That would fill the order. Press Enter to finish, or go on for more stars."
+    :floor(_) => "Press ↑ beside the wheel to climb on. Another kick or two buys more time."
     :wall(feet, _) if work.pot.is_rim(feet) =>
       "At the rim, ↑ crosses to the other side, and space raises a new ring."
     else => "Walk ← or → to work this ring. The clay moves the way that she does."
