@@ -21,6 +21,12 @@ pub fn around(column: Int) -> Column { column.floor_mod(columns) }
 
 // There's no neighbor below the bottom ring or above the top one.
 pub fn Spot.neighbor(self, direction: Direction) -> Spot? {
+  claim if result is some(next) {
+    rings_apart = (next.ring - @ring).abs()
+    columns_apart = (next.column - @column).abs()
+    rings_apart + min(columns_apart, columns - columns_apart) == 1
+  }
+
   match direction {
     :up => Spot { ring: try Ring.of(@ring + 1), column: @column }
     :down => Spot { ring: try Ring.of(@ring - 1), column: @column }

@@ -24,6 +24,10 @@ pub type Pot { cells: List<Cell> }
   // No clay is ever made or lost.
   claim @cells.sum(cell => cell.clay) == total_clay
 
+  // The wall has no holes, and all of its clay rests on the wheel or on more clay.
+  claim every at in 0..columns { @cells[at].clay > 0 }
+  claim every at in columns..@cells.size { @cells[at].clay == 0 or @cells[at - columns].clay > 0 }
+
 pub fn Pot.new() -> Pot {
   wall = List.filled(starting_rings * columns, starting_cell)
   air = List.filled((rings - starting_rings) * columns, Cell { ..starting_cell, clay: 0 })
@@ -102,6 +106,11 @@ fn Pot.outflow(self, press: Press, spot: Spot) -> Size {
   claim result <= @at(spot).clay
   claim if not press.arc.covers(spot) { result == 0 }
 
+  // Soft clay always gives, if it has a unit to spare and a wall to push it into.
+  claim if press.arc.covers(spot) and @at(spot).wetness > 0 and @at(spot).clay > 1 {
+    if spot.neighbor(press.flow) is some(next) and @has_clay(next) { result >= 1 }
+  }
+
   cell = @at(spot)
   if not press.arc.covers(spot) or not cell.is_soft() { return 0 }
   to = spot.neighbor(press.flow) else return 0
@@ -115,7 +124,9 @@ fn Pot.outflow(self, press: Press, spot: Spot) -> Size {
 
 // Clay that starts a new cell brings its radius and its wetness along.
 fn Pot.move_clay(edit self, from: Spot, to: Spot, units: Size) {
-  require from != to and units <= @at(from).clay
+  proved require from != to and units <= @at(from).clay
+  proved require units == 0 or to.ring == 0 or @cells[index(to) - columns].clay > 0
+  proved require units == 0 or units < @at(from).clay or (to.ring < from.ring and @is_rim(from))
 
   source = @at(from)
   target = if @has_clay(to) { @at(to) } else { Cell { ..source, clay: 0 } }
