@@ -1,6 +1,5 @@
 // The game's colors. Whatever a color says, a character says too, for terminals that have none.
 import extra/tui { Color, Style }
-import ./grid { Ring }
 import ./pot { Wetness }
 
 pub const gold: Color = :rgb(255, 205, 80)
@@ -23,20 +22,20 @@ pub fn ink(color: Color) -> Style { Style { color } }
 
 // Clay is dark red when it's wet, and pales as it dries. `light` is a percentage.
 pub fn clay(wetness: Wetness, light: Int = 100) -> Color {
-  lit(222 - wetness * 6 / 10, 196 - wetness * 12 / 10, 168 - wetness * 12 / 10, light)
-}
-
-// A sea green that thins toward the rim, and leaves the foot bare.
-pub fn glaze(ring: Ring, light: Int) -> Color {
-  if ring == 0 {
-    clay(70, light)
-  } else {
-    lit(50 + 8 * ring, 135 + 6 * ring, 145 + 3 * ring, light)
-  }
-}
-
-fn lit(r: Int, g: Int, b: Int, light: Int) -> Color {
-  :rgb(channel(r, light), channel(g, light), channel(b, light))
+  :rgb(
+    channel(222 - wetness * 6 / 10, light),
+    channel(196 - wetness * 12 / 10, light),
+    channel(168 - wetness * 12 / 10, light),
+  )
 }
 
 fn channel(level: Int, light: Int) -> u8 { u8((level * light / 100).clamp(0, 255)) }
+
+// These are numbered colors, since a blended sea green turns blotchy on a 256-color terminal.
+pub table glaze(light: Int) -> Color {
+  0..=66    => :numbered(23)
+  67..=84   => :numbered(30)
+  85..=100  => :numbered(37)
+  101..=110 => :numbered(73)
+  else      => :numbered(116)
+}

@@ -89,11 +89,12 @@ pub fn portrait(clay: Pot, is_glazed: Bool) -> Frame {
   })
 }
 
-// An uncut pot, lit from the left.
+// An uncut pot, lit from the left. A glaze leaves the foot bare.
 fn whole_pixel(ring_radius: Radius?, ring: Ring, offset: Int, is_glazed: Bool) -> Pixel {
   radius = ring_radius else return :backdrop(:usual)
   if offset.abs() > radius { return :backdrop(:usual) }
 
   light = 115 - (offset * 45 / radius + 18).abs()
-  :solid(if is_glazed { palette.glaze(ring, light) } else { palette.clay(0, light) })
+  if not is_glazed { return :solid(palette.clay(0, light)) }
+  :solid(if ring == 0 { palette.clay(70, light) } else { palette.glaze(light) })
 }
