@@ -13,3 +13,18 @@
 5. A fast wheel shapes a whole ring, and a slow one leaves a dent.
 6. She can only kick the wheel or fetch water once she has climbed down.
 7. Every order can be made before the clay dries.
+
+## Other rules
+- The game runs in real time, and waits while it's paused or the terminal is too small.
+- The wall has 16 columns and up to 12 rings, and its radius stays between 4 and 22.
+- The wheel loses speed with time and with each step on the clay. Four kicks take it from still to its fastest.
+- A step sinks one unit of radius, or two if its arc is three cells or fewer. It's measured from the arc's most prominent clay, so deeper dents are left alone.
+- A pressed cell passes on one unit of clay, and about a third of any more that it has than its neighbor does. It keeps its last unit, unless it's the rim and is pressed downward.
+- No clay moves if it would go into the wheel, above the top ring or over a gap, though the wall still gives.
+- Crossing the rim is a step, which smears clay along the rim. Climbing on from the floor presses nothing.
+- Clay starts 80% wet and loses 1% a second. A dry cell doesn't give until it's watered. The bowl holds four thimbles, and each adds 40%, up to 100%.
+- Once every cell is dry, the pot is judged as it stands.
+- Overhang is the difference in radius from the cell below, outward or inward.
+- Once a second, each cell that's over the limit loses half of its overhang and drops a third of its clay on the cell below.
+- Only the outer radius and the height are judged, and not the thickness.
+- Stars last until the program ends. Nothing is saved.
