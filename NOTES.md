@@ -16,6 +16,7 @@
 
 ## Other rules
 - The game runs in real time, and waits while it's paused or the terminal is too small.
+- A key that arrives together with a tick of the clock acts after that tick's slump, and before the wheel slows or the clay dries. So the slump and the arc are both the ones that the screen gave.
 - The wall has 16 columns and up to 12 rings, and its radius stays between 4 and 22.
 - The wheel loses speed with time and with each step on the clay. Four kicks take it from still to its fastest.
 - A step sinks one unit of radius, or two if its arc is three cells or fewer. It's measured from the arc's most prominent clay, so deeper dents are left alone.

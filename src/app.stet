@@ -2,7 +2,8 @@
 import ./orders { Order, Stars }
 import ./studio { Action, Studio }
 
-type Tick { time: Duration, work_before: Studio }
+// `midway` is the work as it was between the tick's two halves.
+type Tick { time: Duration, midway: Studio }
 
 pub type Phase = choosing | working | paused | judged
 
@@ -49,17 +50,19 @@ pub fn App.show_orders(edit self) {
 
 pub fn App.tick(edit self, now: Duration) {
   if @work.pot.wetness() == 0 { return @judge() }
-  @last_tick = Tick { time: now, work_before: @work }
-  @work.tick()
+  @work.begin_tick()
+  @last_tick = Tick { time: now, midway: @work }
+  @work.end_tick()
 }
 
 pub fn App.act(edit self, action: Action, now: Duration) {
   // A tick that arrives together with a key is handled first, but hasn't been shown. The action
-  // goes in ahead of it, or a step could press a shorter arc than the one on the screen.
+  // goes in before the wheel slows, or a step could press a shorter arc than the one on the screen.
+  // It goes in after the slump, or a wall could fall from a strain that was never on the screen.
   if edit @last_tick is some(tick) and tick.time == now {
-    tick.work_before.act(action)
-    @work = tick.work_before
-    @work.tick()
+    tick.midway.act(action)
+    @work = tick.midway
+    @work.end_tick()
   } else {
     @work.act(action)
   }

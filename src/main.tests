@@ -19,6 +19,17 @@ test "q quits, and the terminal is put back" {
   expect Stdout.out.contains("Next step")
 }
 
+test "a strain is drawn before it slumps the wall, however near to the tick her step comes" {
+  run_as_written()
+  Stdin.after(1s, "\r" + "\x1b[A".repeat(7) + "\x1b[D".repeat(8))
+  Stdin.after(each(1999ms, 2s, 2001ms), "\x1b[D")
+  Stdin.after(3200ms, "qq")
+  expect main() == 0
+
+  (before_slump, rest) = Stdout.out.cut_bytes("The wall slumped!")
+  expect rest is not none and (before_slump.contains("56!") or before_slump.contains("55!"))
+}
+
 test "Ctrl-C isn't a success" {
   run_as_written()
   Stdin.after(1s, "\x03")

@@ -159,11 +159,20 @@ pub fn Studio.tick(edit self) {
     (old @pot).is_overloaded(spot) or stands((old @pot).at(spot), @pot.at(spot))
   }
 
-  @wheel.coast()
+  @begin_tick()
+  @end_tick()
+}
+
+// A tick has two halves, so that an action can go between them. This one has the slump, and leaves
+// her next arc as it is.
+pub fn Studio.begin_tick(edit self) {
   if @notice_ticks_left == 0 { @notice = none } else { @notice_ticks_left -= 1 }
   @tick_in_second = (@tick_in_second + 1) % ticks_per_second
-  if @tick_in_second == 0 {
-    if @pot.slump() { @announce(:slumped) }
-    @pot.dry()
-  }
+  if @tick_in_second == 0 and @pot.slump() { @announce(:slumped) }
+}
+
+// This half may shorten her next arc, and moves no clay.
+pub fn Studio.end_tick(edit self) {
+  @wheel.coast()
+  if @tick_in_second == 0 { @pot.dry() }
 }

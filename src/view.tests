@@ -24,9 +24,17 @@ fn Player.screen(edit self) -> Text {
   @session.render((edit provider) => with ui.View = edit provider { show(edit @app) }).text()
 }
 
+// The clock moves a little first, or the keys would count as arriving with the last tick.
 fn Player.press(edit self, keys: Str) {
+  @session.advance(1us)
   @session.send_keys(keys)
   _ = @screen()
+}
+
+// Nothing is drawn between the tick and the keys.
+fn Player.press_with_tick(edit self, keys: Str) {
+  @session.advance(50ms)
+  @press(keys)
 }
 
 fn Player.wait(edit self, ticks: Int) {
@@ -61,10 +69,46 @@ test "a key that arrives together with a tick presses the arc that was on the sc
   player.press(up)
   player.wait(200)
   expect player.screen().count(surface.arc_mark) == 31
-  player.session.advance(50ms)
-  player.press(up)
+  player.press_with_tick(up)
   expect player.app.work.pot.ring(0).all(cell => cell.radius == 11)
   expect player.app.work.wheel.speed == 395
+}
+
+test "a key that arrives just after a tick presses the shorter arc that the tick drew" {
+  var player = Player.new()
+  player.press(up)
+  player.wait(201)
+  expect player.screen().count(surface.arc_mark) == 29
+  player.press(up)
+  expect player.app.work.pot.ring(0).count(cell => cell.radius == 11) == 15
+}
+
+// She's inside the rim, which stands out by `overhang`. The next tick slumps whatever is
+// overloaded.
+fn Player.on_flared_rim(overhang: Int) -> Player {
+  var player = Player.new()
+  player.press(up.repeat(7) + left.repeat(overhang))
+  player.wait(ticks_per_second - 1)
+  player
+}
+
+test "a step that arrives with a tick can't slump a wall that the screen gave as safe" {
+  var player = Player.on_flared_rim(8)
+  expect player.screen().contains("8  80  13    50")
+  player.press_with_tick(left)
+  expect player.screen().contains("9  79  13    55!") and not player.screen().contains("slumped")
+  player.wait(ticks_per_second)
+  expect player.screen().contains("The wall slumped!")
+}
+
+test "a wall that the screen gave as overloaded slumps once, whatever keys arrive with the tick" {
+  steps = each(0..3)
+  var player = Player.on_flared_rim(9)
+  expect player.screen().contains("9  80  13    56!")
+  player.press_with_tick(left.repeat(steps))
+  expect player.screen().contains("The wall slumped!")
+  expect player.app.work.pot.ring(5).all(cell => cell.clay == 9 and cell.radius == 15 + steps)
+  expect player.app.work.pot.ring(4).all(cell => cell.clay == 16 and cell.wetness == 79)
 }
 
 test "the screen gives the limit, and says what the next step will press" {
