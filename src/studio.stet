@@ -166,7 +166,6 @@ pub fn Studio.tick(edit self) {
 // A tick has two halves, so that an action can go between them. This one has the slump, and leaves
 // her next arc as it is.
 pub fn Studio.begin_tick(edit self) {
-  if @notice_ticks_left == 0 { @notice = none } else { @notice_ticks_left -= 1 }
   @tick_in_second = (@tick_in_second + 1) % ticks_per_second
   if @tick_in_second == 0 and @pot.slump() { @announce(:slumped) }
 }
@@ -174,5 +173,6 @@ pub fn Studio.begin_tick(edit self) {
 // This half may shorten her next arc, and moves no clay.
 pub fn Studio.end_tick(edit self) {
   @wheel.coast()
+  if @notice_ticks_left == 0 { @notice = none } else { @notice_ticks_left -= 1 }
   if @tick_in_second == 0 { @pot.dry() }
 }

@@ -1,3 +1,4 @@
+import ./app { Phase }
 import ./surface
 
 // A Session runs the view with no terminal.
@@ -64,10 +65,16 @@ test "the wheel coasts and the clay dries while no key is pressed" {
   expect player.app.work.wheel.speed == 580 and player.app.work.pot.wetness() == 79
 }
 
-test "a key that arrives together with a tick presses the arc that was on the screen" {
+// She's on the bottom ring, and the next tick takes the wheel below the speed for a whole ring.
+fn Player.at_last_whole_ring() -> Player {
   var player = Player.new()
   player.press(up)
   player.wait(200)
+  player
+}
+
+test "a key that arrives together with a tick presses the arc that was on the screen" {
+  var player = Player.at_last_whole_ring()
   expect player.screen().count(surface.arc_mark) == 31
   player.press_with_tick(up)
   expect player.app.work.pot.ring(0).all(cell => cell.radius == 11)
@@ -75,12 +82,48 @@ test "a key that arrives together with a tick presses the arc that was on the sc
 }
 
 test "a key that arrives just after a tick presses the shorter arc that the tick drew" {
-  var player = Player.new()
-  player.press(up)
-  player.wait(201)
+  var player = Player.at_last_whole_ring()
+  player.wait(1)
   expect player.screen().count(surface.arc_mark) == 29
   player.press(up)
   expect player.app.work.pot.ring(0).count(cell => cell.radius == 11) == 15
+}
+
+test "several keys that arrive with one tick each act once, in order, and the tick counts once" {
+  keys = each("{up}{left} x", "{down}kk{up}{up}", "{down}{left.repeat(4)}{right.repeat(4)}{up}w")
+  var together = Player.at_last_whole_ring(), apart = Player.at_last_whole_ring()
+  together.press_with_tick(keys)
+  apart.press(keys)
+  apart.wait(1)
+  expect together.app.work == apart.app.work
+}
+
+test "a pause that arrives with a tick keeps that tick, and the keys before it" {
+  var player = Player.at_last_whole_ring()
+  player.press_with_tick("{up}p{up}")
+  player.wait(5)
+  expect player.app.phase == :paused and player.app.work.wheel.speed == 395
+  expect player.app.work.pot.ring(0).all(cell => cell.radius == 11)
+
+  // The tick has been drawn by now, so her next step mustn't go back before it.
+  player.press("p")
+  expect player.screen().contains("presses 15 of the ring's 16 cells")
+  player.press(left)
+  expect player.app.work.pot.ring(1).count(cell => cell.radius == 11) == 15
+}
+
+test "a step after a pause that was never drawn presses the arc that's still on the screen" {
+  var player = Player.at_last_whole_ring()
+  player.press_with_tick("pp{up}")
+  expect player.app.work.pot.ring(0).all(cell => cell.radius == 11)
+  expect player.app.work.wheel.speed == 395
+}
+
+test "a fresh start that arrives with a tick doesn't bring the old pot back" {
+  var player = Player.on_flared_rim(9), fresh = Player.new()
+  player.press_with_tick(each("pr", "po\r") + "k{up}{up}")
+  fresh.press("k{up}{up}")
+  expect player.app.phase == :working and player.app.work == fresh.app.work
 }
 
 // She's inside the rim, which stands out by `overhang`. The next tick slumps whatever is
@@ -183,6 +226,17 @@ test "a pot that dries is judged as it stands, and a worse try doesn't cost star
     player.press("r")
     expect player.app.work == studio.Studio.new()
   }
+}
+
+test "water that arrives with the last tick of drying saves the pot, and a tick later it's too late" {
+  (ticks, phase, wetness) = each((1599, Phase.working, 1 + 40 - 1), (1600, Phase.judged, 0))
+  var player = Player.new()
+  player.press("{left.repeat(4)}{right.repeat(4)}{up}")
+  for _ in 0..ticks { player.app.tick(0s) }
+  player.press_with_tick("w")
+  player.wait(1)
+  expect player.app.phase == phase
+  expect player.app.work.pot.ring(0).map(cell => cell.wetness).max() == wetness
 }
 
 test "nothing moves during a pause" {
