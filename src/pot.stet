@@ -61,12 +61,14 @@ pub fn Pot.press(edit self, press: Press) {
     if not press.arc.covers(spot) { stands(old @at(spot), @at(spot)) }
   }
 
-  // Each cell loses what's squeezed out of it, and gains only what its neighbor loses.
+  claim is_pressed_once(old self, self, press)
+
+  // The wall never moves toward her foot, or more than two units away from it.
   claim every spot: Spot {
-    @at(spot).clay
-      == (old self).at(spot).clay
-        - (old self).outflow(press, spot)
-        + (old self).inflow(press, spot, columns)
+    narrowed_by = (old self).at(spot).radius - @at(spot).radius
+    if (old self).has_clay(spot) {
+      if press.side is :outside { 0 <= narrowed_by <= 2 } else { -2 <= narrowed_by <= 0 }
+    }
   }
 
   // The whole arc is pressed at once, so each amount comes from the pot as it was.
@@ -84,9 +86,35 @@ pub fn Pot.press(edit self, press: Press) {
           + before.inflow(press, spot, column)
     }
 
+    invariant every spot: Spot { has_pressed_shape(before, @at(spot), press, spot) }
+
     from = Spot { ring: press.arc.center.ring, column }
     if from.neighbor(press.flow) is some(to) { @move_clay(from, to, before.outflow(press, from)) }
   }
+}
+
+// All that one press does. Each cell loses what's squeezed out of it, and gains only what its
+// neighbor loses.
+pub spec fn is_pressed_once(before: Pot, after: Pot, press: Press) -> Bool {
+  every spot: Spot {
+    after.at(spot).clay
+        == before.at(spot).clay - before.outflow(press, spot) + before.inflow(press, spot, columns)
+      and has_pressed_shape(before, after.at(spot), press, spot)
+  }
+}
+
+// A new cell has the radius and the wetness of the one that its clay came from.
+spec fn has_pressed_shape(before: Pot, after: Cell, press: Press, spot: Spot) -> Bool {
+  if before.at(spot).clay == 0 and after.clay == 0 { return true }
+  origin = if before.has_clay(spot) {
+    spot
+  } else {
+    spot.neighbor(grid.opposite(press.flow)) else spot
+  }
+
+  after.wetness == before.at(origin).wetness
+    and prominence(after.radius, press.side)
+      == before.prominence_after(press.arc, press.side, origin)
 }
 
 // The cell may have gained clay, but the clay that it had is where it was.
@@ -104,7 +132,7 @@ spec fn Pot.inflow(self, press: Press, spot: Spot, done: Int) -> Int {
 // neighbor does, so walking evens a wall out.
 fn Pot.outflow(self, press: Press, spot: Spot) -> Size {
   claim result <= @at(spot).clay
-  claim if not press.arc.covers(spot) { result == 0 }
+  claim if not @is_soft_under(press.arc, spot) { result == 0 }
 
   // Soft clay always gives, if it has a unit to spare and a wall to push it into.
   claim if press.arc.covers(spot) and @at(spot).wetness > 0 and @at(spot).clay > 1 {
@@ -142,9 +170,16 @@ pub const max_dent_length = 3
 fn Pot.bend(edit self, arc: Arc, side: Side) {
   claim every spot: Spot { @at(spot).clay == (old self).at(spot).clay }
   claim every spot: Spot { arc.covers(spot) or @at(spot) == (old self).at(spot) }
+  claim every spot: Spot { @at(spot).wetness == (old self).at(spot).wetness }
+  claim every spot: Spot {
+    prominence(@at(spot).radius, side) == (old self).prominence_after(arc, side, spot)
+  }
 
   var narrowest: Radius = max_radius, widest: Radius = min_radius
   for column in 0..columns {
+    invariant prominence(if side is :outside { widest } else { narrowest }, side)
+      == @peak(arc, side, column)
+
     cell = @at(Spot { ring: arc.center.ring, column })
     if arc.spans(column) and cell.is_soft() {
       narrowest = min(narrowest, cell.radius)
@@ -154,6 +189,17 @@ fn Pot.bend(edit self, arc: Arc, side: Side) {
 
   depth = if arc.length <= max_dent_length { 2 } else { 1 }
   for column in 0..columns {
+    invariant every spot: Spot {
+      was = (old self).at(spot)
+      if spot.column < column and arc.covers(spot) {
+        @at(spot).clay == was.clay
+          and @at(spot).wetness == was.wetness
+          and prominence(@at(spot).radius, side) == (old self).prominence_after(arc, side, spot)
+      } else {
+        @at(spot) == was
+      }
+    }
+
     spot = Spot { ring: arc.center.ring, column }
     cell = @at(spot)
     if arc.spans(column) and cell.is_soft() {
@@ -163,6 +209,42 @@ fn Pot.bend(edit self, arc: Arc, side: Side) {
       }
     }
   }
+}
+
+// How far a wall stands out toward her foot, counted from the furthest that she could push it.
+pub spec fn prominence(radius: Int, side: Side) -> Int {
+  if side is :outside { radius - min_radius } else { max_radius - radius }
+}
+
+pub spec fn Pot.is_soft_under(self, arc: Arc, spot: Spot) -> Bool {
+  arc.covers(spot) and @at(spot).clay > 0 and @at(spot).wetness > 0
+}
+
+// The greatest prominence of the arc's soft clay, in the first `done` columns.
+spec fn Pot.peak(self, arc: Arc, side: Side, done: Int) -> Int {
+  claim result >= 0
+  claim every spot: Spot {
+    if spot.column < done <= columns and @is_soft_under(arc, spot) {
+      prominence(@at(spot).radius, side) <= result
+    }
+  }
+
+  claim result == 0 or any spot: Spot {
+    @is_soft_under(arc, spot) and prominence(@at(spot).radius, side) == result
+  }
+
+  if done <= 0 or done > columns { return 0 }
+  spot = Spot { ring: arc.center.ring, column: done - 1 }
+  here = if @is_soft_under(arc, spot) { prominence(@at(spot).radius, side) } else { 0 }
+  max(here, @peak(arc, side, done - 1))
+}
+
+// Where one step on this arc leaves a cell.
+spec fn Pot.prominence_after(self, arc: Arc, side: Side, spot: Spot) -> Int {
+  was = prominence(@at(spot).radius, side)
+  if not @is_soft_under(arc, spot) { return was }
+  depth = if arc.length <= 3 { 2 } else { 1 }
+  min(was, max(@peak(arc, side, columns) - depth, 0))
 }
 
 pub const strain_limit = 50
