@@ -251,14 +251,27 @@ pub const strain_limit = 50
 
 // How far the cell stands out from the one below it, or in from it.
 pub fn Pot.overhang(self, spot: Spot) -> Int {
+  claim result == (@at(spot).radius - @support_radius(spot)).abs()
+
   below = spot.neighbor(:down) else return 0
   (@at(spot).radius - @at(below).radius).abs()
+}
+
+// The bottom ring sits on the wheel, and so overhangs nothing.
+pub spec fn Pot.support_radius(self, spot: Spot) -> Int {
+  @at(Spot { ring: max(spot.ring - 1, 0), column: spot.column }).radius
 }
 
 // This is the number on the screen. It's rounded up, so that it's over the limit exactly when the
 // unrounded one is.
 pub fn Pot.strain(self, spot: Spot) -> Int {
   claim (result > strain_limit) == @is_overloaded(spot)
+  claim if @has_clay(spot) {
+    load = @overhang(spot) * @at(spot).wetness
+    (result - 1) * @at(spot).clay < load <= result * @at(spot).clay
+  } else {
+    result == 0
+  }
 
   cell = @at(spot)
   if cell.clay == 0 { 0 } else { (@overhang(spot) * cell.wetness).ceil_div(cell.clay) }
@@ -284,8 +297,19 @@ pub fn Pot.slump(edit self) -> Bool {
     if (old self).at(spot).wetness == 0 { stands((old self).at(spot), @at(spot)) }
   }
 
+  claim is_slumped_once(old self, self)
+  claim result == any spot: Spot { (old self).is_overloaded(spot) }
+
+  // No cell vanishes or appears, and none sags away from where the one below it was, or past it.
+  claim every spot: Spot {
+    (was, support) = ((old self).at(spot).radius, (old self).support_radius(spot))
+    @has_clay(spot) == (old self).has_clay(spot)
+      and min(was, support) <= @at(spot).radius <= max(was, support)
+  }
+
   before = copy self
   for at in 0..rings * columns {
+    invariant every spot: Spot { has_slumped(before, @at(spot), spot, at) }
     invariant every spot: Spot {
       if index(spot) < at and before.is_overloaded(spot) {
         @has_clay(spot) and @at(spot).radius != before.at(spot).radius
@@ -306,8 +330,33 @@ pub fn Pot.slump(edit self) -> Bool {
   self != before
 }
 
+// All that one slump does.
+pub spec fn is_slumped_once(before: Pot, after: Pot) -> Bool {
+  every spot: Spot { has_slumped(before, after.at(spot), spot, rings * columns) }
+}
+
+// Whether this is the cell at `spot`, once the first `done` cells have had their turn to slump.
+spec fn has_slumped(before: Pot, after: Cell, spot: Spot, done: Int) -> Bool {
+  was = before.at(spot)
+  caught = if spot.neighbor(:up) is some(above) { before.dropped(above, done) } else { 0 }
+  overhang = was.radius - before.support_radius(spot)
+  sag = if before.falls(spot, done) { overhang - overhang / 2 } else { 0 }
+  after.clay == was.clay - before.dropped(spot, done) + caught
+    and after.radius == was.radius - sag
+    and after.wetness == was.wetness
+}
+
+spec fn Pot.falls(self, spot: Spot, done: Int) -> Bool {
+  index(spot) < done and @is_overloaded(spot)
+}
+
+spec fn Pot.dropped(self, spot: Spot, done: Int) -> Int {
+  if @falls(spot, done) { @at(spot).clay / 3 } else { 0 }
+}
+
 pub fn Pot.dry(edit self) {
   claim every spot: Spot { has_same_shape((old self).at(spot), @at(spot)) }
+  claim every spot: Spot { @at(spot).wetness == max((old self).at(spot).wetness - 1, 0) }
 
   for edit cell in @cells { cell.wetness = max(cell.wetness - 1, 0) }
 }
@@ -317,11 +366,19 @@ const wetness_per_thimble = 40
 // Water wets the arc, and runs down the wall below it.
 pub fn Pot.pour(edit self, arc: Arc) {
   claim every spot: Spot { has_same_shape((old self).at(spot), @at(spot)) }
+  claim is_watered_once(old self, self, arc)
 
   for at, edit cell in @cells {
     if at / columns <= arc.center.ring and arc.spans(at % columns) {
       cell.wetness = min(cell.wetness + wetness_per_thimble, 100)
     }
+  }
+}
+
+pub spec fn is_watered_once(before: Pot, after: Pot, arc: Arc) -> Bool {
+  every spot: Spot {
+    water = if spot.ring <= arc.center.ring and arc.spans(spot.column) { 40 } else { 0 }
+    after.at(spot).wetness == min(before.at(spot).wetness + water, 100)
   }
 }
 
@@ -331,5 +388,7 @@ pub spec fn has_same_shape(before: Cell, after: Cell) -> Bool {
 
 // The average over all of the clay. It's rounded up, so it's 0 only once every cell is dry.
 pub fn Pot.wetness(self) -> Int {
+  claim (result == 0) == every cell in @cells { cell.clay == 0 or cell.wetness == 0 }
+
   @cells.sum(cell => cell.clay * cell.wetness).ceil_div(total_clay)
 }
