@@ -1,7 +1,7 @@
 // One night's work: the sprite, the wheel and the pot on it.
 import ./grid { Arc, Direction, Spot }
-import ./pot { Pot, Press, Side, stands }
-import ./wheel { Wheel }
+import ./pot { Pot, Press, Side, has_same_shape, prominence, stands }
+import ./wheel { Wheel, dent_speed, max_speed, ring_speed }
 
 pub const ticks_per_second = 20
 pub const starting_thimbles = 4
@@ -46,6 +46,29 @@ pub type Studio {
     old @has_water or not @has_water or @place == :floor(bowl_tile)
   }
 
+  // The only way down is from the outside of the bottom ring.
+  claim every method {
+    if old @place is :wall(feet, side) and @place is :floor(tile) {
+      feet.ring == 0 and side is :outside and tile == wheel_tile
+    }
+  }
+
+  // Clay only gets wetter by emptying her thimble, and the bowl is never refilled.
+  claim every method {
+    every spot: Spot {
+      not (old @pot).has_clay(spot)
+        or @pot.at(spot).wetness <= (old @pot).at(spot).wetness
+        or (old @has_water and not @has_water)
+    }
+  }
+  claim every method {
+    @thimbles_in_bowl
+      == old @thimbles_in_bowl - (if @has_water and not old @has_water { 1 } else { 0 })
+  }
+
+  // She never stands on air.
+  claim if @place is :wall(feet, _) { @pot.has_clay(feet) }
+
 pub fn Studio.new() -> Studio { Studio { pot: Pot.new() } }
 
 fn Studio.announce(edit self, notice: Notice) {
@@ -64,7 +87,44 @@ pub fn Studio.next_arc(self) -> Arc? {
   Arc { center, length: @wheel.arc_length() }
 }
 
+// All that an action does to the pot. `:kick` does nothing to it, and nor does a step on the floor.
+pub spec fn has_acted_once(before: Studio, after: Pot, action: Action) -> Bool {
+  :wall(feet, side) = before.place else return after == before.pot
+  arc = Arc { center: feet, length: before.wheel.arc_length() }
+  match action {
+    :step(step) => {
+      flow: Direction = match step {
+        :walk(:up) if before.pot.is_rim(feet) => :right
+        :walk(direction) => direction
+        :pull => :up
+        :tamp => :down
+      }
+
+      pot.is_pressed_once(before.pot, after, Press { arc, side, flow })
+    }
+    :pour if before.has_water =>
+      pot.is_watered_once(before.pot, after, arc) and has_same_wall(before.pot, after)
+    :pour | :kick => after == before.pot
+  }
+}
+
+pub spec fn has_same_wall(before: Pot, after: Pot) -> Bool {
+  every spot: Spot { has_same_shape(before.at(spot), after.at(spot)) }
+}
+
 pub fn Studio.act(edit self, action: Action) {
+  claim has_acted_once(old self, @pot, action)
+  claim action is :step(_) or has_same_wall(old @pot, @pot)
+
+  // From the floor, a kick and the bowl do work.
+  claim if action is :kick and old @place == :floor(wheel_tile) {
+    @wheel.speed == min(old @wheel.speed + 250, max_speed)
+  }
+
+  claim if action == :step(:walk(:left)) and @place == :floor(bowl_tile) {
+    @has_water or old @thimbles_in_bowl == 0
+  }
+
   match action {
     :step(step) => @step(step)
     :kick => @kick()
@@ -77,6 +137,29 @@ pub fn Studio.step(edit self, step: Step) {
   claim every spot: Spot {
     ((old self).next_arc() is some(shown) and shown.covers(spot))
       or stands((old @pot).at(spot), @pot.at(spot))
+  }
+
+  // All of that arc is pressed, once, and its clay goes only to neighbors.
+  claim has_acted_once(old self, @pot, :step(step))
+
+  // On a fast wheel, a soft round ring moves by one unit all the way around.
+  claim if old @place is :wall(feet, side) and old @wheel.speed >= ring_speed {
+    radius = (old @pot).at(feet).radius
+    if is_soft_and_round(old @pot, feet.ring, radius) {
+      every spot: Spot {
+        if spot.ring == feet.ring {
+          prominence(@pot.at(spot).radius, side) == max(prominence(radius, side) - 1, 0)
+        }
+      }
+    }
+  }
+
+  // On a slow one, the soft cell under her feet sinks by two, and no other cell moves.
+  claim if old @place is :wall(feet, side) and old @wheel.speed <= dent_speed {
+    was = (old @pot).at(feet)
+    depth = if was.wetness > 0 { 2 } else { 0 }
+    prominence(@pot.at(feet).radius, side) == max(prominence(was.radius, side) - depth, 0)
+      and every spot: Spot { spot == feet or stands((old @pot).at(spot), @pot.at(spot)) }
   }
 
   match @place {
@@ -94,6 +177,13 @@ pub fn Studio.step(edit self, step: Step) {
         landing(@pot, feet, side, step)
       }
     }
+  }
+}
+
+spec fn is_soft_and_round(clay: Pot, ring: Int, radius: Int) -> Bool {
+  every spot: Spot {
+    cell = clay.at(spot)
+    if spot.ring == ring { cell.clay > 0 and cell.wetness > 0 and cell.radius == radius }
   }
 }
 
@@ -119,6 +209,8 @@ fn landing(clay: Pot, feet: Spot, side: Side, step: Step) -> Place {
 }
 
 fn Studio.walk_floor(edit self, tile: Tile, direction: Direction) {
+  proved require @place == :floor(tile)
+
   match direction {
     :left => {
       @place = :floor(max(tile - 1, bowl_tile))
