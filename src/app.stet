@@ -1,6 +1,8 @@
 // The whole game's state. This module knows nothing about the screen.
+import ./grid { Spot }
 import ./orders { Order, Stars }
-import ./studio { Action, Studio }
+import ./pot { stands }
+import ./studio { Action, Studio, has_same_wall, wheel_tile }
 
 // `midway` is the work as it was between the tick's two halves.
 type Tick { time: Duration, midway: Studio }
@@ -14,6 +16,11 @@ pub type App {
   best: Map<Order, Stars> = Map(),
   last_tick: Tick? = none,
 }
+  // Going back to the middle of the last tick never loses an action, or brings back an old pot.
+  claim if @last_tick is some(tick) { studio.has_ended_tick(tick.midway, @work) }
+
+  // A pause, the menus and the verdict leave her work as it is.
+  claim every method except [start, tick, act] { @work == old @work }
 
 pub fn App.new() -> App { App { work: Studio.new() } }
 
@@ -24,6 +31,8 @@ pub fn App.move_choice(edit self, places: Int) {
 }
 
 pub fn App.start(edit self) {
+  claim every now: Duration { @work_for_key(now) == Studio.new() }
+
   @phase = :working
   @work = Studio.new()
   @last_tick = none
@@ -48,7 +57,28 @@ pub fn App.show_orders(edit self) {
   @phase = :choosing
 }
 
+// The work that a key acts on, if it arrives at this time.
+spec fn App.work_for_key(self, now: Duration) -> Studio {
+  if @last_tick is some(tick) and tick.time == now { tick.midway } else { @work }
+}
+
 pub fn App.tick(edit self, now: Duration) {
+  claim never panics
+
+  // A key that arrives with this tick finds the arc that she had before it.
+  claim if (old @work).pot.wetness() > 0 {
+    studio.has_begun_tick(old @work, @work_for_key(now))
+      and studio.has_ended_tick(@work_for_key(now), @work)
+      and @work_for_key(now).next_arc() == (old @work).next_arc()
+  } else {
+    @phase is :judged and @work == old @work
+  }
+
+  // Only a cell that was over the limit before this tick can move or lose clay.
+  claim every spot: Spot {
+    (old @work).pot.is_overloaded(spot) or stands((old @work).pot.at(spot), @work.pot.at(spot))
+  }
+
   if @work.pot.wetness() == 0 { return @judge() }
   @work.begin_tick()
   @last_tick = Tick { time: now, midway: @work }
@@ -56,6 +86,24 @@ pub fn App.tick(edit self, now: Duration) {
 }
 
 pub fn App.act(edit self, action: Action, now: Duration) {
+  claim never panics
+
+  // The action is taken once, and the wall ends up as that alone leaves it, even during a tick.
+  claim studio.has_acted_once((old self).work_for_key(now), @work_for_key(now).pot, action)
+  claim has_same_wall(@work_for_key(now).pot, @work.pot)
+
+  // So no key slumps a wall, or undoes a slump: just a step moves it, and only under the arc.
+  claim action is :step(_) or has_same_wall((old @work).pot, @work.pot)
+  claim every spot: Spot {
+    ((old self).work_for_key(now).next_arc() is some(shown) and shown.covers(spot))
+      or stands((old @work).pot.at(spot), @work.pot.at(spot))
+  }
+
+  // Going back into a tick gains her no speed or water that she couldn't have had anyway.
+  claim @work.wheel.speed <= (old @work).wheel.speed
+    or (action is :kick and (old @work).place == :floor(wheel_tile))
+  claim (old @work).has_water or not @work.has_water or @work.place == :floor(studio.bowl_tile)
+
   // A tick that arrives together with a key is handled first, but hasn't been shown. The action
   // goes in before the wheel slows, or a step could press a shorter arc than the one on the screen.
   // It goes in after the slump, or a wall could fall from a strain that was never on the screen.
@@ -64,6 +112,7 @@ pub fn App.act(edit self, action: Action, now: Duration) {
     @work = tick.midway
     @work.end_tick()
   } else {
+    @last_tick = none
     @work.act(action)
   }
 }

@@ -388,7 +388,13 @@ pub spec fn has_same_shape(before: Cell, after: Cell) -> Bool {
 
 // The average over all of the clay. It's rounded up, so it's 0 only once every cell is dry.
 pub fn Pot.wetness(self) -> Int {
+  claim never panics
   claim (result == 0) == every cell in @cells { cell.clay == 0 or cell.wetness == 0 }
+
+  prove every cell in @cells { 0 <= cell.clay * cell.wetness <= 100 * total_clay }
+  prove every n in 0..=@cells.size {
+    0 <= @cells[..n].sum(cell => cell.clay * cell.wetness) <= n * 100 * total_clay
+  }
 
   @cells.sum(cell => cell.clay * cell.wetness).ceil_div(total_clay)
 }

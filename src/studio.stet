@@ -11,6 +11,7 @@ pub const bowl_tile = 0
 pub const wheel_tile = 4
 
 type Tile = Int where bowl_tile <= it <= wheel_tile
+type TickInSecond = Int where 0 <= it < ticks_per_second
 pub type Place = floor(Tile) | wall(Spot, Side)
 
 // `pull` and `tamp` are steps on the spot, which squeeze the clay up and down.
@@ -36,7 +37,7 @@ pub type Studio {
   pub readonly thimbles_in_bowl: Size = starting_thimbles,
   pub readonly notice: Notice? = none,
   notice_ticks_left: Size = 0,
-  tick_in_second: Size = 0,
+  tick_in_second: TickInSecond = 0,
 }
   // She has to climb down to kick the wheel, and to fetch water.
   claim every method {
@@ -258,13 +259,40 @@ pub fn Studio.tick(edit self) {
 // A tick has two halves, so that an action can go between them. This one has the slump, and leaves
 // her next arc as it is.
 pub fn Studio.begin_tick(edit self) {
+  claim has_begun_tick(old self, self)
+  claim @next_arc() == (old self).next_arc()
+
   @tick_in_second = (@tick_in_second + 1) % ticks_per_second
   if @tick_in_second == 0 and @pot.slump() { @announce(:slumped) }
 }
 
+// Whatever is overloaded slumps on the last tick of each second, and nothing does on the others.
+pub spec fn has_begun_tick(before: Studio, after: Studio) -> Bool {
+  is_due = before.tick_in_second == ticks_per_second - 1
+  after.tick_in_second == (if is_due { 0 } else { before.tick_in_second + 1 })
+    and (if is_due { pot.is_slumped_once(before.pot, after.pot) } else { after.pot == before.pot })
+    and after.wheel == before.wheel
+    and after.place == before.place
+    and after.has_water == before.has_water
+}
+
 // This half may shorten her next arc, and moves no clay.
 pub fn Studio.end_tick(edit self) {
+  claim has_ended_tick(old self, self)
+
   @wheel.coast()
   if @notice_ticks_left == 0 { @notice = none } else { @notice_ticks_left -= 1 }
   if @tick_in_second == 0 { @pot.dry() }
+}
+
+pub spec fn has_ended_tick(before: Studio, after: Studio) -> Bool {
+  drying = if before.tick_in_second == 0 { 1 } else { 0 }
+  has_same_wall(before.pot, after.pot)
+    and after.wheel.speed == max(before.wheel.speed - 1, 0)
+    and after.place == before.place
+    and after.has_water == before.has_water
+    and after.tick_in_second == before.tick_in_second
+    and every spot: Spot {
+      after.pot.at(spot).wetness == max(before.pot.at(spot).wetness - drying, 0)
+    }
 }
