@@ -38,6 +38,14 @@ fn weakest_spot(clay: Pot, ring: Ring) -> Spot {
     if clay.is_overloaded(Spot { ring, column }) { clay.strain(result) > strain_limit }
   }
 
+  // It's a cell of the wall, and no other in the ring is under more strain.
+  claim every column in 0..columns {
+    spot = Spot { ring, column }
+    if clay.has_clay(spot) {
+      clay.has_clay(result) and clay.strain(spot) <= clay.strain(result)
+    }
+  }
+
   var weakest = Spot { ring, column: 0 }
   for column in 0..columns {
     spot = Spot { ring, column }

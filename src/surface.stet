@@ -28,6 +28,10 @@ pub fn draw(work: Studio) -> Frame {
 
 // She takes up only half of her cell, so even the shortest arc shows beside her.
 fn look(work: Studio, spot: Spot, is_left_half: Bool) -> (Str, Style) {
+  // Nothing else is ever drawn in place of the arc, and nothing else looks like it.
+  claim (result.0 == arc_mark or result.0 == palette.sprite_mark)
+    == (work.next_arc() is some(arc) and arc.covers(spot))
+
   if work.next_arc() is some(arc) and arc.covers(spot) {
     if spot == arc.center and is_left_half { return (palette.sprite_mark, palette.sprite) }
     if not work.pot.at(spot).is_soft() { return (arc_mark, palette.ink(palette.gold)) }

@@ -1,49 +1,6 @@
 import ./app { Phase }
+import ./player { Player, down, left, right, up }
 import ./surface
-
-// A Session runs the view with no terminal.
-const up = "\x1b[A"
-const down = "\x1b[B"
-const right = "\x1b[C"
-const left = "\x1b[D"
-
-type Player { app: App, session: ui.Session }
-
-fn Player.new() -> Player {
-  var player = Player.at_title()
-  player.press("\r")
-  player
-}
-
-fn Player.at_title() -> Player {
-  var player = Player { app: App.new(), session: ui.Session.new((80, 24)) }
-  _ = player.screen()
-  player
-}
-
-fn Player.screen(edit self) -> Text {
-  @session.render((edit provider) => with ui.View = edit provider { show(edit @app) }).text()
-}
-
-// The clock moves a little first, or the keys would count as arriving with the last tick.
-fn Player.press(edit self, keys: Str) {
-  @session.advance(1us)
-  @session.send_keys(keys)
-  _ = @screen()
-}
-
-// Nothing is drawn between the tick and the keys.
-fn Player.press_with_tick(edit self, keys: Str) {
-  @session.advance(50ms)
-  @press(keys)
-}
-
-fn Player.wait(edit self, ticks: Int) {
-  for _ in 0..ticks {
-    @session.advance(50ms)
-    _ = @screen()
-  }
-}
 
 test "each key does its job" {
   var player = Player.new(), work = studio.Studio.new()

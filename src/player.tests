@@ -1,0 +1,47 @@
+// Plays the game through its keys, in a Session, which runs the view with no terminal.
+import extra/term_ui as ui
+import ./app { App }
+import ./view
+
+pub const up = "\x1b[A"
+pub const down = "\x1b[B"
+pub const right = "\x1b[C"
+pub const left = "\x1b[D"
+
+pub data Player { app: App, session: ui.Session }
+
+pub fn Player.new() -> Player {
+  var player = Player.at_title()
+  player.press("\r")
+  player
+}
+
+pub fn Player.at_title() -> Player {
+  var player = Player { app: App.new(), session: ui.Session.new((80, 24)) }
+  _ = player.screen()
+  player
+}
+
+pub fn Player.screen(edit self) -> Text {
+  @session.render((edit provider) => with ui.View = edit provider { view.show(edit @app) }).text()
+}
+
+// The clock moves a little first, or the keys would count as arriving with the last tick.
+pub fn Player.press(edit self, keys: Str) {
+  @session.advance(1us)
+  @session.send_keys(keys)
+  _ = @screen()
+}
+
+// Nothing is drawn between the tick and the keys.
+pub fn Player.press_with_tick(edit self, keys: Str) {
+  @session.advance(50ms)
+  @press(keys)
+}
+
+pub fn Player.wait(edit self, ticks: Int) {
+  for _ in 0..ticks {
+    @session.advance(50ms)
+    _ = @screen()
+  }
+}
