@@ -1,0 +1,290 @@
+// Reads the screen back after every event of a game, and compares it with the pot, and with what
+// the next event does to the pot. The numbers are worked out here afresh, from the cells alone.
+import random
+import ./grid { Spot, columns, rings }
+import ./player { Player, down, left, right, up }
+import ./pot { Cell, Pot }
+import ./studio { Studio, ticks_per_second }
+
+data Reading { overhang: Int, wetness: Int, thickness: Int, strain: Int }
+
+// The 80 by 24 characters in the middle of the terminal.
+type Screen { lines: List<List<Char>> }
+
+fn Screen.new(text: Str, size: (Int, Int)) -> Screen {
+  (left_edge, top) = ((size.0 - 80) / 2, (size.1 - 24) / 2)
+  lines = text.lines()[top..top + 24].map(line => line.char_list() + List.filled(size.0, ' '))
+  Screen { lines: lines.map(line => copy line[left_edge..left_edge + 80]) }
+}
+
+fn Screen.text_at(self, row: Int, from: Int, to: Int) -> Text {
+  var text = ""
+  for mark in @lines[row][from..to] { text.push_char(mark) }
+  text.trim()
+}
+
+fn Screen.limit(self) -> Int {
+  number = @text_at(17, 56, 80).strip_prefix("slumps if strain > ") else panic("there's no limit")
+  number.to_int() else panic("the limit isn't a number")
+}
+
+fn row_of(ring: Int) -> Int { 15 - ring }
+
+// Each number is read from below its heading.
+fn Screen.reading(self, ring: Int) -> Reading? {
+  row = row_of(ring)
+  Reading {
+    overhang: try @text_at(row, 62, 65).to_int(),
+    wetness: try @text_at(row, 65, 69).to_int(),
+    thickness: try @text_at(row, 69, 73).to_int(),
+    strain: try @text_at(row, 73, 79).to_int(),
+  }
+}
+
+// The two characters of a cell on the surface, which slides along as the wheel turns.
+fn Screen.marks(self, spot: Spot, work: Studio) -> (Char, Char) {
+  along = 2 * spot.column + work.wheel.angle / 1000
+  line = @lines[row_of(spot.ring)]
+  (line[along % 32], line[(along + 1) % 32])
+}
+
+fn ring_spots(ring: Int) -> List<Spot> { List.filled_by(columns, column => Spot { ring, column }) }
+
+fn radius_below(clay: Pot, spot: Spot) -> Int {
+  clay.at(Spot { ..spot, ring: max(spot.ring - 1, 0) }).radius
+}
+
+fn true_reading(clay: Pot, spot: Spot) -> Reading? {
+  Cell { clay: thickness, radius, wetness } = clay.at(spot)
+  if thickness == 0 { return none }
+  overhang = (radius - radius_below(clay, spot)).abs()
+  Reading { overhang, wetness, thickness, strain: (overhang * wetness + thickness - 1) / thickness }
+}
+
+// Half of the arc is on each side of her, and the right gets any cell that's left over.
+fn arc_spots(work: Studio) -> List<Spot> {
+  :wall(feet, _) = work.place else return []
+  length = work.wheel.arc_length()
+  List.filled_by(length, i => Spot { ..feet, column: (feet.column + length / 2 - i + 16) % 16 })
+}
+
+fn expect_true_surface(screen: Screen, work: Studio) {
+  arc = arc_spots(work)
+  limit = screen.limit()
+  for ring in 0..rings {
+    for spot in ring_spots(ring) {
+      marks = screen.marks(spot, work)
+      if work.place is :wall(feet, _) and spot == feet {
+        expect marks == ('@', '═')
+      } else if arc.has(spot) {
+        expect marks == ('═', '═')
+      } else if true_reading(work.pot, spot) is some(reading) {
+        expect marks.0 is not ' ' | '@' | '═' and marks.1 is not ' ' | '@' | '═'
+        expect (marks == ('!', '!')) == (reading.strain > limit)
+      } else {
+        expect marks == (' ', ' ')
+      }
+    }
+  }
+}
+
+fn expect_true_readings(screen: Screen, clay: Pot) {
+  expect screen.text_at(3, 56, 80) == "need over wet thk strain"
+  for ring in 0..rings {
+    readings = ring_spots(ring).filter_map(spot => true_reading(clay, spot))
+    if screen.reading(ring) is some(shown) {
+      expect readings.has(shown) and readings.all(reading => reading.strain <= shown.strain)
+      expect (screen.lines[row_of(ring)][79] == '!') == (shown.strain > screen.limit())
+    } else {
+      expect readings.is_empty()
+    }
+  }
+}
+
+// A ring slumps if its reading was over the limit, and the cell with that reading is one that does.
+// Returns how many rings did.
+fn expect_slump_as_shown(screen: Screen, before: Pot, after: Pot, is_due: Bool) -> Int {
+  var slumped_rings = 0
+  for ring in 0..rings {
+    shown = screen.reading(ring) else continue
+    moved = ring_spots(ring).filter(spot => after.at(spot).radius != before.at(spot).radius)
+    if is_due and shown.strain > screen.limit() {
+      spot = moved.first_where(spot => true_reading(before, spot) == shown)
+        else panic("the cell with ring {ring}'s reading didn't slump")
+      expect (after.at(spot).radius - radius_below(before, spot)).abs() == shown.overhang / 2
+      slumped_rings += 1
+    } else {
+      expect moved.is_empty()
+    }
+  }
+
+  slumped_rings
+}
+
+// Only a cell that was marked, or one in a ring that was flagged when a slump was due, can give.
+fn expect_press_as_shown(screen: Screen, before: Studio, after: Pot, is_slump_due: Bool) {
+  for ring in 0..rings {
+    if is_slump_due and screen.lines[row_of(ring)][79] == '!' { continue }
+    for spot in ring_spots(ring) {
+      (was, now) = (before.pot.at(spot), after.at(spot))
+      if now.clay < was.clay or (was.clay > 0 and now.radius != was.radius) {
+        expect screen.marks(spot, before).1 == '═'
+      }
+    }
+  }
+}
+
+// Checks each screen that the player sees.
+type Witness {
+  player: Player,
+  size: (Int, Int),
+  screen: Screen,
+  ticks: Int = 0,
+  slumped_rings: Int = 0,
+}
+
+fn Witness.new(size: (Int, Int) = (80, 24)) -> Witness {
+  var player = Player.new()
+  player.session.resize(size)
+  screen = Screen.new(player.screen(), size)
+  Witness { player, size, screen }
+}
+
+fn Witness.look(edit self) {
+  @screen = Screen.new(@player.screen(), @size)
+  expect_true_surface(@screen, @player.app.work)
+  expect_true_readings(@screen, @player.app.work.pot)
+}
+
+fn Witness.press(edit self, key: Str, times: Int = 1) {
+  for _ in 0..times {
+    before = copy @player.app.work
+    @player.press(key)
+    expect_press_as_shown(@screen, before, @player.app.work.pot, is_slump_due: false)
+    @look()
+  }
+}
+
+fn Witness.press_with_tick(edit self, key: Str) {
+  before = copy @player.app.work
+  @player.press_with_tick(key)
+  @ticks += 1
+  expect_press_as_shown(@screen, before, @player.app.work.pot, @ticks % ticks_per_second == 0)
+  @look()
+}
+
+fn Witness.tick(edit self) {
+  before = copy @player.app.work.pot
+  @player.wait(1)
+  @ticks += 1
+  is_due = @ticks % ticks_per_second == 0
+  @slumped_rings += expect_slump_as_shown(@screen, before, @player.app.work.pot, is_due)
+  @look()
+}
+
+// Runs the clock unwatched, to the last frame before a slump is due. Drawing is most of the cost.
+fn Witness.skip_to_slump(edit self) {
+  while (@ticks + 1) % ticks_per_second != 0 {
+    @player.app.tick(0s)
+    @ticks += 1
+  }
+
+  @look()
+}
+
+fn Witness.wait(edit self, seconds: Int) {
+  for _ in 0..seconds {
+    @skip_to_slump()
+    @tick()
+  }
+}
+
+const keys: List<Text> = [up, down, left, right, " ", "x", "k", "w"]
+
+type KeyIndex = Int where 0 <= it < 8
+type Repeats = Int where 1 <= it <= 8
+
+type Event =
+  | key(KeyIndex, Repeats)
+  | key_with_tick(KeyIndex)
+  | key_with_slump(KeyIndex)
+  | tick
+  | second
+
+fn Witness.play(edit self, event: Event) {
+  match event {
+    :key(index, repeats) => @press(keys[index], repeats)
+    :key_with_tick(index) => @press_with_tick(keys[index])
+    :key_with_slump(index) => {
+      @skip_to_slump()
+      @press_with_tick(keys[index])
+    }
+    :tick => @tick()
+    :second => @wait(1)
+  }
+}
+
+test "the screen is true from the floor to the top ring, on any terminal that's large enough" {
+  var witness = Witness.new(each((80, 24), (81, 25), (133, 50)))
+  witness.press("k", 2)
+  witness.press(up, 6)
+  for _ in 0..6 {
+    witness.press(" ", 3)
+    witness.press(up)
+  }
+
+  expect witness.player.app.work.place is :wall(Spot { ring: 11, .. }, :outside)
+  witness.wait(3)
+  expect witness.slumped_rings > 0
+}
+
+test "the arc is drawn where it is at every length, as the wheel carries it over the seam" {
+  var witness = Witness.new(), lengths = Set<Int>()
+  witness.press(up)
+  for _ in 0..30 {
+    for _ in 0..15 { witness.player.app.tick(0s) }
+    witness.look()
+    lengths.add(arc_spots(witness.player.app.work).size)
+  }
+
+  expect lengths.size == columns
+}
+
+test "a ring's reading is that of its one deep dent, which then slumps" {
+  var witness = Witness.new()
+  witness.wait(23)
+  witness.press(up, 4)
+  witness.press(left, each(0, 5, 11))
+  witness.press(" ", 8)
+  expect witness.screen.reading(3) is some(shown) and shown.strain > 50
+  witness.wait(2)
+  expect witness.slumped_rings > 0
+}
+
+test "whatever she does, the screen is true" (slowness: Repeats, events: List<Event>) {
+  var witness = Witness.new()
+  witness.wait(3 * slowness)
+  witness.press(up, 4)
+  for event in events.first_items(12) { witness.play(event) }
+}
+
+// Generated lists are short, and seldom leave the wall as ragged as a long game does.
+test "the screen is true all through a long, careless game" {
+  set_time_limit(120s)
+  var rng = random.new(each(1..=4)), witness = Witness.new()
+  witness.press("k", 2)
+  witness.press(left, 4)
+  witness.press(right, 4)
+  witness.press(up, 6)
+  while witness.ticks < 60 * ticks_per_second {
+    index = rng.choice([0, 0, 0, 1, 2, 2, 3, 4, 4, 5, 6, 7]) else panic("there are choices")
+    witness.play(match rng.below(6) {
+      0 => :second
+      1 => :key_with_slump(index)
+      2 => :key_with_tick(index)
+      else => :key(index, rng.between(1, 4))
+    })
+  }
+
+  expect witness.slumped_rings >= 10
+}
