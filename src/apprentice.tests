@@ -1,27 +1,32 @@
 // A simple player, who presses three keys a second, shows that the orders can be made in time.
-import ./grid { Ring, Spot }
+import ./app { App }
+import ./grid { Ring, Spot, columns, rings }
 import ./orders { Order }
 import ./pot { Side }
-import ./studio { Step, Studio, ticks_per_second }
+import ./studio { Action, Step, ticks_per_second }
 import ./wheel { max_speed, ring_speed }
 
 const ticks_per_key = 7
 
-type Apprentice { order: Order, work: Studio }
+type Apprentice { app: App, now: Duration = 0s }
 
-fn Apprentice.think(edit self) {
-  for _ in 0..ticks_per_key { @work.tick() }
+// Every key, even a pour, takes its time.
+fn Apprentice.act(edit self, action: Action) {
+  @app.act(action, @now + 1ms)
+  for _ in 0..ticks_per_key {
+    @now += 1s / ticks_per_second
+    @app.tick(@now)
+  }
 }
 
-fn Apprentice.step(edit self, step: Step) {
-  @work.step(step)
-  @think()
-}
+fn Apprentice.step(edit self, step: Step) { @act(:step(step)) }
 
-fn Apprentice.is_done(self) -> Bool { @order.stars(@work.pot) == 3 or @work.pot.wetness() == 0 }
+fn Apprentice.is_done(self) -> Bool {
+  @app.order.stars(@app.work.pot) == 3 or @app.work.pot.wetness() == 0
+}
 
 fn Apprentice.stance(self) -> (Spot, Side) {
-  :wall(feet, side) = @work.place else panic("she isn't on the wall")
+  :wall(feet, side) = @app.work.place else panic("she isn't on the wall")
   (feet, side)
 }
 
@@ -29,14 +34,14 @@ fn Apprentice.ring(self) -> Ring { @stance().0.ring }
 
 // How much wider than the order a ring is. It's 0 for one that she hasn't raised yet.
 fn Apprentice.excess(self, ring: Ring) -> Int {
-  cells = @work.pot.ring(ring)
+  cells = @app.work.pot.ring(ring)
   if cells.is_empty() { return 0 }
-  (cells.sum(cell => cell.radius) + cells.size / 2) / cells.size - @order.radii[ring]
+  (cells.sum(cell => cell.radius) + cells.size / 2) / cells.size - @app.order.radii[ring]
 }
 
 fn Apprentice.can_pull(self) -> Bool {
-  cell = @work.pot.at(@stance().0)
-  cell.is_soft() and cell.clay >= 6 and @work.pot.ring(@order.radii.size - 1).is_empty()
+  cell = @app.work.pot.at(@stance().0)
+  cell.is_soft() and cell.clay >= 6 and @app.work.pot.ring(@app.order.radii.size - 1).is_empty()
 }
 
 // Treads her ring toward the order, while there's speed to get home on. She leaves it one too
@@ -44,27 +49,24 @@ fn Apprentice.can_pull(self) -> Bool {
 fn Apprentice.shape(edit self) {
   for _ in 0..3 {
     is_needed = if @stance().1 is :outside { @excess(@ring()) > 1 } else { @excess(@ring()) < 0 }
-    if not is_needed or @work.wheel.speed < ring_speed + 12 * @ring() { return }
+    if not is_needed or @app.work.wheel.speed < ring_speed + 12 * @ring() { return }
     @step(:walk(:left))
   }
 }
 
 fn Apprentice.prepare(edit self) {
-  if @work.pot.wetness() < 35 {
+  if @app.work.pot.wetness() < 35 {
     for _ in 0..4 { @step(:walk(:left)) }
     for _ in 0..4 { @step(:walk(:right)) }
   }
 
-  while @work.wheel.speed < max_speed - 50 {
-    @work.act(:kick)
-    @think()
-  }
+  while @app.work.wheel.speed < max_speed - 50 { @act(:kick) }
 }
 
 // Brings clay up from below while the pot is too short.
 fn Apprentice.climb_outside(edit self) {
   @step(:walk(:up))
-  while not @work.pot.is_rim(@stance().0) or @can_pull() {
+  while not @app.work.pot.is_rim(@stance().0) or @can_pull() {
     if @can_pull() { @step(:pull) }
     @step(:walk(:up))
   }
@@ -85,20 +87,35 @@ fn Apprentice.widen(edit self) {
 
 fn Apprentice.make_trip(edit self) {
   @climb_outside()
-  @work.act(:pour)
+  @act(:pour)
   @widen()
-  while @work.place is :wall(_, _) and not @is_done() {
+  while @app.work.place is :wall(_, _) and not @is_done() {
     @shape()
     @step(:walk(:down))
   }
 }
 
 test "every order can be made, for three stars, before the clay dries" {
-  var apprentice = Apprentice { order: each(Order.all), work: Studio.new() }
+  order = each(Order.all)
+  var apprentice = Apprentice { app: App.new() }
+  apprentice.app.move_choice(Int(order))
+  apprentice.app.start()
   while not apprentice.is_done() {
     apprentice.prepare()
     apprentice.make_trip()
   }
 
-  expect apprentice.order.stars(apprentice.work.pot) == 3 and apprentice.work.pot.wetness() > 0
+  expect apprentice.app.phase == :working and apprentice.app.work.pot.wetness() > 0
+  apprentice.app.finish_if_good()
+  expect apprentice.app.phase == :judged and apprentice.app.best_stars(order) == 3
+
+  // A score that was too kind would pass all of that, so measure the pot too.
+  for ring in 0..rings {
+    cells = apprentice.app.work.pot.ring(ring)
+    if order.radii.get(ring) is some(wanted) {
+      expect cells.count(cell => (cell.radius - wanted).abs() <= 1) == columns
+    } else {
+      expect cells.is_empty()
+    }
+  }
 }
