@@ -143,6 +143,8 @@ pub fn Studio.step(edit self, step: Step) {
   // All of that arc is pressed, once, and its clay goes only to neighbors.
   claim has_acted_once(old self, @pot, :step(step))
 
+  claim has_walked(old self, self, step)
+
   // On a fast wheel, a soft round ring moves by one unit all the way around.
   claim if old @place is :wall(feet, side) and old @wheel.speed >= ring_speed {
     radius = (old @pot).at(feet).radius
@@ -177,6 +179,27 @@ pub fn Studio.step(edit self, step: Step) {
       } else {
         landing(@pot, feet, side, step)
       }
+    }
+  }
+}
+
+// She goes one tile or one cell the way that she's told, and drops only if there's no clay there.
+spec fn has_walked(before: Studio, after: Studio, step: Step) -> Bool {
+  match (before.place, step) {
+    (:floor(tile), :walk(:left)) if tile > bowl_tile => after.place == :floor(tile - 1)
+    (:floor(tile), :walk(:right)) if tile < wheel_tile => after.place == :floor(tile + 1)
+    (:floor(tile), :walk(:up)) if tile == wheel_tile =>
+      after.place == :wall(Spot { ring: 0, column: before.wheel.nearest_column() }, :outside)
+    (:floor(_), _) => after.place == before.place
+    (:wall(feet, side), :walk(:up)) if before.pot.is_rim(feet) =>
+      after.place is :wall(spot, other_side) and spot == feet and other_side != side
+    (:wall(feet, :outside), :walk(:down)) if feet.ring == 0 => after.place == :floor(wheel_tile)
+    (:wall(feet, side), _) => {
+      aim = if step is :walk(direction) { feet.neighbor(direction) else feet } else { feet }
+      after.place is :wall(spot, same_side)
+        and same_side == side
+        and spot.column == aim.column
+        and (spot == aim or (spot.ring < aim.ring and after.pot.is_rim(spot)))
     }
   }
 }
