@@ -42,6 +42,8 @@ pub fn Pot.has_clay(self, spot: Spot) -> Bool { @at(spot).clay > 0 }
 
 // Whether there's no clay directly above this spot.
 pub fn Pot.is_rim(self, spot: Spot) -> Bool {
+  claim result == (spot.ring == rings - 1 or @cells[index(spot) + columns].clay == 0)
+
   not (spot.neighbor(:up) is some(above) and @has_clay(above))
 }
 
@@ -138,6 +140,13 @@ fn Pot.outflow(self, press: Press, spot: Spot) -> Size {
   claim if press.arc.covers(spot) and @at(spot).wetness > 0 and @at(spot).clay > 1 {
     if spot.neighbor(press.flow) is some(next) and @has_clay(next) { result >= 1 }
   }
+
+  // It gives into the air too, if it would rest on clay there. The rim's last unit only goes down.
+  claim (result > 0)
+    == (@is_soft_under(press.arc, spot)
+      and spot.neighbor(press.flow) is some(next)
+      and (next.ring == 0 or @has_clay(Spot { ring: next.ring - 1, column: next.column }))
+      and (@at(spot).clay > 1 or (press.flow is :down and @is_rim(spot))))
 
   cell = @at(spot)
   if not press.arc.covers(spot) or not cell.is_soft() { return 0 }

@@ -27,6 +27,17 @@ test "a short arc leaves a dent, with its clay beside it" {
   expect pot.cell(2, 1) == starting_cell
 }
 
+test "a cell passes on one unit, and about a third of any more that it has than its neighbor" {
+  (surplus, passed) = each((-6, 1), (0, 1), (1, 1), (2, 2), (4, 2), (5, 3), (7, 3), (8, 4))
+  var pot = Pot.new()
+  thicker = Spot { ring: 2, column: if surplus > 0 { 0 } else { 1 } }
+  pot.move_clay(Spot { ring: 0, column: 8 }, thicker, surplus.abs())
+  before = copy pot
+  pot.tread(2, :outside, :right, length: 1)
+  expect pot.cell(2, 0).clay == before.cell(2, 0).clay - passed
+  expect pot.cell(2, 1).clay == before.cell(2, 1).clay + passed
+}
+
 test "pressing the whole ring takes a dent out" {
   var pot = Pot.new()
   pot.tread(2, :outside, :up, length: 1)
