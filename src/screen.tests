@@ -88,6 +88,19 @@ fn expect_true_surface(screen: Screen, work: Studio) {
   }
 }
 
+fn expect_true_next_step(screen: Screen, work: Studio) {
+  line = screen.text_at(20, 0, 80)
+  length = arc_spots(work).size
+  expect line.contains(match length {
+    0 => "nothing"
+    16 => "the whole ring"
+    else => " {length} of the ring's 16 cells"
+  })
+
+  expect line.ends_with("in, from outside") == (work.place is :wall(_, :outside))
+  expect line.ends_with("out, from inside") == (work.place is :wall(_, :inside))
+}
+
 fn expect_true_readings(screen: Screen, clay: Pot) {
   expect screen.text_at(3, 56, 80) == "need over wet thk strain"
   for ring in 0..rings {
@@ -153,6 +166,7 @@ fn Witness.new(size: (Int, Int) = (80, 24)) -> Witness {
 fn Witness.look(edit self) {
   @screen = Screen.new(@player.screen(), @size)
   expect_true_surface(@screen, @player.app.work)
+  expect_true_next_step(@screen, @player.app.work)
   expect_true_readings(@screen, @player.app.work.pot)
 }
 
@@ -259,6 +273,23 @@ test "a ring's reading is that of its one deep dent, which then slumps" {
   expect witness.screen.reading(3) is some(shown) and shown.strain > 50
   witness.wait(2)
   expect witness.slumped_rings > 0
+}
+
+test "of two dents in a ring, the reading is that of the one that she has wetted" {
+  var witness = Witness.new()
+  witness.press(left, 4)
+  witness.press(right, 4)
+  witness.wait(40)
+  witness.press(up, 4)
+  for _ in 0..2 {
+    witness.press(left, 3)
+    witness.press(" ", 4)
+  }
+
+  witness.press("w")
+  expect witness.screen.reading(3) is some(shown) and shown.wetness == 80 and shown.strain > 50
+  witness.wait(1)
+  expect witness.slumped_rings == 1
 }
 
 test "whatever she does, the screen is true" (slowness: Repeats, events: List<Event>) {
