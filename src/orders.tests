@@ -17,8 +17,21 @@ fn cup(too_wide_by: Int) -> Pot {
 test "the untouched pot fills no order" { expect each(Order.all).percent_match(Pot.new()) < 50 }
 
 test "a closer pot is a better match" {
-  (miss, percent, stars) = each((0, 100, 3), (1, 80, 1), (2, 50, 0))
+  (miss, percent, stars) = each((0, 100, 3), (1, 80, 1), (2, 50, 0), (3, 20, 0))
   expect Order.cup.percent_match(cup(miss)) == percent and Order.cup.stars(cup(miss)) == stars
+}
+
+test "the stars come at 80%, 90% and 97%" {
+  // Each cell that's two units too narrow costs a little over half a percent.
+  (dents, percent, stars) =
+    each((5, 97, 3), (6, 96, 2), (19, 90, 2), (20, 89, 1), (38, 80, 1), (39, 79, 0))
+  var clay = cup(0)
+  for at in 0..dents {
+    arc = Arc { center: Spot { ring: at / columns, column: at % columns }, length: 1 }
+    clay.press(Press { arc, side: :outside, flow: :left })
+  }
+
+  expect Order.cup.percent_match(clay) == percent and Order.cup.stars(clay) == stars
 }
 
 test "one dent spoils a perfect match" {
