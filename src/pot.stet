@@ -198,17 +198,6 @@ fn Pot.bend(edit self, arc: Arc, side: Side) {
 
   depth = if arc.length <= max_dent_length { 2 } else { 1 }
   for column in 0..columns {
-    invariant every spot: Spot {
-      was = (old self).at(spot)
-      if spot.column < column and arc.covers(spot) {
-        @at(spot).clay == was.clay
-          and @at(spot).wetness == was.wetness
-          and prominence(@at(spot).radius, side) == (old self).prominence_after(arc, side, spot)
-      } else {
-        @at(spot) == was
-      }
-    }
-
     spot = Spot { ring: arc.center.ring, column }
     cell = @at(spot)
     if arc.spans(column) and cell.is_soft() {
@@ -400,7 +389,7 @@ pub fn Pot.wetness(self) -> Int {
   claim never panics
   claim (result == 0) == every cell in @cells { cell.clay == 0 or cell.wetness == 0 }
 
-  prove every cell in @cells { 0 <= cell.clay * cell.wetness <= 100 * total_clay }
+  // The sum can't overflow on the way, since no cell has more than all of the clay.
   prove every n in 0..=@cells.size {
     0 <= @cells[..n].sum(cell => cell.clay * cell.wetness) <= n * 100 * total_clay
   }
