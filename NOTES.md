@@ -4,6 +4,8 @@
 - The spec has one arc for "the next step", but she can step several ways. So a step presses where she pushes off, and not where she lands, and the arc is the same whichever key comes next.
 - The spec doesn't say how her weight could widen a pot. Here she can cross the rim, and steps on the inside push the wall out.
 - The spec has one limit for thickness, wetness and overhang. Here they make one number, the strain: overhang × wetness ÷ thickness.
+- The spec doesn't say how long a warning lasts. A strain that's over the limit is drawn before it slumps the wall, but a step late in the second may leave just one frame of it.
+- The spec says that the next arc is always shown. If several keys arrive between two frames, each presses the arc that the one before it left, and only the first of those arcs was drawn. No key is dropped.
 
 ## Rules that must always hold
 1. No clay is ever made or lost.
@@ -26,6 +28,6 @@
 - Clay starts 80% wet and loses 1% a second. A dry cell doesn't give until it's watered. The bowl holds four thimbles, and each adds 40%, up to 100%.
 - Once every cell is dry, the pot is judged as it stands.
 - Overhang is the difference in radius from the cell below, outward or inward.
-- Once a second, each cell that's over the limit loses half of its overhang and drops a third of its clay on the cell below.
+- Once a second, each cell that's over the limit loses half of its overhang, rounded up, and drops a third of its clay, rounded down, on the cell below.
 - Only the outer radius and the height are judged, and not the thickness.
 - Stars last until the program ends. Nothing is saved.

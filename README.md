@@ -35,14 +35,23 @@ She's the `@`, and `═` is the arc that her next step will press: a whole ring 
 
 ## What's proved
 - No clay is ever made or lost, and the wall never has a hole or clay in the air.
-- A step presses nothing outside the arc that the game gives as the next one. Each unit that it moves goes to a neighboring cell.
-- That arc is a whole ring on a fast wheel, and one cell on a slow one.
-- Time moves no wall that's within the limit, and a ring's strain reading never hides a cell that's over it.
-- The wheel gains speed only when she's on the floor beside it, and her thimble fills only at the bowl.
+- A step on the wall presses all of the arc that the game gives as the next one, once, and nothing outside it. Each unit that it moves goes to a neighboring cell.
+- The wall gives away from her, by two units at most, and only where it's soft. On a fast wheel, a soft round ring moves by one unit all the way around. On a slow one, the cell under her feet sinks by two, and no other is pressed. Both stop at the narrowest and the widest radius.
+- Once in every 20 ticks of the clock, each cell that's over the limit slumps. It sags halfway to where the cell below it was, and drops a third of its clay on that cell. Time moves no other wall.
+- A kick or a pour never changes the wall's shape.
+- That all holds for an action that arrives together with a tick. The slump is the one that was due before the action, and the first such action finds the arc that she had before the tick. Pausing, finishing and choosing an order leave her work as it is, and starting again leaves nothing of the old pot.
+- The cell that's picked for a ring's reading is its most strained, and that strain is overhang × wetness ÷ thickness, rounded up. The cells that are picked for the arc's marks are just those of the arc.
+- She walks one cell or one tile the way that she's told, and drops only where there's no clay. She never stands on air, and reaches the floor only from the outside of the bottom ring.
+- The wheel gains speed only when she's on the floor beside it, and her thimble fills only at the bowl. There, both do work, until the wheel is at its fastest or the bowl is empty.
+- Clay dries by 1% in every 20 ticks, and gets wetter only when she empties her thimble, which wets the arc and the wall below it.
+- None of her actions, and no tick, can panic.
+
+The proofs cover the game's state, from `App.act` and `App.tick` down, and the choice of cells to show. They stop short of the terminal.
 
 ## What's only tested
-- The screen and the keys, including that the arc and the limit are always drawn, and that the drawn arc is the one that's pressed.
-- How far the wall gives, drying, watering, her footing and the score.
-- That every order can be made: a simple player who presses three keys a second earns three stars on all six.
+- The keys and the clock: which key is which action, that 20 ticks take a second, that no time passes in a pause, and that the terminal library gives a key and a tick the same time when they arrive together.
+- What's drawn. src/screen.tests reads the screen back after each event of scripted and random games. It checks that the limit is there, that the arc's marks are on the cells that a step then presses, and that each ring's four numbers are those of a cell that then slumps if its strain was over the limit.
+- How many units a pressed cell passes on, the arc's length between a dent and a whole ring, what a step costs the wheel, and the score.
+- That every order can be made: a simple player who presses three keys a second earns three stars on all six, and no cell of its pots is more than one unit off.
 
-Indexes and the ranges of numbers are checked as the game runs.
+In the drawing and the menus, indexes and the ranges of numbers are checked as the game runs.
