@@ -90,6 +90,7 @@ pub fn App.act(edit self, action: Action, now: Duration) {
 
   // The action is taken once, and the wall ends up as that alone leaves it, even during a tick.
   claim studio.has_acted_once((old self).work_for_key(now), @work_for_key(now).pot, action)
+  claim studio.has_obeyed((old self).work_for_key(now), @work_for_key(now), action)
   claim has_same_wall(@work_for_key(now).pot, @work.pot)
 
   // So no key slumps a wall, or undoes a slump: just a step moves it, and only under the arc.

@@ -109,6 +109,26 @@ pub spec fn has_acted_once(before: Studio, after: Pot, action: Action) -> Bool {
   }
 }
 
+// What an action does to her and to the wheel. No action hurries the next slump, or puts it off.
+pub spec fn has_obeyed(before: Studio, after: Studio, action: Action) -> Bool {
+  if after.tick_in_second != before.tick_in_second { return false }
+  match action {
+    :step(step) => {
+      is_at_bowl = step is :walk(:left) and after.place == :floor(bowl_tile)
+      has_walked(before, after, step)
+        and after.has_water == (before.has_water or (is_at_bowl and before.thimbles_in_bowl > 0))
+    }
+    :kick => {
+      gain = if before.place == :floor(wheel_tile) { 250 } else { 0 }
+      after.wheel.speed == min(before.wheel.speed + gain, max_speed)
+        and after.place == before.place
+        and after.has_water == before.has_water
+    }
+    :pour => after.has_water == (before.has_water and before.place is :floor(_))
+      and after.place == before.place
+  }
+}
+
 pub spec fn has_same_wall(before: Pot, after: Pot) -> Bool {
   every spot: Spot { has_same_shape(before.at(spot), after.at(spot)) }
 }
@@ -116,15 +136,7 @@ pub spec fn has_same_wall(before: Pot, after: Pot) -> Bool {
 pub fn Studio.act(edit self, action: Action) {
   claim has_acted_once(old self, @pot, action)
   claim action is :step(_) or has_same_wall(old @pot, @pot)
-
-  // From the floor, a kick and the bowl do work.
-  claim if action is :kick and old @place == :floor(wheel_tile) {
-    @wheel.speed == min(old @wheel.speed + 250, max_speed)
-  }
-
-  claim if action == :step(:walk(:left)) and @place == :floor(bowl_tile) {
-    @has_water or old @thimbles_in_bowl == 0
-  }
+  claim has_obeyed(old self, self, action)
 
   match action {
     :step(step) => @step(step)
@@ -142,8 +154,7 @@ pub fn Studio.step(edit self, step: Step) {
 
   // All of that arc is pressed, once, and its clay goes only to neighbors.
   claim has_acted_once(old self, @pot, :step(step))
-
-  claim has_walked(old self, self, step)
+  claim has_obeyed(old self, self, :step(step))
 
   // On a fast wheel, a soft round ring moves by one unit all the way around.
   claim if old @place is :wall(feet, side) and old @wheel.speed >= ring_speed {
@@ -269,6 +280,7 @@ fn Studio.pour(edit self) {
   @announce(:poured)
 }
 
+// A whole tick, with no action in it.
 pub fn Studio.tick(edit self) {
   // Time alone never moves a wall that's within the limit.
   claim every spot: Spot {
@@ -308,6 +320,7 @@ pub fn Studio.end_tick(edit self) {
   if @tick_in_second == 0 { @pot.dry() }
 }
 
+// The wheel slows on every tick, and the clay dries on the last tick of each second.
 pub spec fn has_ended_tick(before: Studio, after: Studio) -> Bool {
   drying = if before.tick_in_second == 0 { 1 } else { 0 }
   has_same_wall(before.pot, after.pot)
