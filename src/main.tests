@@ -30,6 +30,15 @@ test "a strain is drawn before it slumps the wall, however near to the tick her 
   expect rest is not none and (before_slump.contains("56!") or before_slump.contains("55!"))
 }
 
+test "Esc pauses, even if a step comes hard on its heels" {
+  run_as_written()
+  Stdin.after(1s, "\r")
+  Stdin.after(2s, "\x1b")
+  Stdin.after(2030ms, " ")
+  Stdin.after(3s, "\x03")
+  expect main() == 130 and Stdout.out.contains("Paused")
+}
+
 test "Ctrl-C isn't a success" {
   run_as_written()
   Stdin.after(1s, "\x03")
