@@ -1,7 +1,10 @@
 // These tests run the real main on a fake terminal. Time is simulated, so waiting takes no time.
+import sim
 import sockets { FakeSignals }
 import system { FakeEnv, FakeLog, FakeStdin, FakeStdout }
 import unix { FakeTerminal }
+import extra/tui
+import ./player { Player, down, left, right, up }
 
 with Env = FakeEnv.new(),
   Log = FakeLog.new(),
@@ -37,6 +40,55 @@ test "Esc pauses, even if a step comes hard on its heels" {
   Stdin.after(2030ms, " ")
   Stdin.after(3s, "\x03")
   expect main() == 130 and Stdout.out.contains("Paused")
+}
+
+// Each different screen that a terminal would have shown, in order.
+fn drawn_screens() -> List<Text> {
+  end_of_frame = "\x1b[?2026l"
+  output = Stdout.out.utf8_lossy()
+  var pane = tui.Pane.new(80, 24, 0), screens = List<Text>()
+  for frame in output.split_text(end_of_frame).list().first_items(output.count(end_of_frame)) {
+    _ = pane.push(frame + end_of_frame)
+    screens.push(pane.frame(0).text())
+  }
+
+  screens.dedup()
+  screens
+}
+
+// The same, for a player who waits for the screen after every key.
+fn patient_screens(typed: [Text]) -> List<Text> {
+  var player = Player.at_title()
+  var screens: List<Text> = [player.screen()]
+  for key in typed {
+    player.press(key)
+    screens.push(player.screen())
+  }
+
+  screens.dedup()
+  screens
+}
+
+const keys: List<Text> = [up, down, left, right, " ", "x", "k", "w", "\r", "\x1b", "p", "r", "o"]
+
+test "keys do the same however closely they follow each other" (choices: List<(u8, Bool)>) {
+  run_as_written()
+  sim.set_max_delay(0ms)
+  var typed: List<Text> = ["\r", up], now = 1s
+  Stdin.after(now, typed.join(""))
+
+  // They all come before the first tick. The z, which does nothing, settles what a last Esc was.
+  for (choice, is_later) in choices.first_items(20) {
+    key = keys[choice % keys.size]
+    if is_later { now += 2ms }
+    Stdin.after(now, key)
+    typed.push(key)
+  }
+
+  Stdin.after(now + 1ms, "z")
+  Stdin.after(now + 2ms, "\x03")
+  expect main() == 130
+  expect drawn_screens().last() == patient_screens(typed).last()
 }
 
 test "Ctrl-C isn't a success" {
