@@ -19,6 +19,7 @@
 ## Other rules
 - The game runs in real time, and waits while it's paused or the terminal is too small.
 - A key that arrives together with a tick of the clock acts after that tick's slump, and before the wheel slows or the clay dries. So the slump and the arc are both the ones that the screen gave.
+- Esc counts even if another key follows at once. So Alt and a letter is Esc and then that letter: in play, Alt-r starts again and Alt-q quits.
 - The wall has 16 columns and up to 12 rings, and its radius stays between 4 and 22.
 - The wheel loses speed with time and with each step on the clay. Four kicks take it from still to its fastest.
 - A step sinks one unit of radius, or two if its arc is three cells or fewer. It's measured from the arc's most prominent clay, so deeper dents are left alone.
