@@ -91,6 +91,18 @@ test "keys do the same however closely they follow each other" (choices: List<(u
   expect drawn_screens().last() == patient_screens(typed).last()
 }
 
+test "three steps that arrive together each have their arc drawn first" {
+  run_as_written()
+  Stdin.after(1s, "\r")
+  Stdin.after(2010ms, up.repeat(3))
+  Stdin.after(2200ms, "\x03")
+  expect main() == 130
+
+  var rows = drawn_screens().filter_map(text => text.lines().find_where(line => line.contains("═")))
+  rows.dedup()
+  expect rows == [15, 14, 13]
+}
+
 test "Ctrl-C isn't a success" {
   run_as_written()
   Stdin.after(1s, "\x03")
