@@ -71,7 +71,9 @@ fn patient_screens(typed: [Text]) -> List<Text> {
 
 const keys: List<Text> = [up, down, left, right, " ", "x", "k", "w", "\r", "\x1b", "p", "r", "o"]
 
-test "keys do the same however closely they follow each other" (choices: List<(u8, Bool)>) {
+test "each key's screen is drawn, however closely the next one follows" (
+  choices: List<(u8, Bool)>,
+) {
   run_as_written()
   sim.set_max_delay(0ms)
   var typed: List<Text> = ["\r", up], now = 1s
@@ -88,7 +90,7 @@ test "keys do the same however closely they follow each other" (choices: List<(u
   Stdin.after(now + 1ms, "z")
   Stdin.after(now + 2ms, "\x03")
   expect main() == 130
-  expect drawn_screens().last() == patient_screens(typed).last()
+  expect drawn_screens() == patient_screens(typed)
 }
 
 test "three steps that arrive together each have their arc drawn first" {
