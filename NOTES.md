@@ -5,7 +5,7 @@
 - The spec doesn't say how her weight could widen a pot. Here she can cross the rim, and steps on the inside push the wall out.
 - The spec has one limit for thickness, wetness and overhang. Here they make one number, the strain: overhang × wetness ÷ thickness.
 - The spec doesn't say how long a warning lasts. A strain that's over the limit is drawn before it slumps the wall, but a step late in the second may leave just one frame of it.
-- The spec says that the next arc is always shown. If several keys arrive between two frames, each presses the arc that the one before it left, and only the first of those arcs was drawn. No key is dropped.
+- The spec says that the next arc is always shown. Keys that arrive together each wait for their own frame, though it may be too brief to see, and none is dropped. So on a terminal that can't keep up, she lags behind a held key. The alternative is to drop the extra keys.
 
 ## Rules that must always hold
 1. No clay is ever made or lost.
@@ -19,7 +19,8 @@
 ## Other rules
 - The game runs in real time, and waits while it's paused or the terminal is too small.
 - A key that arrives together with a tick of the clock acts after that tick's slump, and before the wheel slows or the clay dries. So the slump and the arc are both the ones that the screen gave.
-- Esc counts even if another key follows at once. So Alt and a letter is Esc and then that letter: in play, Alt-r starts again and Alt-q quits.
+- Esc pauses even if another key follows at once, and only p carries on. So Alt and a letter is Esc and then that letter: in play, Alt-r starts again and Alt-q quits.
+- Ctrl-J counts as Enter, and whatever is typed after the key that quits is left for the shell.
 - The wall has 16 columns and up to 12 rings, and its radius stays between 4 and 22.
 - The wheel loses speed with time and with each step on the clay. Four kicks take it from still to its fastest.
 - A step sinks one unit of radius, or two if its arc is three cells or fewer. It's measured from the arc's most prominent clay, so deeper dents are left alone.

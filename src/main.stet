@@ -21,6 +21,9 @@ fn run_on_screen(edit app: App) -> ui.Ending {
     options = ui.Options {
       uses_mouse: false,
       uses_alt: false,  // or Esc and a quick second key would both be lost
+
+      // This reads and draws one key at a time, so each step's arc is shown before it's pressed.
+      leaves_type_ahead: true,
     }
 
     ui.run(edit app, options, (edit draft, edit provider) => with ui.View = edit provider {

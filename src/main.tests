@@ -13,6 +13,8 @@ with Env = FakeEnv.new(),
   Stdout, Console = FakeStdout.new(),
   Terminal = FakeTerminal.new()
 
+const escape = "\x1b"
+
 test "q quits, and the terminal is put back" {
   // If the q were lost, the program would rightly keep running.
   run_as_written()
@@ -36,7 +38,7 @@ test "a strain is drawn before it slumps the wall, however near to the tick her 
 test "Esc pauses, even if a step comes hard on its heels" {
   run_as_written()
   Stdin.after(1s, "\r")
-  Stdin.after(2s, "\x1b")
+  Stdin.after(2s, escape)
   Stdin.after(2030ms, " ")
   Stdin.after(3s, "\x03")
   expect main() == 130 and Stdout.out.contains("Paused")
@@ -60,16 +62,20 @@ fn drawn_screens() -> List<Text> {
 fn patient_screens(typed: [Text]) -> List<Text> {
   var player = Player.at_title()
   var screens: List<Text> = [player.screen()]
-  for key in typed {
+  for at, key in typed {
     player.press(key)
-    screens.push(player.screen())
+
+    // Only the next byte tells Esc from an arrow. If that byte is a whole key, it comes before the
+    // pause can be drawn.
+    is_hurried = key == escape and typed.get(at + 1) is some(next) and not next.starts_with(escape)
+    if not (is_hurried and player.app.phase is :paused) { screens.push(player.screen()) }
   }
 
   screens.dedup()
   screens
 }
 
-const keys: List<Text> = [up, down, left, right, " ", "x", "k", "w", "\r", "\x1b", "p", "r", "o"]
+const keys: List<Text> = [up, down, left, right, " ", "x", "k", "w", "\r", escape, "p", "r", "o"]
 
 test "each key's screen is drawn, however closely the next one follows" (
   choices: List<(u8, Bool)>,
@@ -103,6 +109,15 @@ test "three steps that arrive together each have their arc drawn first" {
   var rows = drawn_screens().filter_map(text => text.lines().find_where(line => line.contains("═")))
   rows.dedup()
   expect rows == [15, 14, 13]
+}
+
+test "Esc and a quick step can't press the clay from behind the help" {
+  run_as_written()
+  Stdin.after(1s, "\r{up}p")
+  Stdin.after(2s, "{escape} ")
+  Stdin.after(2200ms, "\x03")
+  expect main() == 130
+  expect drawn_screens().last() is some(screen) and screen.contains("Paused")
 }
 
 test "Ctrl-C isn't a success" {

@@ -39,7 +39,8 @@ pub fn show(edit app: App) {
       :choosing => choose(edit app)
       :working => play(edit app)
       :paused => {
-        if ui.is_pressed(:char('p')) or ui.is_pressed(:escape) { app.resume() }
+        // Esc doesn't resume, since a step just behind it would come before the arc was drawn.
+        if ui.is_pressed(:char('p')) { app.resume() }
         if ui.is_pressed(:char('r')) { app.start() }
         if ui.is_pressed(:char('o')) { app.show_orders() }
       }
