@@ -273,7 +273,10 @@ fn Studio.kick(edit self) {
 }
 
 fn Studio.pour(edit self) {
-  if not @has_water { return @announce(:thimble_empty) }
+  if not @has_water {
+    return @announce(if @thimbles_in_bowl > 0 { :thimble_empty } else { :bowl_empty })
+  }
+
   arc = @next_arc() else return @announce(:nothing_to_wet)
   @pot.pour(arc)
   @has_water = false

@@ -66,7 +66,7 @@ test "a kick works from beside the wheel, and is explained anywhere else" {
 
 test "she carries one thimble at a time, until the bowl is empty" {
   var studio = Studio.new()
-  for _ in 0..starting_thimbles {
+  for trip in 1..=starting_thimbles {
     studio.wait(40)
     studio.fetch_water()
     studio.fetch_water()
@@ -77,7 +77,8 @@ test "she carries one thimble at a time, until the bowl is empty" {
     studio.walk(:up)
     studio.pour()
     studio.pour()
-    expect studio.pot.ring(0).all(cell => cell.wetness == 80) and studio.notice == :thimble_empty
+    expect studio.pot.ring(0).all(cell => cell.wetness == 80)
+    expect studio.notice == (if trip < starting_thimbles { :thimble_empty } else { :bowl_empty })
     studio.walk(:down)
   }
 

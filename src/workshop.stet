@@ -4,7 +4,7 @@ import ./gauges
 import ./grid { columns, rings }
 import ./orders { Order, Stars, star_marks }
 import ./palette { faint, ink, plain, strong }
-import ./pot { max_dent_length, strain_limit }
+import ./pot { Pot, max_dent_length, strain_limit }
 import ./profile
 import ./studio { Studio, starting_thimbles }
 import ./surface
@@ -135,11 +135,25 @@ fn hint(work: Studio, order: Order) -> Str {
     :wall(_, :inside) if is_slow =>
       "The wheel is slow. The way down to it is back up and over the rim."
     _ if is_slow => "The wheel is slow. Climb down and kick it."
+    _ if needs_water and work.has_water and has_ragged_rim(work.pot) =>
+      "Pour with w from the rim's highest point, since water only runs down."
     _ if needs_water and work.has_water => "Pour from the rim with w, to wet the whole pot."
     _ if stars > 0 => "That would fill the order. Press Enter to finish, or go on for more stars."
     :floor(_) => "Press ↑ beside the wheel to climb on. Another kick or two buys more time."
+    :wall(feet, _) if feet.ring == rings - 1 =>
+      "At the rim, ↑ crosses to the other side. The wall can go no higher."
+    :wall(feet, _) if work.pot.is_rim(feet) and work.pot.at(feet).clay == 1 =>
+      "At the rim, ↑ crosses over. It's too thin to raise, until she brings clay up."
     :wall(feet, _) if work.pot.is_rim(feet) =>
       "At the rim, ↑ crosses to the other side, and space raises a new ring."
     else => "Walk ← or → to work this ring. The clay moves the way that she does."
   }
+}
+
+fn has_ragged_rim(clay: Pot) -> Bool {
+  for ring in 0..rings {
+    if 0 < clay.ring(ring).size < columns { return true }
+  }
+
+  false
 }

@@ -92,6 +92,7 @@ test "whatever the hint line advises works" (seed: u32) {
 
   // Each trip is to the bowl, up to the rim for a while, and back down.
   for _ in 0..6 {
+    expect_advice_to_work(work)
     for _ in 0..4 { work.step(:walk(:left)) }
     for _ in 0..4 { work.step(:walk(:right)) }
     for _ in 0..rng.between(4, 30) * ticks_per_second { work.tick() }
@@ -101,6 +102,7 @@ test "whatever the hint line advises works" (seed: u32) {
     for _ in 0..rng.between(1, 5) {
       work.act(rng.choice(careless_actions) else panic("there are choices"))
       expect_advice_to_work(work)
+      while work.notice is not none { work.tick() }
       work.step(:pull)
       work.step(:walk(:up))
     }
