@@ -9,3 +9,8 @@ test "the profile shows the wall, the order's outline and which side she's on" {
 test "the outline goes on above a wall that's too short" {
   expect cross_section(Studio.new(), :beaker).text().lines()[3].trim_end() == "     ▌            ▐"
 }
+
+test "a round pot isn't lopsided on a terminal that has no colors" {
+  // The wall's radius is 12, and the outline is just inside it.
+  expect cross_section(Studio.new(), :jar).text().lines()[11].trim_end() == "      ▌██      ██▐"
+}
