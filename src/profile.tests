@@ -1,3 +1,5 @@
+import ./studio { Step }
+
 test "the profile shows the wall, the order's outline and which side she's on" {
   var work = Studio.new()
   for _ in 0..6 { work.step(:walk(:up)) }
@@ -13,4 +15,42 @@ test "the outline goes on above a wall that's too short" {
 test "a round pot isn't lopsided on a terminal that has no colors" {
   // The wall's radius is 12, and the outline is just inside it.
   expect cross_section(Studio.new(), :jar).text().lines()[11].trim_end() == "      ▌██      ██▐"
+}
+
+// How far from the axis the characters reach. They're given from the axis outward.
+fn inked_radius(marks: [Char], inner_half: Char) -> Int {
+  at = marks.find_last_where(mark => mark != ' ') else return 0
+  2 * at + (if marks[at] == inner_half { 1 } else { 2 })
+}
+
+fn expect_true_edges(work: Studio, order: Order) {
+  lines = cross_section(work, order).text().split('\n').list()
+  near = work.wheel.nearest_column()
+  hers = if work.place is :wall(feet, _) { feet.column } else { near }
+  for ring in 0..rings {
+    marks = lines[rings - 1 - ring].pad_end(width).char_list()
+    sides = [(marks[..axis].reversed(), '▐', (near + 8) % 16), (copy marks[axis..], '▌', hers)]
+    for (half, inner_half, column) in sides {
+      cell = work.pot.at(Spot { ring, column })
+      edge = max(if cell.clay > 0 { cell.radius } else { 0 }, order.radii.get(ring) else 0)
+      if half.last_where(mark => mark != ' ') == '@' {
+        expect work.place == :wall(Spot { ring, column }, :outside)
+        expect inked_radius(half, inner_half) == cell.radius.round_up(2) + 2
+      } else {
+        expect inked_radius(half, inner_half) == edge
+      }
+    }
+  }
+}
+
+test "the characters alone give each edge's radius" (order: Order, ticks: u8, path: List<Step>) {
+  var work = Studio.new()
+  for _ in 0..2 * Int(ticks) { work.tick() }
+  expect_true_edges(work, order)
+  for _ in 0..6 { work.step(:walk(:up)) }
+  for step in path.first_items(30) {
+    work.step(step)
+    work.tick()
+    expect_true_edges(work, order)
+  }
 }
