@@ -15,7 +15,7 @@ surface, unrolled                        profile        need over wet thk strain
 ───────────~─────────────~──────   ▐  ███      ███  ▌   out 5   0  80  12     0
 ═══════════════════@════════════    ▐ ███▌    ▐███@▌    out 3   1  80  13     7
 ───────~─────────────~──────────      ▌██▌    ▐██▌      out 1   0  80  12     0
-───~─────────────~─────────────~      ▐▌█▌    ▐█▌▌      in 2    0  80  11     0
+───~─────────────~─────────────~      ▐▌█▌    ▐█▐▌      in 2    0  80  11     0
                                  ▀▀▀▀▀▀▀▀▀▀▜▛▀▀▀▀▀▀▀▀▀▀
                                            ▐▌           slumps if strain > 50
 ```

@@ -1,4 +1,4 @@
-// The game's colors. Whatever a color says, a character says too, for terminals that have none.
+// The game's colors. On a terminal that has none, characters still give the arc, shape and strain.
 import extra/tui { Color, Style }
 import ./pot { Wetness }
 

@@ -25,7 +25,13 @@ fn paint(pixel_at: fn(Ring, Int) -> Pixel) -> Frame {
   for ring in 0..rings {
     for column in 0..width {
       offset = 2 * (column - axis) + (if column < axis { 0 } else { 1 })
-      (mark, style) = glyph(pixel_at(ring, offset), pixel_at(ring, offset + 1))
+      (left, right) = (pixel_at(ring, offset), pixel_at(ring, offset + 1))
+      (mark, style) = if column < axis {
+        glyph(left, "▌", right, "▐")
+      } else {
+        glyph(right, "▐", left, "▌")
+      }
+
       frame.put(column, rings - 1 - ring, mark, style)
     }
   }
@@ -33,12 +39,13 @@ fn paint(pixel_at: fn(Ring, Int) -> Pixel) -> Frame {
   frame
 }
 
-fn glyph(left: Pixel, right: Pixel) -> (Str, Style) {
-  match (left, right) {
-    (:solid(color), _) if left == right => ("█", Style { color, background: color })
-    (:solid(color), _) => ("▌", Style { color, background: right.color() })
-    (_, :solid(color)) => ("▐", Style { color, background: left.color() })
-    else => (" ", Style { background: left.color() })
+// If both halves are solid, the character is the outer one, so the edge shows without colors too.
+fn glyph(outer: Pixel, outer_mark: Str, inner: Pixel, inner_mark: Str) -> (Str, Style) {
+  match (outer, inner) {
+    (:solid(color), _) if outer == inner => ("█", Style { color, background: color })
+    (:solid(color), _) => (outer_mark, Style { color, background: inner.color() })
+    (_, :solid(color)) => (inner_mark, Style { color, background: outer.color() })
+    else => (" ", Style { background: outer.color() })
   }
 }
 
