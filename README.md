@@ -43,6 +43,8 @@ She's the `@`, and `═` is the arc that her next step will press: a whole ring 
 - The cell that's picked for a ring's reading is its most strained, and that strain is overhang × wetness ÷ thickness, rounded up. The cells that are picked for the arc's marks are just those of the arc.
 - She walks one cell or one tile the way that she's told, and drops only where there's no clay. She never stands on air, and reaches the floor only from the outside of the bottom ring.
 - The wheel gains speed only when she's on the floor beside it, and her thimble fills only at the bowl. There, both do work, until the wheel is at its fastest or the bowl is empty.
+- Each step on the wall costs the wheel the same speed, until it stops. A pour or a step on the floor costs none.
+- No action or tick changes the order, or ends the game while any clay is soft.
 - Clay dries by 1% in every 20 ticks, and gets wetter only when she empties her thimble, which wets the arc and the wall below it.
 - None of her actions, and no tick, can panic.
 
@@ -51,7 +53,7 @@ The proofs cover the game's state, from `App.act` and `App.tick` down, and the c
 ## What's only tested
 - The keys and the clock: which key is which action, that 20 ticks take a second, that no time passes in a pause, and that the terminal library gives a key and a tick the same time when they arrive together.
 - What's drawn. src/screen.tests reads the screen back after each event of scripted and random games. It checks that the limit is there, that the arc's marks are on the cells that a step then presses, and that each ring's four numbers are those of a cell that then slumps if its strain was over the limit.
-- How many units a pressed cell passes on, the arc's length between a dent and a whole ring, what a step costs the wheel, and the score.
+- How many units a pressed cell passes on, the arc's length between a dent and a whole ring, and the score.
 - That every order can be made: a simple player who presses three keys a second earns three stars on all six, and no cell of its pots is more than one unit off.
 
 In the drawing and the menus, indexes and the ranges of numbers are checked as the game runs.

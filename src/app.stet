@@ -22,6 +22,9 @@ pub type App {
   // A pause, the menus and the verdict leave her work as it is.
   claim every method except [start, tick, act] { @work == old @work }
 
+  // Only the menus change the order.
+  claim every method except [move_choice, show_orders] { @order == old @order }
+
 pub fn App.new() -> App { App { work: Studio.new() } }
 
 pub fn App.best_stars(self, order: Order) -> Stars { @best.get(order) else 0 }
@@ -74,6 +77,11 @@ pub fn App.tick(edit self, now: Duration) {
     @phase is :judged and @work == old @work
   }
 
+  // Time doesn't run out while any of the clay is soft.
+  claim every spot: Spot {
+    if (old @work).pot.at(spot).is_soft() { @phase == old @phase }
+  }
+
   // Only a cell that was over the limit before this tick can move or lose clay.
   claim every spot: Spot {
     (old @work).pot.is_overloaded(spot) or stands((old @work).pot.at(spot), @work.pot.at(spot))
@@ -87,6 +95,7 @@ pub fn App.tick(edit self, now: Duration) {
 
 pub fn App.act(edit self, action: Action, now: Duration) {
   claim never panics
+  claim @phase == old @phase
 
   // The action is taken once, and the wall ends up as that alone leaves it, even during a tick.
   claim studio.has_acted_once((old self).work_for_key(now), @work_for_key(now).pot, action)

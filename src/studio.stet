@@ -115,7 +115,9 @@ pub spec fn has_obeyed(before: Studio, after: Studio, action: Action) -> Bool {
   match action {
     :step(step) => {
       is_at_bowl = step is :walk(:left) and after.place == :floor(bowl_tile)
+      drag = if before.place is :wall(_, _) { 4 } else { 0 }
       has_walked(before, after, step)
+        and after.wheel.speed == max(before.wheel.speed - drag, 0)
         and after.has_water == (before.has_water or (is_at_bowl and before.thimbles_in_bowl > 0))
     }
     :kick => {
@@ -126,6 +128,7 @@ pub spec fn has_obeyed(before: Studio, after: Studio, action: Action) -> Bool {
     }
     :pour => after.has_water == (before.has_water and before.place is :floor(_))
       and after.place == before.place
+      and after.wheel == before.wheel
   }
 }
 
