@@ -13,6 +13,7 @@ test "each ring says what it needs" {
 
   var cells = Pot.new().ring(0)
   expect need(cells, 12).0 == "ok" and need(cells, none).0 == "tamp"
+  expect need(cells[1..], 12).0 == "raise"
   cells[3].radius = 10
   expect need(cells, 12).0 == "lumpy"
 }

@@ -123,6 +123,20 @@ test "the screen gives the limit, and says what the next step will press" {
   expect player.screen().contains("Next step: dents 1 of the ring's 16 cells out")
 }
 
+fn Player.meters(edit self) -> Text { @screen().lines()[1].words().list().join(" ") }
+
+test "the meters follow the wheel, the clay's average wetness and the water" {
+  var player = Player.new()
+  player.press(left.repeat(4) + right.repeat(4))
+  for _ in 0..20 * ticks_per_second { player.app.tick(0s) }
+  expect player.meters() == "wheel ━━━········· dents wet ━━━━━━━━···· 60% thimble ● bowl ●●●○"
+
+  // Half of the pot gets 40% wetter.
+  player.press("kkkk{up.repeat(3)}w")
+  expect player.meters()
+    == "wheel ━━━━━━━━━━━━ whole rings wet ━━━━━━━━━━·· 80% thimble ○ bowl ●●●○"
+}
+
 test "a strain over the limit is shown, and then the wall slumps" {
   var player = Player.new()
   player.press(up.repeat(7) + left.repeat(8))
@@ -170,6 +184,16 @@ test "Enter finishes only a pot that fills the order, and then offers the next o
   expect player.screen().contains("The cup is done.  ★★★  100% match")
   player.press("\r")
   expect player.screen().contains("cup      ★★★") and player.screen().contains("▸ bowl")
+}
+
+test "a pot of one or two stars can be finished, and earns just those" {
+  (extra_steps, stars, verdict) = each((2, "★★☆", "smiles"), (3, "★☆☆", "shrugs"))
+  var player = Player.new()
+  player.make_cup()
+  player.press(left.repeat(extra_steps) + "\r")
+  expect player.screen().contains("The cup is done.  {stars}") and player.screen().contains(verdict)
+  player.press("\r")
+  expect player.screen().contains("cup      {stars}")
 }
 
 test "a pot that dries is judged as it stands, and a worse try doesn't cost stars" {
