@@ -25,12 +25,12 @@ She's the `@`, and `═` is the arc that her next step will press: a whole ring 
 | Key | What she does |
 |-|-|
 | Arrows | Walks, and squeezes clay the way that she goes. ↑ at the rim crosses to the other side. |
-| Space | Steps on the spot, and squeezes clay up. At the rim, that raises a new ring. |
+| Space | Steps on the spot, and squeezes clay up. At the rim, that raises a new ring, if there's clay to spare. |
 | x | Steps on the spot, and squeezes clay down. |
 | k | Kicks the wheel, from the floor beside it. |
 | w | Pours her thimble, which she fills by walking left along the floor to the bowl. |
 | Enter | Finishes, once the match is 80%. There are more stars at 90% and 97%. |
-| p, Esc | Pauses, with help and a way to start again. |
+| p, Esc | Pauses, with help and a way to start again. p carries on. |
 | q | Quits. While she's working, press it twice. |
 
 ## What's proved
@@ -45,7 +45,7 @@ She's the `@`, and `═` is the arc that her next step will press: a whole ring 
 - The wheel gains speed only when she's on the floor beside it, and her thimble fills only at the bowl. There, both do work, until the wheel is at its fastest or the bowl is empty.
 - Each step on the wall costs the wheel the same speed, until it stops. A pour or a step on the floor costs none.
 - No action or tick changes the order, or ends the game while any clay is soft.
-- Clay dries by 1% in every 20 ticks, and gets wetter only when she empties her thimble, which wets the arc and the wall below it.
+- Each cell dries by 1% in every 20 ticks, and gets wetter only when she empties her thimble, which wets the arc and the wall below it. That isn't so of the wet meter, since clay takes the wetness of the cell that it's pushed into.
 - None of her actions, and no tick, can panic.
 
 The proofs cover the game's state, from `App.act` and `App.tick` down, and the choice of cells to show. They stop short of the terminal.
@@ -53,6 +53,8 @@ The proofs cover the game's state, from `App.act` and `App.tick` down, and the c
 ## What's only tested
 - The keys and the clock: which key is which action, that 20 ticks take a second, that no time passes in a pause, and that the terminal library gives a key and a tick the same time when they arrive together.
 - What's drawn. src/screen.tests reads the screen back after each event of scripted and random games. It checks that the limit is there, that the arc's marks are on the cells that a step then presses, and that each ring's four numbers are those of a cell that then slumps if its strain was over the limit.
+- That each screen of play is sent to the terminal before the next key acts, however closely the keys come.
+- The profile's edges, the meters, and that the hint line's advice works.
 - How many units a pressed cell passes on, the arc's length between a dent and a whole ring, and the score.
 - That every order can be made: a simple player who presses three keys a second earns three stars on all six, and no cell of its pots is more than one unit off.
 

@@ -54,7 +54,7 @@ pub type Studio {
     }
   }
 
-  // Clay only gets wetter by emptying her thimble, and the bowl is never refilled.
+  // A cell only gets wetter by emptying her thimble, and the bowl is never refilled.
   claim every method {
     every spot: Spot {
       not (old @pot).has_clay(spot)
