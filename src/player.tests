@@ -8,6 +8,9 @@ pub const down = "\x1b[B"
 pub const right = "\x1b[C"
 pub const left = "\x1b[D"
 
+// Narrows the third ring, until one more step would put the ring above it over the limit.
+pub const waist: Text = "kk" + up.repeat(3) + left.repeat(7)
+
 pub data Player { app: App, session: ui.Session }
 
 pub fn Player.new() -> Player {
