@@ -1,6 +1,10 @@
 // A cell that goes over the limit has a second of its own before it slumps.
-import ./grid { Ring, columns, rings }
+import random
+import ./app { App }
+import ./grid { Ring, Spot, columns, rings }
 import ./player { Player, left, right, up, waist }
+import ./pot { Cell }
+import ./studio { Action }
 
 // The strain that's shown beside a ring.
 fn Player.strain(edit self, ring: Ring) -> Text {
@@ -69,4 +73,85 @@ test "cells that water puts over the limit get their second, and slump together"
   expect player.shape(1) == round(11, thickness: 16)
   expect player.shape(2) == round(8, thickness: 12)
   expect player.shape(3) == round(8, thickness: 9)
+}
+
+// Times each cell's warning by the clock, from the cells alone.
+type Timekeeper {
+  app: App,
+  now: Duration = 0s,
+  over_since: List<Duration?> = List.filled(rings * columns, none),
+  slumps: Int = 0,
+  rescues: Int = 0,
+}
+
+fn is_over_limit(cell: Cell, below: Cell) -> Bool {
+  cell.clay > 0 and (cell.radius - below.radius).abs() * cell.wetness > 50 * cell.clay
+}
+
+fn Timekeeper.tick(edit self) {
+  before = copy @app.work.pot
+  @now += 50ms
+  @app.tick(@now)
+  for at, edit since in @over_since {
+    spot = Spot { ring: at / columns, column: at % columns }
+    cell = before.at(spot)
+    has_slumped = @app.work.pot.at(spot).radius != cell.radius
+    if is_over_limit(cell, before.at(Spot { ..spot, ring: max(spot.ring - 1, 0) })) {
+      start = since else @now
+      expect has_slumped == (@now - start == 1s)
+      since = if has_slumped { none } else { start }
+      if has_slumped { @slumps += 1 }
+    } else {
+      expect not has_slumped
+      if since is not none { @rescues += 1 }
+      since = none
+    }
+  }
+}
+
+const reckless_actions: List<Action> = [
+  :step(:walk(:up)),
+  :step(:walk(:up)),
+  :step(:walk(:down)),
+  :step(:walk(:left)),
+  :step(:walk(:right)),
+  :step(:pull),
+  :step(:pull),
+  :step(:tamp),
+  :pour,
+]
+
+// She starts on the wall with her thimble full, and the wheel at any speed.
+fn time_reckless_game(seed: u32) -> Timekeeper {
+  var rng = random.new(seed), keeper = Timekeeper { app: App.new() }
+  keeper.app.start()
+  for _ in 0..rng.below(450) { keeper.app.tick(0s) }
+  for direction in [grid.Direction.left, :right, :up] {
+    for _ in 0..4 { keeper.app.act(:step(:walk(direction)), 0s) }
+  }
+
+  for _ in 0..25 {
+    action = rng.choice(reckless_actions) else panic("there are choices")
+    arrival = if rng.below(2) == 0 { keeper.now } else { keeper.now + 1ms }
+    for _ in 0..rng.between(1, 5) { keeper.app.act(action, arrival) }
+    if rng.below(4) == 0 {
+      keeper.app.pause()
+      keeper.app.resume()
+    }
+
+    for _ in 0..rng.below(15) { keeper.tick() }
+  }
+
+  keeper
+}
+
+test "whatever she does, a cell slumps just when it has been over the limit for a second" (
+  seed: u32,
+) {
+  _ = time_reckless_game(seed)
+}
+
+test "those games have walls that slump, and walls that are saved" {
+  games = List.filled_by(10, seed => time_reckless_game(u32(seed)))
+  expect games.sum(game => game.slumps) >= 100 and games.sum(game => game.rescues) >= 100
 }
