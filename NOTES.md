@@ -4,7 +4,6 @@
 - The spec has one arc for "the next step", but she can step several ways. So a step presses where she pushes off, and not where she lands, and the arc is the same whichever key comes next.
 - The spec doesn't say how her weight could widen a pot. Here she can cross the rim, and steps on the inside push the wall out.
 - The spec has one limit for thickness, wetness and overhang. Here they make one number, the strain: overhang × wetness ÷ thickness.
-- The spec doesn't say how long a warning lasts. Slumps come on a fixed beat, so a strain that's over the limit is shown for anything from a millisecond to a second. The alternative is to give each cell a full second, which would make the game easier.
 - The spec doesn't say what happens if the terminal stops taking output. The clock runs on behind the frozen screen, so the clay dries and may slump unseen. The alternative is to pause, though a network's buffers would hide many stalls from the game.
 - The spec says that the next arc is always shown. Keys that arrive together each wait for their own frame, though it may be too brief to see, and none is dropped. So on a terminal that can't keep up, she lags behind a held key. The alternative is to drop the extra keys.
 
@@ -12,10 +11,10 @@
 1. No clay is ever made or lost.
 2. A step presses the arc that was shown, and its clay goes no further than the neighboring cells.
 3. While the clock runs and the terminal takes output, I can see what my next step will press.
-4. A wall slumps only where its strain is over the limit on the screen.
+4. A cell slumps only after its strain has been over the limit on the screen for a full second of play, and one that stays over the limit does slump then.
 5. A fast wheel shapes a whole ring, and a slow one leaves a dent.
 6. She can only kick the wheel or fetch water once she has climbed down.
-7. Every order can be made before the clay dries.
+7. Every order can be made for three stars before the clay dries.
 
 ## Other rules
 - The game runs in real time, and waits while it's paused or the terminal is too small. A pause starts the current tick afresh, so pausing more often than every 50 ms stops the clock.
@@ -32,6 +31,7 @@
 - Clay takes the wetness of the cell that it joins. The wet meter is the average over all of the clay, so steps can raise or lower it.
 - Once every cell is dry, the pot is judged as it stands.
 - Overhang is the difference in radius from the cell below, outward or inward.
-- Once a second, each cell that's over the limit loses half of its overhang, rounded up, and drops a third of its clay, rounded down, on the cell below.
+- A cell slumps on the 21st tick in a row that finds it over the limit, and a tick looks before it slumps or dries anything. The count starts again when a tick finds the cell within the limit, and after it slumps. So a cell that's mended and overloaded again between two ticks keeps its count.
+- A cell that slumps loses half of its overhang, rounded up, and drops a third of its clay, rounded down, on the cell below. Cells that are due on one tick slump together.
 - Only the outer radius and the height are judged, and not the thickness.
 - Stars last until the program ends. Nothing is saved.

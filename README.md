@@ -20,7 +20,7 @@ surface, unrolled                        profile        need over wet thk strain
                                            ▐▌           slumps if strain > 50
 ```
 
-She's the `@`, and `═` is the arc that her next step will press: a whole ring on a fast wheel, and a dent on a slow one. Steps on the outside narrow the pot, and steps on the inside widen it. A wall slumps where its strain, overhang × wetness ÷ thickness, is over 50.
+She's the `@`, and `═` is the arc that her next step will press: a whole ring on a fast wheel, and a dent on a slow one. Steps on the outside narrow the pot, and steps on the inside widen it. A cell of the wall slumps once its strain, overhang × wetness ÷ thickness, has been over 50 for a second, so a `!` leaves that long to save it.
 
 | Key | What she does |
 |-|-|
@@ -37,7 +37,7 @@ She's the `@`, and `═` is the arc that her next step will press: a whole ring 
 - No clay is ever made or lost, and the wall never has a hole or clay in the air.
 - A step on the wall presses all of the arc that the game gives as the next one, once, and nothing outside it. Each unit that it moves goes to a neighboring cell.
 - The wall gives away from her, by two units at most, and only where it's soft. On a fast wheel, a soft round ring moves by one unit all the way around. On a slow one, the cell under her feet sinks by two, and no other is pressed. Both stop at the narrowest and the widest radius.
-- Once in every 20 ticks of the clock, each cell that's over the limit slumps. It sags halfway to where the cell below it was, and drops a third of its clay on that cell. Time moves no other wall.
+- A cell slumps on the 21st tick of the clock in a row that finds it over the limit. Its count starts again when a tick finds it within the limit, and when it slumps, and no action or pause changes the count. It sags halfway to where the cell below it was, and drops a third of its clay on that cell. Time moves no other wall.
 - A kick or a pour never changes the wall's shape.
 - That all holds for an action that arrives together with a tick. The slump is the one that was due before the action, and the first such action finds the arc that she had before the tick. Pausing, finishing and choosing an order leave her work as it is, and starting again leaves nothing of the old pot.
 - The cell that's picked for a ring's reading is its most strained, and that strain is overhang × wetness ÷ thickness, rounded up. The cells that are picked for the arc's marks are just those of the arc.
@@ -52,7 +52,7 @@ The proofs cover the game's state, from `App.act` and `App.tick` down, and the c
 
 ## What's only tested
 - The keys and the clock: which key is which action, that 20 ticks take a second, that no time passes in a pause, and that the terminal library gives a key and a tick the same time when they arrive together.
-- What's drawn. src/screen.tests reads the screen back after each event of scripted and random games. It checks that the limit is there, that the arc's marks are on the cells that a step then presses, and that each ring's four numbers are those of a cell that then slumps if its strain was over the limit.
+- What's drawn. src/screen.tests reads the screen back after each event of scripted and random games. It checks that the limit is there, that the arc's marks are on the cells that a step then presses, that each ring's four numbers are those of its most strained cell, and that a ring was flagged whenever a cell of it slumps.
 - That each screen of play is sent to the terminal before the next key acts, however closely the keys come.
 - The profile's edges, the meters, and that the hint line's advice works.
 - How many units a pressed cell passes on, the arc's length between a dent and a whole ring, and the score.

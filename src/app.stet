@@ -2,7 +2,7 @@
 import ./grid { Spot }
 import ./orders { Order, Stars }
 import ./pot { stands }
-import ./studio { Action, Studio, has_same_wall, wheel_tile }
+import ./studio { Action, Studio, has_same_wall, ticks_per_second, wheel_tile }
 
 // `midway` is the work as it was between the tick's two halves.
 type Tick { time: Duration, midway: Studio }
@@ -82,9 +82,11 @@ pub fn App.tick(edit self, now: Duration) {
     if (old @work).pot.at(spot).is_soft() { @phase == old @phase }
   }
 
-  // Only a cell that was over the limit before this tick can move or lose clay.
+  // A cell moves or loses clay just if it's over the limit, and has been for a second.
   claim every spot: Spot {
-    (old @work).pot.is_overloaded(spot) or stands((old @work).pot.at(spot), @work.pot.at(spot))
+    was = (old @work).pot
+    (was.is_overloaded(spot) and was.ticks_over(spot) == ticks_per_second)
+      != stands(was.at(spot), @work.pot.at(spot))
   }
 
   if @work.pot.wetness() == 0 { return @judge() }
@@ -103,6 +105,7 @@ pub fn App.act(edit self, action: Action, now: Duration) {
   claim has_same_wall(@work_for_key(now).pot, @work.pot)
 
   // So no key slumps a wall, or undoes a slump: just a step moves it, and only under the arc.
+  claim pot.has_same_counts((old @work).pot, @work.pot)
   claim action is :step(_) or has_same_wall((old @work).pot, @work.pot)
   claim every spot: Spot {
     ((old self).work_for_key(now).next_arc() is some(shown) and shown.covers(spot))

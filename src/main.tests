@@ -4,7 +4,7 @@ import sockets { FakeSignals }
 import system { FakeEnv, FakeLog, FakeStdin, FakeStdout }
 import unix { FakeTerminal }
 import extra/tui
-import ./player { Player, down, left, right, up }
+import ./player { Player, down, left, right, up, waist }
 
 with Env = FakeEnv.new(),
   Log = FakeLog.new(),
@@ -33,6 +33,18 @@ test "a strain is drawn before it slumps the wall, however near to the tick her 
 
   (before_slump, rest) = Stdout.out.cut_bytes("The wall slumped!")
   expect rest is not none and (before_slump.contains("56!") or before_slump.contains("55!"))
+}
+
+test "a wall stands for a second by the clock, however near to a tick her step comes" {
+  run_as_written()
+  sim.set_max_delay(0ms)
+  step_time = each(1951ms, 1999ms, 2s, 2001ms, 2525ms)
+  (wait, has_slumped) = each((1s, false), (1051ms, true))
+  Stdin.after(1s, "\r" + waist)
+  Stdin.after(step_time, left)
+  Stdin.after(step_time + wait, "\x03")
+  expect main() == 130
+  expect Stdout.out.contains("The wall slumped!") == has_slumped
 }
 
 test "Esc pauses, even if a step comes hard on its heels" {

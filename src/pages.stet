@@ -59,9 +59,9 @@ const help = """
   The profile's pale outline is the order. It turns green where it's met.
 
   Beside each ring are what it needs, and the overhang, wetness and thickness
-  of its weakest cell. If their strain is over {strain_limit}, it slumps within a second.
-  So move neighboring rings a little at a time, bring clay up to a thin wall,
-  and leave the boldest curves until the clay has stiffened.
+  of its weakest cell. If their strain is over {strain_limit}, you have a second to save
+  the wall before it slumps. So move neighboring rings a little at a time,
+  bring clay up to a thin wall, and leave bold curves until it has stiffened.
 
   To mend a dent () or a bump /\\, step on its ring while the wheel is fast.
   """

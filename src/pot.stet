@@ -18,8 +18,17 @@ const starting_rings = 6
 const starting_cell = Cell { clay: 12, radius: 12, wetness: 80 }
 pub const total_clay = starting_rings * columns * starting_cell.clay
 
-pub type Pot { cells: List<Cell> }
-  claim @cells.size == rings * columns
+// A cell stands through this many ticks over the limit, which is a second, and slumps on the next.
+const warning_ticks = 20
+type TicksOver = Int where 0 <= it <= warning_ticks
+
+// `counts` has the ticks in a row that have found each place over the limit. They're kept apart
+// from the cells, so that they don't travel with the clay.
+pub type Pot { cells: List<Cell>, counts: List<TicksOver> }
+  claim @cells.size == rings * columns and @counts.size == rings * columns
+
+  // Nothing but time hurries a slump, or puts it off.
+  claim every method except [tick] { @counts == old @counts }
 
   // No clay is ever made or lost.
   claim @cells.sum(cell => cell.clay) == total_clay
@@ -31,10 +40,12 @@ pub type Pot { cells: List<Cell> }
 pub fn Pot.new() -> Pot {
   wall = List.filled(starting_rings * columns, starting_cell)
   air = List.filled((rings - starting_rings) * columns, Cell { ..starting_cell, clay: 0 })
-  Pot { cells: wall + air }
+  Pot { cells: wall + air, counts: List.filled(rings * columns, 0) }
 }
 
 fn index(spot: Spot) -> Size { spot.ring * columns + spot.column }
+
+fn spot_at(at: Int) -> Spot { Spot { ring: at / columns, column: at % columns } }
 
 pub fn Pot.at(self, spot: Spot) -> Cell { @cells[index(spot)] }
 
@@ -282,12 +293,45 @@ pub spec fn Pot.is_overloaded(self, spot: Spot) -> Bool {
   cell.clay > 0 and (cell.radius - below.radius).abs() * cell.wetness > strain_limit * cell.clay
 }
 
-// Each cell that's over the limit sags halfway to the one below, and drops a third of its clay on
-// it. If that overloads the cell above, that one holds until the next call, so that its strain is
-// shown first. Returns whether anything slumped.
-pub fn Pot.slump(edit self) -> Bool {
+pub fn Pot.ticks_over(self, spot: Spot) -> Int { @counts[index(spot)] }
+
+// Whether the next tick slumps this cell.
+pub fn Pot.is_due(self, spot: Spot) -> Bool {
+  claim result == (@is_overloaded(spot) and @ticks_over(spot) == 20)
+
+  @ticks_over(spot) == warning_ticks and @strain(spot) > strain_limit
+}
+
+// Slumps the cells that are due, and counts a tick against the others that are over the limit. Both
+// go by the pot as the tick finds it. Returns whether anything slumped.
+pub fn Pot.tick(edit self) -> Bool {
+  claim is_slumped_once(old self, self) and has_counted_tick(old self, self)
+  claim result == any spot: Spot { (old self).is_due(spot) }
+
+  counts = List.filled_by(rings * columns, at => @next_count(spot_at(at)))
+  has_fallen = @slump()
+  @counts = counts
+  has_fallen
+}
+
+fn Pot.next_count(self, spot: Spot) -> TicksOver {
+  if @strain(spot) <= strain_limit or @is_due(spot) { 0 } else { @ticks_over(spot) + 1 }
+}
+
+// A cell's count starts again when a tick finds it within the limit, and when it slumps.
+pub spec fn has_counted_tick(before: Pot, after: Pot) -> Bool {
+  every spot: Spot {
+    is_waiting = before.is_overloaded(spot) and not before.is_due(spot)
+    after.ticks_over(spot) == (if is_waiting { before.ticks_over(spot) + 1 } else { 0 })
+  }
+}
+
+pub spec fn has_same_counts(before: Pot, after: Pot) -> Bool { after.counts == before.counts }
+
+// Each cell that's due sags halfway to the one below, and drops a third of its clay on it.
+fn Pot.slump(edit self) -> Bool {
   claim every spot: Spot {
-    (old self).is_overloaded(spot) != stands((old self).at(spot), @at(spot))
+    (old self).is_due(spot) != stands((old self).at(spot), @at(spot))
   }
 
   // A wall that has dried is safe, whatever its shape.
@@ -296,7 +340,7 @@ pub fn Pot.slump(edit self) -> Bool {
   }
 
   claim is_slumped_once(old self, self)
-  claim result == any spot: Spot { (old self).is_overloaded(spot) }
+  claim result == any spot: Spot { (old self).is_due(spot) }
 
   // No cell vanishes or appears, and none sags away from where the one below it was, or past it.
   claim every spot: Spot {
@@ -309,15 +353,15 @@ pub fn Pot.slump(edit self) -> Bool {
   for at in 0..rings * columns {
     invariant every spot: Spot { has_slumped(before, @at(spot), spot, at) }
     invariant every spot: Spot {
-      if index(spot) < at and before.is_overloaded(spot) {
+      if index(spot) < at and before.is_due(spot) {
         @has_clay(spot) and @at(spot).radius != before.at(spot).radius
       } else {
         stands(before.at(spot), @at(spot))
       }
     }
 
-    from = Spot { ring: at / columns, column: at % columns }
-    if before.strain(from) > strain_limit and from.neighbor(:down) is some(below) {
+    from = spot_at(at)
+    if before.is_due(from) and from.neighbor(:down) is some(below) {
       cell = before.at(from)
       support = before.at(below).radius
       @cells[at].radius = support + (cell.radius - support) / 2
@@ -344,9 +388,7 @@ spec fn has_slumped(before: Pot, after: Cell, spot: Spot, done: Int) -> Bool {
     and after.wetness == was.wetness
 }
 
-spec fn Pot.falls(self, spot: Spot, done: Int) -> Bool {
-  index(spot) < done and @is_overloaded(spot)
-}
+spec fn Pot.falls(self, spot: Spot, done: Int) -> Bool { index(spot) < done and @is_due(spot) }
 
 spec fn Pot.dropped(self, spot: Spot, done: Int) -> Int {
   if @falls(spot, done) { @at(spot).clay / 3 } else { 0 }

@@ -81,6 +81,15 @@ fn flared(overhang: Int) -> Pot {
   pot
 }
 
+// Ticks without drying, and returns how many ticks it took for something to slump.
+fn Pot.ticks_to_slump(edit self) -> Int? {
+  for ticks in 1..=100 {
+    if @tick() { return ticks }
+  }
+
+  none
+}
+
 test "a wall holds at the limit, and slumps just over it" {
   rim = Spot { ring: 5, column: 0 }
   var pot = flared(8)
@@ -88,18 +97,43 @@ test "a wall holds at the limit, and slumps just over it" {
   var drier = copy pot
   drier.dry()
   expect drier.strain(rim) == 50 and pot.strain(rim) == 51
-  expect not drier.slump() and drier.is_round(5, clay: 12, radius: 20)
-  expect pot.slump()
+  expect drier.ticks_to_slump() is none and drier.is_round(5, clay: 12, radius: 20)
+  expect pot.ticks_to_slump() == 21
   expect pot.is_round(5, clay: 8, radius: 16) and pot.is_round(4, clay: 16, radius: 12)
 }
 
-test "a slump that overloads the ring above doesn't bring it down at once" {
+test "a slump that overloads the ring above leaves it a second of its own" {
   var pot = flared(10)
   for _ in 0..10 { pot.tread(4, :inside, :left) }
   pot.tread(5, :inside, :up)
   pot.tread(5, :inside, :up)
-  expect pot.slump() and pot.cell(4, 0).radius == 17 and pot.cell(5, 0).radius == 22
-  expect pot.slump() and pot.cell(5, 0).radius == 19
+  expect pot.ticks_to_slump() == 21 and pot.cell(4, 0).radius == 17 and pot.cell(5, 0).radius == 22
+  expect pot.ticks_to_slump() == 21 and pot.cell(5, 0).radius == 19
+}
+
+test "a cell that's still over the limit after it slumps gets another second" {
+  var pot = flared(10)
+  for _ in 0..3 { pot.tread(5, :inside, :down) }
+  expect pot.ticks_to_slump() == 21 and pot.strain(Spot { ring: 5, column: 0 }) > 50
+  expect pot.ticks_to_slump() == 21
+}
+
+test "only a tick that finds a cell within the limit starts its count again" {
+  (ticks_within, ticks_left) = each((0, 11), (1, 21))
+  var pot = flared(8)
+  for _ in 0..10 { expect not pot.tick() }
+  pot.tread(5, :outside, :left)
+  for _ in 0..ticks_within { expect not pot.tick() }
+  pot.tread(5, :inside, :left)
+  expect pot.ticks_to_slump() == ticks_left
+}
+
+test "clay that starts a new cell doesn't bring its count along" {
+  var pot = flared(8)
+  for _ in 0..10 { expect not pot.tick() }
+  pot.tread(5, :inside, :up)
+  expect pot.ticks_over(Spot { ring: 5, column: 0 }) == 10
+  expect pot.ring(6).size == columns and pot.ticks_over(Spot { ring: 6, column: 0 }) == 0
 }
 
 test "dry clay doesn't give" (press: Press) {

@@ -114,33 +114,35 @@ fn expect_true_readings(screen: Screen, clay: Pot) {
   }
 }
 
-// A ring slumps if its reading was over the limit, and the cell with that reading is one that does.
-// Returns how many rings did.
-fn expect_slump_as_shown(screen: Screen, before: Pot, after: Pot, is_due: Bool) -> Int {
+// Just the cells that are due slump. Their ring's reading was over the limit, and the cell with
+// that reading sags by half of the overhang that was shown. Returns how many rings slumped.
+fn expect_slump_as_shown(screen: Screen, before: Pot, after: Pot, due: [Spot]) -> Int {
   var slumped_rings = 0
   for ring in 0..rings {
     shown = screen.reading(ring) else continue
     moved = ring_spots(ring).filter(spot => after.at(spot).radius != before.at(spot).radius)
-    if is_due and shown.strain > screen.limit() {
-      spot = moved.first_where(spot => true_reading(before, spot) == shown)
-        else panic("the cell with ring {ring}'s reading didn't slump")
+    expect moved == due.filter(spot => spot.ring == ring)
+    if moved.is_empty() { continue }
+
+    expect shown.strain > screen.limit()
+    for spot in moved.filter(spot => true_reading(before, spot) == shown) {
       expect (after.at(spot).radius - radius_below(before, spot)).abs() == shown.overhang / 2
-      slumped_rings += 1
-    } else {
-      expect moved.is_empty()
     }
+
+    slumped_rings += 1
   }
 
   slumped_rings
 }
 
-// Only a cell that was marked, or one in a ring that was flagged when a slump was due, can give.
-fn expect_press_as_shown(screen: Screen, before: Studio, after: Pot, is_slump_due: Bool) {
+// Only a cell that was marked, or one that was due to slump in a ring that was flagged, can give.
+fn expect_press_as_shown(screen: Screen, before: Studio, after: Pot, due: [Spot]) {
   for ring in 0..rings {
-    if is_slump_due and screen.lines[row_of(ring)][79] == '!' { continue }
     for spot in ring_spots(ring) {
       (was, now) = (before.pot.at(spot), after.at(spot))
-      if now.clay < was.clay or (was.clay > 0 and now.radius != was.radius) {
+      if due.has(spot) {
+        expect screen.lines[row_of(ring)][79] == '!'
+      } else if now.clay < was.clay or (was.clay > 0 and now.radius != was.radius) {
         expect screen.marks(spot, before).1 == '═'
       }
     }
@@ -153,6 +155,7 @@ type Witness {
   size: (Int, Int),
   screen: Screen,
   ticks: Int = 0,
+  first_ticks_over: Map<Spot, Int> = Map(),
   slumped_rings: Int = 0,
 }
 
@@ -170,44 +173,65 @@ fn Witness.look(edit self) {
   expect_true_readings(@screen, @player.app.work.pot)
 }
 
+fn Witness.overloaded_spots(self) -> List<Spot> {
+  limit = @screen.limit()
+  spots = List.filled_by(rings, ring => ring_spots(ring)).flat_map(ring => ring)
+  spots.filter(spot => true_reading(@player.app.work.pot, spot) is some(it) and it.strain > limit)
+}
+
+// The cells that the next tick should slump.
+fn Witness.due_spots(self) -> List<Spot> {
+  @overloaded_spots().filter(spot => @first_ticks_over.get(spot) == @ticks - ticks_per_second)
+}
+
+// Call this just before each tick. It returns the cells that are due.
+fn Witness.count_tick(edit self) -> List<Spot> {
+  due = @due_spots()
+  waiting = @overloaded_spots().filter(spot => not due.has(spot))
+  @first_ticks_over = Map.of(waiting, spot => (spot, @first_ticks_over.get(spot) else @ticks))
+  @ticks += 1
+  due
+}
+
 fn Witness.press(edit self, key: Str, times: Int = 1) {
   for _ in 0..times {
     before = copy @player.app.work
     @player.press(key)
-    expect_press_as_shown(@screen, before, @player.app.work.pot, is_slump_due: false)
+    expect_press_as_shown(@screen, before, @player.app.work.pot, due: [])
     @look()
   }
 }
 
 fn Witness.press_with_tick(edit self, key: Str) {
   before = copy @player.app.work
+  due = @count_tick()
   @player.press_with_tick(key)
-  @ticks += 1
-  expect_press_as_shown(@screen, before, @player.app.work.pot, @ticks % ticks_per_second == 0)
+  expect_press_as_shown(@screen, before, @player.app.work.pot, due)
   @look()
 }
 
 fn Witness.tick(edit self) {
   before = copy @player.app.work.pot
+  due = @count_tick()
   @player.wait(1)
-  @ticks += 1
-  is_due = @ticks % ticks_per_second == 0
-  @slumped_rings += expect_slump_as_shown(@screen, before, @player.app.work.pot, is_due)
+  @slumped_rings += expect_slump_as_shown(@screen, before, @player.app.work.pot, due)
   @look()
 }
 
-// Runs the clock unwatched, to the last frame before a slump is due. Drawing is most of the cost.
+// Runs the clock unwatched, to the last frame before a slump is due or the second ends. Drawing is
+// most of the cost.
 fn Witness.skip_to_slump(edit self) {
-  while (@ticks + 1) % ticks_per_second != 0 {
+  while (@ticks + 1) % ticks_per_second != 0 and @due_spots().is_empty() {
+    _ = @count_tick()
     @player.app.tick(0s)
-    @ticks += 1
   }
 
   @look()
 }
 
 fn Witness.wait(edit self, seconds: Int) {
-  for _ in 0..seconds {
+  end = (@ticks / ticks_per_second + seconds) * ticks_per_second
+  while @ticks < end {
     @skip_to_slump()
     @tick()
   }
@@ -289,6 +313,7 @@ test "of two dents in a ring, the reading is that of the one that she has wetted
   witness.press("w")
   expect witness.screen.reading(3) is some(shown) and shown.wetness == 80 and shown.strain > 50
   witness.wait(1)
+  witness.tick()
   expect witness.slumped_rings == 1
 }
 

@@ -1,6 +1,6 @@
 // One night's work: the sprite, the wheel and the pot on it.
 import ./grid { Arc, Direction, Spot }
-import ./pot { Pot, Press, Side, has_same_shape, prominence, stands }
+import ./pot { Pot, Press, Side, has_same_counts, has_same_shape, prominence, stands }
 import ./wheel { Wheel, dent_speed, max_speed, ring_speed }
 
 pub const ticks_per_second = 20
@@ -109,8 +109,10 @@ pub spec fn has_acted_once(before: Studio, after: Pot, action: Action) -> Bool {
   }
 }
 
-// What an action does to her and to the wheel. No action hurries the next slump, or puts it off.
+// What an action does to her and to the wheel. No action changes a cell's count, or the beat of
+// drying.
 pub spec fn has_obeyed(before: Studio, after: Studio, action: Action) -> Bool {
+  if not has_same_counts(before.pot, after.pot) { return false }
   if after.tick_in_second != before.tick_in_second { return false }
   match action {
     :step(step) => {
@@ -304,14 +306,15 @@ pub fn Studio.begin_tick(edit self) {
   claim @next_arc() == (old self).next_arc()
 
   @tick_in_second = (@tick_in_second + 1) % ticks_per_second
-  if @tick_in_second == 0 and @pot.slump() { @announce(:slumped) }
+  if @pot.tick() { @announce(:slumped) }
 }
 
-// Whatever is overloaded slumps on the last tick of each second, and nothing does on the others.
+// Every tick slumps the cells that are due, and counts against the others that are overloaded.
 pub spec fn has_begun_tick(before: Studio, after: Studio) -> Bool {
-  is_due = before.tick_in_second == ticks_per_second - 1
-  after.tick_in_second == (if is_due { 0 } else { before.tick_in_second + 1 })
-    and (if is_due { pot.is_slumped_once(before.pot, after.pot) } else { after.pot == before.pot })
+  is_last = before.tick_in_second == ticks_per_second - 1
+  after.tick_in_second == (if is_last { 0 } else { before.tick_in_second + 1 })
+    and pot.is_slumped_once(before.pot, after.pot)
+    and pot.has_counted_tick(before.pot, after.pot)
     and after.wheel == before.wheel
     and after.place == before.place
     and after.has_water == before.has_water
@@ -330,6 +333,7 @@ pub fn Studio.end_tick(edit self) {
 pub spec fn has_ended_tick(before: Studio, after: Studio) -> Bool {
   drying = if before.tick_in_second == 0 { 1 } else { 0 }
   has_same_wall(before.pot, after.pot)
+    and has_same_counts(before.pot, after.pot)
     and after.wheel.speed == max(before.wheel.speed - 1, 0)
     and after.place == before.place
     and after.has_water == before.has_water

@@ -83,32 +83,35 @@ test "a fresh start that arrives with a tick doesn't bring the old pot back" {
   expect player.app.phase == :working and player.app.work == fresh.app.work
 }
 
-// She's inside the rim, which stands out by `overhang`. The next tick slumps whatever is
-// overloaded.
+// She's inside the rim, which has stood out by `overhang` for a second. The next tick slumps it if
+// it's overloaded, and dries the clay too.
 fn Player.on_flared_rim(overhang: Int) -> Player {
   var player = Player.new()
-  player.press(up.repeat(7) + left.repeat(overhang))
   player.wait(ticks_per_second - 1)
+  player.press(up.repeat(7) + left.repeat(overhang))
+  player.wait(ticks_per_second)
   player
 }
 
 test "a step that arrives with a tick can't slump a wall that the screen gave as safe" {
   var player = Player.on_flared_rim(8)
-  expect player.screen().contains("8  80  13    50")
+  expect player.screen().contains("8  79  13    49")
   player.press_with_tick(left)
-  expect player.screen().contains("9  79  13    55!") and not player.screen().contains("slumped")
+  expect player.screen().contains("9  78  13    54!") and not player.screen().contains("slumped")
   player.wait(ticks_per_second)
+  expect not player.screen().contains("slumped")
+  player.wait(1)
   expect player.screen().contains("The wall slumped!")
 }
 
 test "a wall that the screen gave as overloaded slumps once, whatever keys arrive with the tick" {
   steps = each(0..3)
   var player = Player.on_flared_rim(9)
-  expect player.screen().contains("9  80  13    56!")
+  expect player.screen().contains("9  79  13    55!")
   player.press_with_tick(left.repeat(steps))
   expect player.screen().contains("The wall slumped!")
   expect player.app.work.pot.ring(5).all(cell => cell.clay == 9 and cell.radius == 15 + steps)
-  expect player.app.work.pot.ring(4).all(cell => cell.clay == 16 and cell.wetness == 79)
+  expect player.app.work.pot.ring(4).all(cell => cell.clay == 16 and cell.wetness == 78)
 }
 
 test "the screen gives the limit, and says what the next step will press" {
@@ -143,7 +146,7 @@ test "a strain over the limit is shown, and then the wall slumps" {
   expect player.screen().contains("8  80  13    50") and not player.screen().contains("!")
   player.press(left)
   expect player.screen().contains("9  80  13    56!")
-  player.wait(20)
+  player.wait(21)
   expect player.screen().contains("The wall slumped!")
 }
 

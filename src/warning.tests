@@ -75,6 +75,12 @@ test "cells that water puts over the limit get their second, and slump together"
   expect player.shape(3) == round(8, thickness: 9)
 }
 
+test "the help says that there's a second to save the wall" {
+  var player = Player.new()
+  player.press("p")
+  expect player.screen().words().list().join(" ").contains("you have a second to save the wall")
+}
+
 // Times each cell's warning by the clock, from the cells alone.
 type Timekeeper {
   app: App,
@@ -152,6 +158,6 @@ test "whatever she does, a cell slumps just when it has been over the limit for 
 }
 
 test "those games have walls that slump, and walls that are saved" {
-  games = List.filled_by(10, seed => time_reckless_game(u32(seed)))
+  games = List.filled_by(40, seed => time_reckless_game(u32(seed)))
   expect games.sum(game => game.slumps) >= 100 and games.sum(game => game.rescues) >= 100
 }
