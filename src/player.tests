@@ -32,7 +32,7 @@ pub fn Player.screen(edit self) -> Text {
 // The clock moves a little first, or the keys would count as arriving with the last tick.
 pub fn Player.press(edit self, keys: Str) {
   @session.advance(1us)
-  @session.send_keys(keys)
+  @session.send_keys(keys, uses_alt: false)  // as in main
   _ = @screen()
 }
 
