@@ -1,5 +1,5 @@
 // A pot that's under way is only thrown away after a question.
-import ./player { Player, waist }
+import ./player { Player, up, waist }
 import ./studio { Studio }
 
 fn Player.at_waist() -> Player {
@@ -45,4 +45,23 @@ test "in play q asks, a second q returns to the pause, and only y quits" {
   expect not player.session.has_quit()
   player.press("y")
   expect player.session.has_quit()
+}
+
+// What a terminal sends for each ASCII key but Ctrl-C, and for some of every other kind.
+fn keystrokes() -> List<Text> {
+  ascii = List.filled_by(128, code => "{Char(u8(code))}").filter(key => key != "\x03")
+  sequences = ["[A", "[B", "[C", "[D", "OA", "[1;3A", "[1;5C", "[H", "[Z", "[3~", "OP", "[15~"]
+  ascii + sequences.map(sequence => "\x1b{sequence}") + ["é", "Я"]
+}
+
+test "no one keystroke loses the pot, in play or in the pause, with Alt or without" {
+  var player = Player.new()
+  player.press(up + up + each("", "p"))
+  worked_ring = player.app.work.pot.ring(0).map(cell => cell.radius)
+  expect worked_ring != Studio.new().pot.ring(0).map(cell => cell.radius)
+
+  // She has left that ring, so no step can change its radius.
+  player.press(each("", "\x1b") + each(keystrokes()))
+  expect player.app.phase is not :choosing | :judged and not player.session.has_quit()
+  expect player.app.work.pot.ring(0).map(cell => cell.radius) == worked_ring
 }
