@@ -15,11 +15,14 @@
 5. A fast wheel shapes a whole ring, and a slow one leaves a dent.
 6. She can only kick the wheel or fetch water once she has climbed down.
 7. Every order can be made for three stars before the clay dries.
+8. While she's working, no single keystroke but Ctrl-C throws her pot away, with Alt or without.
 
 ## Other rules
 - The game runs in real time, and waits while it's paused or the terminal is too small. A pause starts the current tick afresh, so pausing more often than every 50 ms stops the clock.
 - A key that arrives together with a tick of the clock acts after that tick's slump, and before the wheel slows or the clay dries. So the slump and the arc are both the ones that the screen gave.
-- Esc pauses even if another key follows at once, and only p carries on. So Alt and a letter is Esc and then that letter: in play, Alt-r starts again and Alt-q quits.
+- Esc pauses even if another key follows at once, and only p carries on. So Alt and a letter is Esc and then that letter: in play, Alt-r asks whether to start again, and in a question, Alt-y means no.
+- In a question, Ctrl-Z and Ctrl-L mean no like any other key, and don't suspend or redraw.
+- While the terminal is too small, q quits without asking, even if a pot is under way. A question waits behind that notice, and can't be answered.
 - Ctrl-J counts as Enter, and whatever is typed after the key that quits is left for the shell.
 - The wall has 16 columns and up to 12 rings, and its radius stays between 4 and 22.
 - The wheel loses speed with time and with each step on the clay. Four kicks take it from still to its fastest.

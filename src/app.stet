@@ -7,7 +7,10 @@ import ./studio { Action, Studio, has_same_wall, ticks_per_second, wheel_tile }
 // `midway` is the work as it was between the tick's two halves.
 type Tick { time: Duration, midway: Studio }
 
-pub type Phase = choosing | working | paused | judged
+// The ways to leave a pot that's under way, which all lose it.
+pub type Exit = start_again | show_orders | quit
+
+pub type Phase = choosing | working | paused | asking(Exit) | judged
 
 pub type App {
   pub readonly phase: Phase = :choosing,
@@ -19,7 +22,7 @@ pub type App {
   // Going back to the middle of the last tick never loses an action, or brings back an old pot.
   claim if @last_tick is some(tick) { studio.has_ended_tick(tick.midway, @work) }
 
-  // A pause, the menus and the verdict leave her work as it is.
+  // A pause, a question, the menus and the verdict leave her work as it is.
   claim every method except [start, tick, act] { @work == old @work }
 
   // Only the menus change the order.
@@ -44,6 +47,8 @@ pub fn App.start(edit self) {
 pub fn App.pause(edit self) { @phase = :paused }
 
 pub fn App.resume(edit self) { @phase = :working }
+
+pub fn App.ask(edit self, exit: Exit) { @phase = :asking(exit) }
 
 // A stray Enter mustn't throw away a pot that's half made.
 pub fn App.finish_if_good(edit self) {

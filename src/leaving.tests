@@ -65,3 +65,33 @@ test "no one keystroke loses the pot, in play or in the pause, with Alt or witho
   expect player.app.phase is not :choosing | :judged and not player.session.has_quit()
   expect player.app.work.pot.ring(0).map(cell => cell.radius) == worked_ring
 }
+
+test "any key but y returns from a question to the pause, and does nothing more" {
+  var player = Player.new()
+  player.press(waist + "p")
+  work = copy player.app.work
+  asking_key = each("r", "o", "q")
+  for key in keystrokes().filter(key => key != "y") {
+    player.press(asking_key)
+    expect player.question() is not none
+    player.press(key)
+    expect player.is_in_pause() and player.app.work == work
+  }
+}
+
+test "no time passes during a question" {
+  var player = Player.at_waist()
+  work = copy player.app.work
+  player.press(each("pr", "po", "pq", "q"))
+  player.wait(30)
+  expect player.question() is not none and player.app.work == work
+}
+
+test "a question can't be answered while the terminal is too small to show it" {
+  var player = Player.at_waist()
+  player.press(each("pr", "po", "q"))
+  player.session.resize((79, 24))
+  player.press(each("y", "n"))
+  player.session.resize((80, 24))
+  expect player.question() is not none and not player.session.has_quit()
+}

@@ -15,20 +15,31 @@ with Env = FakeEnv.new(),
 
 const escape = "\x1b"
 
-test "q quits, and the terminal is put back" {
-  // If the q were lost, the program would rightly keep running.
+test "q and y quit, and the terminal is put back" {
+  // If a key were lost, the program would rightly keep running.
   run_as_written()
   Stdin.after(1s, "\r")
-  Stdin.after(2s, "qq")
+  Stdin.after(2s, "qy")
   expect main() == 0 and Terminal.mode is :normal
   expect Stdout.out.contains("Next step")
+}
+
+test "a second q returns to the pause, and the program runs on" {
+  run_as_written()
+  Stdin.after(1s, "\rqq")
+  Stdin.after(2s, "qy")
+  expect main() == 0
+
+  question = "Quit? This pot will be lost.   y yes   any other key no"
+  last_lines = drawn_screens()[2..].map(screen => "{screen.lines()[23].trim()}")
+  expect last_lines == [question, "p carry on   r start again   o orders   q quit", question]
 }
 
 test "a strain is drawn before it slumps the wall, however near to the tick her step comes" {
   run_as_written()
   Stdin.after(1s, "\r" + "\x1b[A".repeat(7) + "\x1b[D".repeat(8))
   Stdin.after(each(1999ms, 2s, 2001ms), "\x1b[D")
-  Stdin.after(3200ms, "qq")
+  Stdin.after(3200ms, "qy")
   expect main() == 0
 
   (before_slump, rest) = Stdout.out.cut_bytes("The wall slumped!")
@@ -87,7 +98,22 @@ fn patient_screens(typed: [Text]) -> List<Text> {
   screens
 }
 
-const keys: List<Text> = [up, down, left, right, " ", "x", "k", "w", "\r", escape, "p", "r", "o"]
+const keys: List<Text> = [
+  up,
+  down,
+  left,
+  right,
+  " ",
+  "x",
+  "k",
+  "w",
+  "\r",
+  escape,
+  "p",
+  "r",
+  "o",
+  "y",
+]
 
 test "each key's screen is drawn, however closely the next one follows" (
   choices: List<(u8, Bool)>,
@@ -132,9 +158,9 @@ test "Esc and a quick step can't press the clay from behind the help" {
   expect drawn_screens().last() is some(screen) and screen.contains("Paused")
 }
 
-test "Ctrl-C isn't a success" {
+test "Ctrl-C quits even from a question, and isn't a success" {
   run_as_written()
-  Stdin.after(1s, "\x03")
+  Stdin.after(1s, each("", "\r", "\rp", "\rpr", "\rpo", "\rq") + "\x03")
   expect main() == 130
 }
 

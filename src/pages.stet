@@ -1,6 +1,6 @@
 // Draws the screens on which no time passes.
 import extra/tui { Frame, Style }
-import ./app { App }
+import ./app { App, Exit }
 import ./grid { rings }
 import ./orders { Order, Stars, star_marks }
 import ./palette { faint, ink, plain, strong }
@@ -66,10 +66,26 @@ const help = """
   To mend a dent () or a bump /\\, step on its ring while the wheel is fast.
   """
 
-pub fn draw_help(edit frame: Frame) {
+fn put_help(edit frame: Frame) {
   frame.put(2, 0, "Paused", title)
   put_lines(edit frame, 2, help)
+}
+
+pub fn draw_pause(edit frame: Frame) {
+  put_help(edit frame)
   frame.put(2, 23, "p carry on   r start again   o orders   q quit", faint)
+}
+
+table question(exit: Exit) -> Str {
+  :start_again => "Start again?"
+  :show_orders => "Go to the orders?"
+  :quit        => "Quit?"
+}
+
+pub fn draw_question(edit frame: Frame, exit: Exit) {
+  put_help(edit frame)
+  frame.put(2, 23, "{question(exit)} This pot will be lost.", palette.alarm)
+  frame.append("   y yes   any other key no", plain)
 }
 
 table verdict(stars: Stars) -> Str {

@@ -1,7 +1,7 @@
 // Which screen is shown, and what each key does.
 import extra/term_ui as ui
 import extra/tui { Frame, Key }
-import ./app { App }
+import ./app { App, Exit }
 import ./pages
 import ./studio { Action, ticks_per_second }
 import ./workshop
@@ -23,15 +23,9 @@ const action_keys: List<(Key, Action)> = [
 // This runs again after every key or timer, so it changes the state only inside a handler.
 pub fn show(edit app: App) {
   ui.with_size((columns, rows) => {
-    fits = columns >= width and rows >= height
-
-    // q is next to w, so one slip mustn't cost a pot.
-    if ui.is_pressed(:char('q')) {
-      if fits and app.phase is :working { app.pause() } else { ui.quit() }
-    }
-
     // The game waits, since the arc or the limit might be out of sight.
-    if not fits {
+    if columns < width or rows < height {
+      if ui.is_pressed(:char('q')) { ui.quit() }
       return ui.text("Paused. The studio needs a terminal of {width} by {height}. Press q to quit.")
     }
 
@@ -41,12 +35,15 @@ pub fn show(edit app: App) {
       :paused => {
         // Esc doesn't resume, since a step just behind it would come before the arc was drawn.
         if ui.is_pressed(:char('p')) { app.resume() }
-        if ui.is_pressed(:char('r')) { app.start() }
-        if ui.is_pressed(:char('o')) { app.show_orders() }
+        if ui.is_pressed(:char('r')) { app.ask(:start_again) }
+        if ui.is_pressed(:char('o')) { app.ask(:show_orders) }
+        if ui.is_pressed(:char('q')) { app.ask(:quit) }
       }
+      :asking(exit) => answer(edit app, exit)
       :judged => {
         if ui.is_pressed(:char('r')) { app.start() }
         if ui.is_pressed(:enter) { app.show_orders() }
+        if ui.is_pressed(:char('q')) { ui.quit() }
       }
     }
 
@@ -61,7 +58,8 @@ fn draw(app: App) -> Frame {
   match app.phase {
     :choosing => pages.draw_orders(edit frame, app)
     :working => workshop.draw(edit frame, app.work, app.order)
-    :paused => pages.draw_help(edit frame)
+    :paused => pages.draw_pause(edit frame)
+    :asking(exit) => pages.draw_question(edit frame, exit)
     :judged => pages.draw_verdict(edit frame, app.work.pot, app.order)
   }
 
@@ -72,6 +70,7 @@ fn choose(edit app: App) {
   if ui.is_pressed(:up) { app.move_choice(-1) }
   if ui.is_pressed(:down) { app.move_choice(1) }
   if ui.is_pressed(:enter) { app.start() }
+  if ui.is_pressed(:char('q')) { ui.quit() }
 }
 
 fn play(edit app: App) {
@@ -81,5 +80,23 @@ fn play(edit app: App) {
 
   if ui.is_pressed(:enter) { app.finish_if_good() }
   if ui.is_pressed(:char('p')) or ui.is_pressed(:escape) { app.pause() }
+  if ui.is_pressed(:char('q')) { app.ask(:quit) }
   if ui.every("tick", 1s / ticks_per_second) { app.tick(ui.elapsed()) }
+}
+
+fn answer(edit app: App, exit: Exit) {
+  if ui.is_pressed(:char('y')) {
+    match exit {
+      :start_again => app.start()
+      :show_orders => app.show_orders()
+      :quit => ui.quit()
+    }
+  }
+
+  // Any other key means no, apart from Ctrl-C, which is left to interrupt the program.
+  ui.on_event(event => {
+    is_no = event is :key(_, _) and event is not :key(:char('c'), :ctrl)
+    if is_no { app.pause() }
+    is_no
+  })
 }

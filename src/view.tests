@@ -78,7 +78,7 @@ test "a step after a pause that was never drawn presses the arc that's still on 
 
 test "a fresh start that arrives with a tick doesn't bring the old pot back" {
   var player = Player.on_flared_rim(9), fresh = Player.new()
-  player.press_with_tick(each("pr", "po\r") + "k{up}{up}")
+  player.press_with_tick(each("pry", "poy\r") + "k{up}{up}")
   fresh.press("k{up}{up}")
   expect player.app.phase == :working and player.app.work == fresh.app.work
 }
@@ -234,9 +234,9 @@ test "nothing moves during a pause" {
 
 test "a pause lets her start again, or pick another order" {
   var player = Player.new()
-  player.press("{up}{up}pr")
+  player.press("{up}{up}pry")
   expect player.app.phase == :working and player.app.work == studio.Studio.new()
-  player.press("po")
+  player.press("poy")
   expect player.screen().contains("▸ cup")
 }
 
@@ -255,16 +255,20 @@ test "whatever she does, the arc and the limit stay on the screen" (choices: Lis
   }
 }
 
-test "q pauses a pot that's under way, and quits from anywhere else" {
-  var player = Player.new(), cramped = Player.new()
-  player.press("q")
-  expect player.app.phase == :paused and not player.session.has_quit()
+test "q quits at once from the orders and the verdict" {
+  var choosing = Player.at_title(), judged = Player.new()
+  choosing.press("q")
+  judged.make_cup()
+  judged.press("\rq")
+  expect choosing.session.has_quit() and judged.session.has_quit()
+}
+
+test "q quits at once while the terminal is too small, whatever that hides" {
+  var player = Player.new()
+  player.press(each("", "p", "pr", "q"))
+  player.session.resize(each((40, 10), (1, 1)))
   player.press("q")
   expect player.session.has_quit()
-
-  cramped.session.resize(each((40, 10), (1, 1)))
-  cramped.press("q")
-  expect cramped.session.has_quit()
 }
 
 test "she's still warned of a slow wheel once the pot is good enough" {
