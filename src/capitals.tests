@@ -1,5 +1,5 @@
 // With Caps Lock on, every letter still works.
-import ./player { Player }
+import ./player { Player, cup, left, right, up }
 
 test "K kicks, P pauses, and Q and then Y quits" {
   var player = Player.new()
@@ -12,4 +12,22 @@ test "K kicks, P pauses, and Q and then Y quits" {
   expect not player.session.has_quit()
   player.press("Y")
   expect player.session.has_quit()
+}
+
+// She's on the wall with a full thimble, so that each letter of play has something to do.
+const to_play: Text = "\r" + left.repeat(4) + right.repeat(4) + up.repeat(2)
+
+test "on every screen, each capital does what its small letter does" {
+  keys = each("", to_play, "{to_play}p", "{to_play}pr", "{to_play}po", "{to_play}q", "\r{cup}\r")
+  size = each((80, 24), (79, 24))
+  letter = "{each("abcdefghijklmnopqrstuvwxyz".char_list())}"
+  outcomes = [letter, letter.upper_ascii()].map(key => {
+    var player = Player.at_title()
+    player.press(keys)
+    player.session.resize(size)
+    player.press(key)
+    (player.session.has_quit(), player.app)
+  })
+
+  expect outcomes[0] == outcomes[1]
 }

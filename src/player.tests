@@ -11,6 +11,9 @@ pub const left = "\x1b[D"
 // Narrows the third ring, until one more step would put the ring above it over the limit.
 pub const waist: Text = "kk" + up.repeat(3) + left.repeat(7)
 
+// Makes a perfect cup.
+pub const cup: Text = up + [4, 3, 2, 2, 2, 2].map(steps => left.repeat(steps) + up).join("")
+
 pub data Player { app: App, session: ui.Session }
 
 pub fn Player.new() -> Player {

@@ -1,5 +1,5 @@
 import ./app { Phase }
-import ./player { Player, down, left, right, up }
+import ./player { Player, cup, down, left, right, up }
 import ./surface
 
 test "each key does its job" {
@@ -167,11 +167,6 @@ test "a screen of any size can be drawn" (columns: u8, rows: u8) {
   expect player.screen().contains("Next step") == (columns >= 80 and rows >= 24)
 }
 
-fn Player.make_cup(edit self) {
-  @press(up)
-  for presses in [5, 4, 3, 3, 3, 3] { @press(left.repeat(presses - 1) + up) }
-}
-
 test "the list of orders wraps around, and Enter begins the chosen one" {
   var player = Player.at_title()
   player.press("{down}{up}{up}\r")
@@ -182,7 +177,7 @@ test "Enter finishes only a pot that fills the order, and then offers the next o
   var player = Player.new()
   player.press("\r")
   expect player.app.phase == :working
-  player.make_cup()
+  player.press(cup)
   player.press("\r")
   expect player.screen().contains("The cup is done.  ★★★  100% match")
   player.press("\r")
@@ -192,7 +187,7 @@ test "Enter finishes only a pot that fills the order, and then offers the next o
 test "a pot of one or two stars can be finished, and earns just those" {
   (extra_steps, stars, verdict) = each((2, "★★☆", "smiles"), (3, "★☆☆", "shrugs"))
   var player = Player.new()
-  player.make_cup()
+  player.press(cup)
   player.press(left.repeat(extra_steps) + "\r")
   expect player.screen().contains("The cup is done.  {stars}") and player.screen().contains(verdict)
   player.press("\r")
@@ -201,7 +196,7 @@ test "a pot of one or two stars can be finished, and earns just those" {
 
 test "a pot that dries is judged as it stands, and a worse try doesn't cost stars" {
   var player = Player.new()
-  player.make_cup()
+  player.press(cup)
   for headline in ["The cup is done.", "The clay has dried."] {
     for _ in 0..80 * ticks_per_second { player.app.tick(0s) }
     expect player.app.phase == :working
@@ -258,7 +253,7 @@ test "whatever she does, the arc and the limit stay on the screen" (choices: Lis
 test "q quits at once from the orders and the verdict" {
   var choosing = Player.at_title(), judged = Player.new()
   choosing.press("q")
-  judged.make_cup()
+  judged.press(cup)
   judged.press("\rq")
   expect choosing.session.has_quit() and judged.session.has_quit()
 }
@@ -273,7 +268,7 @@ test "q quits at once while the terminal is too small, whatever that hides" {
 
 test "she's still warned of a slow wheel once the pot is good enough" {
   var player = Player.new()
-  player.make_cup()
+  player.press(cup)
   player.press(left.repeat(2))
   expect player.screen().contains("go on for more stars")
   for _ in 0..10 * ticks_per_second { player.app.tick(0s) }
