@@ -34,7 +34,7 @@ She's the `@`, and `═` is the arc that her next step will press: a whole ring 
 | r, o | In the pause, starts again or goes to the orders. |
 | q | Quits. |
 
-If a pot is under way, r, o and q ask first. Only y throws it away, and any other key returns to the pause. Ctrl-C always quits at once.
+If a pot is under way, r, o and q ask first. Only y throws it away, and any other key returns to the pause. Ctrl-C always quits at once. A capital does what its small letter does.
 
 ## What's proved
 - No clay is ever made or lost, and the wall never has a hole or clay in the air.
@@ -54,7 +54,7 @@ If a pot is under way, r, o and q ask first. Only y throws it away, and any othe
 The proofs cover the game's state, from `App.act` and `App.tick` down, and the choice of cells to show. They stop short of the terminal.
 
 ## What's only tested
-- The keys and the clock: which key is which action, that 20 ticks take a second, that no time passes in a pause, and that the terminal library gives a key and a tick the same time when they arrive together.
+- The keys and the clock: which key is which action, in either case, that 20 ticks take a second, that no time passes in a pause, and that the terminal library gives a key and a tick the same time when they arrive together.
 - That no single keystroke but Ctrl-C loses a pot, and that only y answers yes to a question. src/leaving.tests tries each ASCII key and some of every other kind.
 - What's drawn. src/screen.tests reads the screen back after each event of scripted and random games. It checks that the limit is there, that the arc's marks are on the cells that a step then presses, that each ring's four numbers are those of its most strained cell, and that a ring was flagged whenever a cell of it slumps.
 - That each screen of play is sent to the terminal before the next key acts, however closely the keys come.

@@ -71,7 +71,7 @@ test "any key but y returns from a question to the pause, and does nothing more"
   player.press(waist + "p")
   work = copy player.app.work
   asking_key = each("r", "o", "q")
-  for key in keystrokes().filter(key => key != "y") {
+  for key in keystrokes().filter(key => key is not "y" | "Y") {
     player.press(asking_key)
     expect player.question() is not none
     player.press(key)

@@ -20,12 +20,17 @@ const action_keys: List<(Key, Action)> = [
   (:char('w'), :pour),
 ]
 
+// A capital does what its small letter does.
+fn is_pressed(key: Key) -> Bool {
+  ui.is_pressed(key) or (key is :char(letter) and ui.is_pressed(:char(letter.upper_ascii())))
+}
+
 // This runs again after every key or timer, so it changes the state only inside a handler.
 pub fn show(edit app: App) {
   ui.with_size((columns, rows) => {
     // The game waits, since the arc or the limit might be out of sight.
     if columns < width or rows < height {
-      if ui.is_pressed(:char('q')) { ui.quit() }
+      if is_pressed(:char('q')) { ui.quit() }
       return ui.text("Paused. The studio needs a terminal of {width} by {height}. Press q to quit.")
     }
 
@@ -34,16 +39,16 @@ pub fn show(edit app: App) {
       :working => play(edit app)
       :paused => {
         // Esc doesn't resume, since a step just behind it would come before the arc was drawn.
-        if ui.is_pressed(:char('p')) { app.resume() }
-        if ui.is_pressed(:char('r')) { app.ask(:start_again) }
-        if ui.is_pressed(:char('o')) { app.ask(:show_orders) }
-        if ui.is_pressed(:char('q')) { app.ask(:quit) }
+        if is_pressed(:char('p')) { app.resume() }
+        if is_pressed(:char('r')) { app.ask(:start_again) }
+        if is_pressed(:char('o')) { app.ask(:show_orders) }
+        if is_pressed(:char('q')) { app.ask(:quit) }
       }
       :asking(exit) => answer(edit app, exit)
       :judged => {
-        if ui.is_pressed(:char('r')) { app.start() }
-        if ui.is_pressed(:enter) { app.show_orders() }
-        if ui.is_pressed(:char('q')) { ui.quit() }
+        if is_pressed(:char('r')) { app.start() }
+        if is_pressed(:enter) { app.show_orders() }
+        if is_pressed(:char('q')) { ui.quit() }
       }
     }
 
@@ -67,25 +72,25 @@ fn draw(app: App) -> Frame {
 }
 
 fn choose(edit app: App) {
-  if ui.is_pressed(:up) { app.move_choice(-1) }
-  if ui.is_pressed(:down) { app.move_choice(1) }
-  if ui.is_pressed(:enter) { app.start() }
-  if ui.is_pressed(:char('q')) { ui.quit() }
+  if is_pressed(:up) { app.move_choice(-1) }
+  if is_pressed(:down) { app.move_choice(1) }
+  if is_pressed(:enter) { app.start() }
+  if is_pressed(:char('q')) { ui.quit() }
 }
 
 fn play(edit app: App) {
   for (key, action) in action_keys {
-    if ui.is_pressed(key) { app.act(action, ui.elapsed()) }
+    if is_pressed(key) { app.act(action, ui.elapsed()) }
   }
 
-  if ui.is_pressed(:enter) { app.finish_if_good() }
-  if ui.is_pressed(:char('p')) or ui.is_pressed(:escape) { app.pause() }
-  if ui.is_pressed(:char('q')) { app.ask(:quit) }
+  if is_pressed(:enter) { app.finish_if_good() }
+  if is_pressed(:char('p')) or is_pressed(:escape) { app.pause() }
+  if is_pressed(:char('q')) { app.ask(:quit) }
   if ui.every("tick", 1s / ticks_per_second) { app.tick(ui.elapsed()) }
 }
 
 fn answer(edit app: App, exit: Exit) {
-  if ui.is_pressed(:char('y')) {
+  if is_pressed(:char('y')) {
     match exit {
       :start_again => app.start()
       :show_orders => app.show_orders()
