@@ -17,15 +17,16 @@ test "K kicks, P pauses, and Q and then Y quits" {
 // She's on the wall with a full thimble, so that each letter of play has something to do.
 const to_play: Text = "\r" + left.repeat(4) + right.repeat(4) + up.repeat(2)
 
-test "on every screen, each capital does what its small letter does" {
+test "on every screen, each capital does what its small letter does, with Alt or without" {
   keys = each("", to_play, "{to_play}p", "{to_play}pr", "{to_play}po", "{to_play}q", "\r{cup}\r")
   size = each((80, 24), (79, 24))
+  alt = each("", "\x1b")
   letter = "{each("abcdefghijklmnopqrstuvwxyz".char_list())}"
   outcomes = [letter, letter.upper_ascii()].map(key => {
     var player = Player.at_title()
     player.press(keys)
     player.session.resize(size)
-    player.press(key)
+    player.press(alt + key)
     (player.session.has_quit(), player.app)
   })
 
