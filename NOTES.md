@@ -20,7 +20,7 @@
 ## Other rules
 - The game runs in real time, and waits while it's paused or the terminal is too small. A pause starts the current tick afresh, so pausing more often than every 50 ms stops the clock.
 - A key that arrives together with a tick of the clock acts after that tick's slump, and before the wheel slows or the clay dries. So the slump and the arc are both the ones that the screen gave.
-- Esc pauses even if another key follows at once, and only p carries on. So Alt and a letter is Esc and then that letter: in play, Alt-r asks whether to start again, and in a question, Alt-y means no.
+- Esc pauses even if another key follows at once, and only p carries on. So Alt and a letter is Esc and then that letter: in play, Alt-r asks whether to start again, and in a question, Alt-y means no. The exception is an Esc whose next keys spell the start of a terminal's sequence, as Esc [ does.
 - In a question, Ctrl-Z and Ctrl-L mean no like any other key, and don't suspend or redraw.
 - While the terminal is too small, q quits without asking, even if a pot is under way. A question waits behind that notice, and can't be answered.
 - Ctrl-J counts as Enter, and whatever is typed after the key that quits is left for the shell.

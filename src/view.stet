@@ -34,6 +34,11 @@ pub fn show(edit app: App) {
       return ui.text("Paused. The studio needs a terminal of {width} by {height}. Press q to quit.")
     }
 
+    // Esc O may begin an arrow key, so this is the one letter whose Alt doesn't arrive as Esc.
+    if app.phase is :working | :paused | :asking(_) and ui.is_pressed(:char('O'), mods: :alt) {
+      app.ask(:show_orders)
+    }
+
     match app.phase {
       :choosing => choose(edit app)
       :working => play(edit app)
