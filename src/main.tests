@@ -4,7 +4,8 @@ import sockets { FakeSignals }
 import system { FakeEnv, FakeLog, FakeStdin, FakeStdout }
 import unix { FakeTerminal }
 import extra/tui
-import ./player { Player, down, left, right, up, waist }
+import ./orders { Order }
+import ./player { Player, cup, down, left, right, up, waist }
 
 with Env = FakeEnv.new(),
   Log = FakeLog.new(),
@@ -156,6 +157,43 @@ test "Esc and a quick step can't press the clay from behind the help" {
   Stdin.after(2200ms, "\x03")
   expect main() == 130
   expect drawn_screens().last() is some(screen) and screen.contains("Paused")
+}
+
+// What's on a 256-color terminal, some time after these keys.
+fn screen_after(typed: Str, wait: Duration = 1s) -> Text {
+  Env.vars["TERM"] = "xterm-256color"
+  Stdin.after(1s, typed)
+  Stdin.after(1s + wait, "\x03")
+  expect main() == 130
+  drawn_screens().last() else panic("nothing was drawn")
+}
+
+// The shelf is 24 characters wide, and starts at column `shelf_left`.
+fn expect_solid_round_pot(screen: Str, shelf_left: Int, radii: [Int]) {
+  for ring, radius in radii {
+    marks = screen.lines()[16 - ring].pad_end(80).char_list()
+    (left_edge, right_edge) = if radius % 2 == 1 { ("▐", "▌") } else { ("", "") }
+    half = "█".repeat(radius / 2)
+    row = (left_edge + half).pad_start(12) + (half + right_edge).pad_end(12)
+    expect marks[shelf_left..shelf_left + 24] == row.char_list()
+  }
+}
+
+test "under NO_COLOR, each order on the shelf is solid" {
+  run_as_written()
+  Env.vars["NO_COLOR"] = "1"
+  order = each(Order.all)
+  expect_solid_round_pot(screen_after(down.repeat(Int(order))), 38, order.radii)
+}
+
+test "under NO_COLOR, both pots in the verdict are solid, whether or not hers is fired" {
+  run_as_written()
+  Env.vars["NO_COLOR"] = "1"
+  is_fired = each(true, false)
+  screen = if is_fired { screen_after("\r{cup}\r") } else { screen_after("\r", wait: 90s) }
+  expect screen.contains(if is_fired { "The cup is done." } else { "The clay has dried." })
+  expect_solid_round_pot(screen, 12, if is_fired { [7, 8, 9, 9, 9, 9] } else { [12; 6] })
+  expect_solid_round_pot(screen, 44, Order.cup.radii)
 }
 
 test "Ctrl-C quits even from a question, and isn't a success" {
