@@ -54,3 +54,39 @@ test "the characters alone give each edge's radius" (order: Order, ticks: u8, pa
     expect_true_edges(work, order)
   }
 }
+
+// The offsets from the axis that each row's characters cover, from the bottom ring up.
+fn inked_offsets(picture: Frame) -> List<List<Int>> {
+  lines = picture.text().split('\n').list()
+  List.filled_by(rings, ring => {
+    var offsets = List<Int>()
+    for column, mark in lines[rings - 1 - ring].char_list() {
+      if mark is '█' | '▌' { offsets.push(2 * (column - axis)) }
+      if mark is '█' | '▐' { offsets.push(2 * (column - axis) + 1) }
+    }
+
+    offsets
+  })
+}
+
+fn radius_or_zero(clay: Pot, spot: Spot) -> Int {
+  if clay.has_clay(spot) { clay.at(spot).radius } else { 0 }
+}
+
+test "without colors, any pot on the shelf is solid from edge to edge" (
+  ticks: u8,
+  path: List<Step>,
+  is_glazed: Bool,
+) {
+  var work = Studio.new()
+  for _ in 0..6 { work.step(:walk(:up)) }
+  for _ in 0..2 * Int(ticks) { work.tick() }
+  for step in path.first_items(30) {
+    work.step(step)
+    for ring, offsets in inked_offsets(portrait(work.pot, is_glazed)) {
+      left = radius_or_zero(work.pot, Spot { ring, column: 0 })
+      right = radius_or_zero(work.pot, Spot { ring, column: 8 })
+      expect offsets == List.filled_by(left + right, at => at - left)
+    }
+  }
+}
