@@ -37,4 +37,5 @@
 - A cell slumps on the 21st tick in a row that finds it over the limit, and a tick looks before it slumps or dries anything. The count starts again when a tick finds the cell within the limit, and after it slumps. So a cell that's mended and overloaded again between two ticks keeps its count.
 - A cell that slumps loses half of its overhang, rounded up, and drops a third of its clay, rounded down, on the cell below. Cells that are due on one tick slump together.
 - Only the outer radius and the height are judged, and not the thickness.
+- Without colors, the pots on the shelf have no shading, and each row is solid from edge to edge. The profile in play keeps its half blocks, which mark the order's outline.
 - Stars last until the program ends. Nothing is saved.

@@ -58,7 +58,7 @@ The proofs cover the game's state, from `App.act` and `App.tick` down, and the c
 - That no single keystroke but Ctrl-C loses a pot, and that only y answers yes to a question. src/leaving.tests tries each ASCII key and some of every other kind.
 - What's drawn. src/screen.tests reads the screen back after each event of scripted and random games. It checks that the limit is there, that the arc's marks are on the cells that a step then presses, that each ring's four numbers are those of its most strained cell, and that a ring was flagged whenever a cell of it slumps.
 - That each screen of play is sent to the terminal before the next key acts, however closely the keys come.
-- The profile's edges, the meters, and that the hint line's advice works.
+- The profile's edges, that the pots on the shelf are solid without colors, the meters, and that the hint line's advice works.
 - How many units a pressed cell passes on, the arc's length between a dent and a whole ring, and the score.
 - That every order can be made: a simple player who presses three keys a second earns three stars on all six, and no cell of its pots is more than one unit off.
 

@@ -7,7 +7,7 @@ import extra/tui
 import ./orders { Order }
 import ./player { Player, cup, down, left, right, up, waist }
 
-with Env = FakeEnv.new(),
+with Env = FakeEnv { vars: Map.of_pairs([("TERM", "xterm-256color")]) },
   Log = FakeLog.new(),
   Signals = FakeSignals.new(),
   Stdin = FakeStdin { input: [], stays_open: true },
@@ -159,9 +159,8 @@ test "Esc and a quick step can't press the clay from behind the help" {
   expect drawn_screens().last() is some(screen) and screen.contains("Paused")
 }
 
-// What's on a 256-color terminal, some time after these keys.
+// What's on the screen, some time after these keys.
 fn screen_after(typed: Str, wait: Duration = 1s) -> Text {
-  Env.vars["TERM"] = "xterm-256color"
   Stdin.after(1s, typed)
   Stdin.after(1s + wait, "\x03")
   expect main() == 130
@@ -194,6 +193,13 @@ test "under NO_COLOR, both pots in the verdict are solid, whether or not hers is
   expect screen.contains(if is_fired { "The cup is done." } else { "The clay has dried." })
   expect_solid_round_pot(screen, 12, if is_fired { [7, 8, 9, 9, 9, 9] } else { [12; 6] })
   expect_solid_round_pot(screen, 44, Order.cup.radii)
+}
+
+test "in color, the shading still changes every half character" {
+  run_as_written()
+  Env.vars["TERM"] = each("xterm", "xterm-256color")
+  (typed, pots) = each(("\r{cup}\r", 2), ("", 1))
+  expect screen_after(typed).lines()[16].count("▐▌▌▌▐▐▐▌") == pots
 }
 
 test "Ctrl-C quits even from a question, and isn't a success" {

@@ -31,7 +31,7 @@ const first_advice = """
   A fast wheel shapes a ring, and a slow one dents it. In play, p shows more.
   """
 
-pub fn draw_orders(edit frame: Frame, state: App) {
+pub fn draw_orders(edit frame: Frame, state: App, has_colors: Bool) {
   frame.put(2, 0, "Footsteps on the Clay", title)
   put_lines(edit frame, 2, story)
   for place, order in Order.all {
@@ -40,7 +40,7 @@ pub fn draw_orders(edit frame: Frame, state: App) {
     frame.append(star_row(state.best_stars(order)), ink(palette.gold))
   }
 
-  put_on_shelf(edit frame, 38, profile.sketch(state.order), state.order.request)
+  put_on_shelf(edit frame, 38, profile.sketch(state.order, has_colors), state.order.request)
   put_lines(edit frame, 20, first_advice)
   frame.put(2, 23, "↑↓ choose an order   Enter begin   q quit", faint)
 }
@@ -95,12 +95,12 @@ table verdict(stars: Stars) -> Str {
   3 => "gazes at it, and leaves out a saucer of cream."
 }
 
-pub fn draw_verdict(edit frame: Frame, clay: Pot, order: Order) {
+pub fn draw_verdict(edit frame: Frame, clay: Pot, order: Order, has_colors: Bool) {
   stars = order.stars(clay)
   headline: Text = if stars == 0 { "The clay has dried." } else { "The {order.name} is done." }
   frame.put(2, 0, "{headline}  {star_row(stars)}  {order.percent_match(clay)}% match", title)
   frame.put(2, 2, "In the morning the potter {verdict(stars)}", plain)
-  put_on_shelf(edit frame, 12, profile.portrait(clay, is_glazed: stars > 0), "her pot")
-  put_on_shelf(edit frame, 44, profile.sketch(order), "the order")
+  put_on_shelf(edit frame, 12, profile.portrait(clay, is_glazed: stars > 0, has_colors), "her pot")
+  put_on_shelf(edit frame, 44, profile.sketch(order, has_colors), "the order")
   frame.put(2, 23, "Enter orders   r try again   q quit", faint)
 }

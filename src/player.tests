@@ -29,7 +29,11 @@ pub fn Player.at_title() -> Player {
 }
 
 pub fn Player.screen(edit self) -> Text {
-  @session.render((edit provider) => with ui.View = edit provider { view.show(edit @app) }).text()
+  @session
+    .render((edit provider) => with ui.View = edit provider {
+      view.show(edit @app, has_colors: true)
+    })
+    .text()
 }
 
 // The clock moves a little first, or the keys would count as arriving with the last tick.

@@ -85,21 +85,32 @@ fn section_pixel(cell: Cell, wanted: Radius?, distance: Int) -> Pixel {
   }
 }
 
-pub fn sketch(order: Order) -> Frame {
-  paint((ring, offset) => whole_pixel(order.radius(ring), ring, offset, is_glazed: true))
+pub fn sketch(order: Order, has_colors: Bool) -> Frame {
+  paint(
+    (ring, offset) => whole_pixel(order.radius(ring), ring, offset, is_glazed: true, has_colors)
+  )
 }
 
-pub fn portrait(clay: Pot, is_glazed: Bool) -> Frame {
+pub fn portrait(clay: Pot, is_glazed: Bool, has_colors: Bool) -> Frame {
   paint((ring, offset) => {
     cell = clay.at(Spot { ring, column: if offset < 0 { 0 } else { columns / 2 } })
-    whole_pixel(if cell.clay > 0 { cell.radius } else { none }, ring, offset, is_glazed)
+    whole_pixel(if cell.clay > 0 { cell.radius } else { none }, ring, offset, is_glazed, has_colors)
   })
 }
 
 // An uncut pot, lit from the left. A glaze leaves the foot bare.
-fn whole_pixel(ring_radius: Radius?, ring: Ring, offset: Int, is_glazed: Bool) -> Pixel {
+fn whole_pixel(
+  ring_radius: Radius?,
+  ring: Ring,
+  offset: Int,
+  is_glazed: Bool,
+  has_colors: Bool,
+) -> Pixel {
   radius = ring_radius else return :backdrop(:usual)
   if offset.abs() > radius { return :backdrop(:usual) }
+
+  // A character of two shades would lose the one that's its background, and leave a slit.
+  if not has_colors { return :solid(:usual) }
 
   light = 115 - (offset * 45 / radius + 18).abs()
   if not is_glazed { return :solid(palette.clay(0, light)) }

@@ -83,7 +83,7 @@ test "without colors, any pot on the shelf is solid from edge to edge" (
   for _ in 0..2 * Int(ticks) { work.tick() }
   for step in path.first_items(30) {
     work.step(step)
-    for ring, offsets in inked_offsets(portrait(work.pot, is_glazed)) {
+    for ring, offsets in inked_offsets(portrait(work.pot, is_glazed, has_colors: false)) {
       left = radius_or_zero(work.pot, Spot { ring, column: 0 })
       right = radius_or_zero(work.pot, Spot { ring, column: 8 })
       expect offsets == List.filled_by(left + right, at => at - left)

@@ -26,7 +26,7 @@ fn is_pressed(key: Key) -> Bool {
 }
 
 // This runs again after every key or timer, so it changes the state only inside a handler.
-pub fn show(edit app: App) {
+pub fn show(edit app: App, has_colors: Bool) {
   ui.with_size((columns, rows) => {
     // The game waits, since the arc or the limit might be out of sight.
     if columns < width or rows < height {
@@ -58,19 +58,19 @@ pub fn show(edit app: App) {
     }
 
     ui.canvas((edit frame) => {
-      frame.put_frame((columns - width) / 2, (rows - height) / 2, draw(app))
+      frame.put_frame((columns - width) / 2, (rows - height) / 2, draw(app, has_colors))
     })
   })
 }
 
-fn draw(app: App) -> Frame {
+fn draw(app: App, has_colors: Bool) -> Frame {
   var frame = Frame.new((width, height))
   match app.phase {
-    :choosing => pages.draw_orders(edit frame, app)
+    :choosing => pages.draw_orders(edit frame, app, has_colors)
     :working => workshop.draw(edit frame, app.work, app.order)
     :paused => pages.draw_pause(edit frame)
     :asking(exit) => pages.draw_question(edit frame, exit)
-    :judged => pages.draw_verdict(edit frame, app.work.pot, app.order)
+    :judged => pages.draw_verdict(edit frame, app.work.pot, app.order, has_colors)
   }
 
   frame
