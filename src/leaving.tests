@@ -50,7 +50,9 @@ test "in play q asks, a second q returns to the pause, and only y quits" {
 // What a terminal sends for each ASCII key but Ctrl-C, and for some of every other kind.
 fn keystrokes() -> List<Text> {
   ascii = List.filled_by(128, code => "{Char(u8(code))}").filter(key => key != "\x03")
-  sequences = ["[A", "[B", "[C", "[D", "OA", "[1;3A", "[1;5C", "[H", "[Z", "[3~", "OP", "[15~"]
+  sequences = [
+    "[A", "[B", "[C", "[D", "OA", "[1;3A", "[1;5C", "[E", "[H", "[Z", "[3~", "OP", "[15~",
+  ]
   ascii + sequences.map(sequence => "\x1b{sequence}") + ["é", "Я"]
 }
 
