@@ -103,9 +103,9 @@ fn answer(edit app: App, exit: Exit) {
     }
   }
 
-  // Any other key means no, apart from Ctrl-C, which is left to interrupt the program.
+  // Any other key means no, even one that has no name. Ctrl-C is left to interrupt the program.
   ui.on_event(event => {
-    is_no = event is :key(_, _) and event is not :key(:char('c'), :ctrl)
+    is_no = event is :key(_, _) | :unknown(_) and event is not :key(:char('c'), :ctrl)
     if is_no { app.pause() }
     is_no
   })
