@@ -1,11 +1,7 @@
 # Notes
 
 ## Open questions
-- The spec has one arc for "the next step", but she can step several ways. So a step presses where she pushes off, and not where she lands, and the arc is the same whichever key comes next.
-- The spec doesn't say how her weight could widen a pot. Here she can cross the rim, and steps on the inside push the wall out.
-- The spec has one limit for thickness, wetness and overhang. Here they make one number, the strain: overhang × wetness ÷ thickness.
-- The spec doesn't say what happens if the terminal stops taking output. The clock runs on behind the frozen screen, so the clay dries and may slump unseen. The alternative is to pause, though a network's buffers would hide many stalls from the game.
-- The spec says that the next arc is always shown. Keys that arrive together each wait for their own frame, though it may be too brief to see, and none is dropped. So on a terminal that can't keep up, she lags behind a held key. The alternative is to drop the extra keys.
+None.
 
 ## Rules that must always hold
 1. No clay is ever made or lost.
@@ -18,8 +14,10 @@
 8. While she's working, no single keystroke but Ctrl-C throws her pot away, with Alt or without.
 
 ## Other rules
+- A step presses where she pushes off, and not where she lands, so the arc is the same whichever key comes next.
 - The game runs in real time, and waits while it's paused or the terminal is too small. A pause starts the current tick afresh, so pausing more often than every 50 ms stops the clock.
 - A key that arrives together with a tick of the clock acts after that tick's slump, and before the wheel slows or the clay dries. So the slump and the arc are both the ones that the screen gave.
+- Keys that arrive together each get a frame, though it may be too brief to see, and none is dropped. So on a terminal that can't keep up, she lags behind a held key.
 - Esc pauses even if another key follows at once, and only p carries on. So Alt and a letter is Esc and then that letter: in play, Alt-r asks whether to start again, and in a question, Alt-y means no. The exception is an Esc whose next keys spell the start of a terminal's sequence, as Esc [ does.
 - In a question, Ctrl-Z and Ctrl-L mean no like any other key, and don't suspend or redraw.
 - While the terminal is too small, q quits without asking, even if a pot is under way. A question waits behind that notice, and can't be answered.

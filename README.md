@@ -36,13 +36,16 @@ She's the `@`, and `═` is the arc that her next step will press: a whole ring 
 
 If a pot is under way, r, o and q ask first. Only y throws it away, and any other key returns to the pause. Ctrl-C always quits at once. A capital does what its small letter does.
 
+## Limits
+If the terminal stops taking output, as it may over a stalled connection, the clock runs on behind the frozen screen. The clay dries, and a wall may use up its second and slump unseen.
+
 ## What's proved
 - No clay is ever made or lost, and the wall never has a hole or clay in the air.
 - A step on the wall presses all of the arc that the game gives as the next one, once, and nothing outside it. Each unit that it moves goes to a neighboring cell.
 - The wall gives away from her, by two units at most, and only where it's soft. On a fast wheel, a soft round ring moves by one unit all the way around. On a slow one, the cell under her feet sinks by two, and no other is pressed. Both stop at the narrowest and the widest radius.
 - A cell slumps on the 21st tick of the clock in a row that finds it over the limit. Its count starts again when a tick finds it within the limit, and when it slumps, and no action or pause changes the count. It sags halfway to where the cell below it was, and drops a third of its clay on that cell. Time moves no other wall.
 - A kick or a pour never changes the wall's shape.
-- That all holds for an action that arrives together with a tick. The slump is the one that was due before the action, and the first such action finds the arc that she had before the tick. Pausing, finishing and choosing an order leave her work as it is, and starting again leaves nothing of the old pot.
+- That all holds for an action that arrives together with a tick. The slump is the one that was due before the action, and the first such action finds the arc that she had before the tick. Pausing, asking a question, finishing and choosing an order leave her work as it is, and starting again leaves nothing of the old pot.
 - The cell that's picked for a ring's reading is its most strained, and that strain is overhang × wetness ÷ thickness, rounded up. The cells that are picked for the arc's marks are just those of the arc.
 - She walks one cell or one tile the way that she's told, and drops only where there's no clay. She never stands on air, and reaches the floor only from the outside of the bottom ring.
 - The wheel gains speed only when she's on the floor beside it, and her thimble fills only at the bowl. There, both do work, until the wheel is at its fastest or the bowl is empty.
@@ -54,8 +57,8 @@ If a pot is under way, r, o and q ask first. Only y throws it away, and any othe
 The proofs cover the game's state, from `App.act` and `App.tick` down, and the choice of cells to show. They stop short of the terminal.
 
 ## What's only tested
-- The keys and the clock: which key is which action, in either case, that 20 ticks take a second, that no time passes in a pause, and that the terminal library gives a key and a tick the same time when they arrive together.
-- That no single keystroke but Ctrl-C loses a pot, and that only y answers yes to a question. src/leaving.tests tries each ASCII key and some of every other kind.
+- The keys and the clock: which key is which action, that capitals work too, that 20 ticks take a second, that no time passes in a pause or a question, and that the terminal library gives a key and a tick the same time when they arrive together.
+- That in play and in the pause, no single keystroke but Ctrl-C loses her pot, and that only y answers yes to a question. src/leaving.tests tries each ASCII key and some of every other kind.
 - What's drawn. src/screen.tests reads the screen back after each event of scripted and random games. It checks that the limit is there, that the arc's marks are on the cells that a step then presses, that each ring's four numbers are those of its most strained cell, and that a ring was flagged whenever a cell of it slumps.
 - That each screen of play is sent to the terminal before the next key acts, however closely the keys come.
 - The profile's edges, that the pots on the shelf are solid without colors, the meters, and that the hint line's advice works.
