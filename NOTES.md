@@ -1,7 +1,8 @@
 # Notes
 
 ## Open questions
-None.
+- The hint gives the marks "while shape is at least 80% and marks is lower". I read that as lower than shape, and not lower than 80%, so that she isn't sent to kick the wheel with a mark nearly made. Is that right?
+- A ring's need leaves out a marked cell even if it has no clay, so a jug's rim can say "ok" with a gap where the spout goes. The hint then says to raise it. Should the need say "raise" too?
 
 ## Rules that must always hold
 1. No clay is ever made or lost.
@@ -10,8 +11,10 @@ None.
 4. A cell slumps only after its strain has been over the limit on the screen for a full second of play, and one that stays over the limit does slump then.
 5. A fast wheel shapes a whole ring, and a slow one leaves a dent.
 6. She can only kick the wheel or fetch water once she has climbed down.
-7. Every order can be made for three stars before the clay dries.
+7. All nine orders can be made for three stars before the clay dries, at three keys a second.
 8. While she's working, no single keystroke but Ctrl-C throws her pot away, with Alt or without.
+9. Which way the pot faces, and where she stands, never change its scores.
+10. A round pot earns no star for an order with marks.
 
 ## Other rules
 - A step presses where she pushes off, and not where she lands, so the arc is the same whichever key comes next.
@@ -23,7 +26,7 @@ None.
 - While the terminal is too small, q quits without asking, even if a pot is under way. A question waits behind that notice, and can't be answered.
 - Ctrl-J counts as Enter, and whatever is typed after the key that quits is left for the shell.
 - The wall has 16 columns and up to 12 rings, and its radius stays between 4 and 22.
-- The wheel loses speed with time and with each step on the clay. Four kicks take it from still to its fastest.
+- The wheel loses speed with time and with each step on the clay. Four kicks take it from still to its fastest. The brake halves its speed, rounded down.
 - A step sinks one unit of radius, or two if its arc is three cells or fewer. It's measured from the arc's most prominent clay, so deeper dents are left alone.
 - A pressed cell passes on one unit of clay, and about a third of any more that it has than its neighbor does. It keeps its last unit, unless it's the rim and is pressed downward.
 - No clay moves if it would go into the wheel, above the top ring or over a gap, though the wall still gives.
@@ -35,5 +38,12 @@ None.
 - A cell slumps on the 21st tick in a row that finds it over the limit, and a tick looks before it slumps or dries anything. The count starts again when a tick finds the cell within the limit, and after it slumps. So a cell that's mended and overloaded again between two ticks keeps its count.
 - A cell that slumps loses half of its overhang, rounded up, and drops a third of its clay, rounded down, on the cell below. Cells that are due on one tick slump together.
 - Only the outer radius and the height are judged, and not the thickness.
+- A cell earns 10, 8, 5 or 2 points if it's 0, 1, 2 or 3 units off, and none if it's further off or has no clay. Each score is the percent of full points, rounded down.
+- A cell's relief is its radius less the median radius of its ring's clay. Of two middle radii, the median is the larger.
+- The marks are tried at all 16 turns. The turn with the most points for marks counts, and among those the one with the most for shape. If turns still tie, it's the first whose leftmost mark is found going left from her column, starting with her own. On the floor, her column is where she'd climb on.
+- A marked cell's number stops at 9 on the surface, and is given in full in the "Next step" line. She, the arc and `!` are drawn over the numbers.
+- A ring's need leaves out its marked cells. At a marked cell, the profile's outline is the order's radius plus the mark.
+- While shape is at least 80% and marks is lower than shape, the hint says how to make the marks. Only a notice, three stars, dry clay under her feet and the call to fetch water come before it.
+- On the shelf, a pot for an order with marks is turned so that its boldest mark is on its right edge, and its left edge has none. In color, the marks on its face are shaded too.
 - Without colors, the pots on the shelf have no shading, and each row is solid from edge to edge. The profile in play keeps its half blocks, which mark the order's outline.
 - Stars last until the program ends. Nothing is saved.
