@@ -28,6 +28,7 @@ She's the `@`, and `═` is the arc that her next step will press: a whole ring 
 | Space | Steps on the spot, and squeezes clay up. At the rim, that raises a new ring, if there's clay to spare. |
 | x | Steps on the spot, and squeezes clay down. |
 | k | Kicks the wheel, from the floor beside it. |
+| b | Brakes the wheel to half its speed, from anywhere on the pot or from the floor beside it. |
 | w | Pours her thimble, which she fills by walking left along the floor to the bowl. |
 | Enter | Finishes, once the match is 80%. There are more stars at 90% and 97%. |
 | p, Esc | Pauses, with help. p carries on. |

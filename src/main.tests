@@ -107,6 +107,7 @@ const keys: List<Text> = [
   " ",
   "x",
   "k",
+  "b",
   "w",
   "\r",
   escape,

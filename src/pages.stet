@@ -52,6 +52,7 @@ const help = """
   space   Step on the spot, and squeeze clay up. At the rim, that adds a ring.
   x       Step on the spot, and squeeze clay down. That can wear a rim away.
   k       Kick the wheel, from the floor beside it.
+  b       Brake the wheel to half its speed, from the pot or beside the wheel.
   w       Pour her thimble over the arc and all that's below it. She fills it
           by walking left along the floor to the bowl.
   Enter   Finish, once the match is {star_marks[0]}%. There are more stars at {star_marks[1]}% and {star_marks[2]}%.

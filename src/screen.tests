@@ -237,9 +237,9 @@ fn Witness.wait(edit self, seconds: Int) {
   }
 }
 
-const keys: List<Text> = [up, down, left, right, " ", "x", "k", "w"]
+const keys: List<Text> = [up, down, left, right, " ", "x", "k", "w", "b"]
 
-type KeyIndex = Int where 0 <= it < 8
+type KeyIndex = Int where 0 <= it < 9
 type Repeats = Int where 1 <= it <= 8
 
 type Event =

@@ -16,11 +16,12 @@ pub type Place = floor(Tile) | wall(Spot, Side)
 
 // `pull` and `tamp` are steps on the spot, which squeeze the clay up and down.
 pub type Step = walk(Direction) | pull | tamp
-pub type Action = step(Step) | kick | pour
+pub type Action = step(Step) | kick | brake | pour
 
 pub table Notice | message: Str {
   slumped        | "The wall slumped! Its strain was over the limit."
   far_from_wheel | "She has to stand on the floor by the wheel to kick it."
+  far_from_brake | "She has to be on the pot, or on the floor by the wheel, to brake it."
   far_from_pot   | "She can only climb up from beside the wheel."
   thimble_filled | "Her thimble is full. Water runs down from the arc that it's poured on."
   thimble_empty  | "Her thimble is empty. She fills it at the bowl, on the floor."
@@ -88,7 +89,7 @@ pub fn Studio.next_arc(self) -> Arc? {
   Arc { center, length: @wheel.arc_length() }
 }
 
-// All that an action does to the pot. `:kick` does nothing to it, and nor does a step on the floor.
+// All that an action does to the pot. A kick, the brake and a step on the floor do nothing to it.
 pub spec fn has_acted_once(before: Studio, after: Pot, action: Action) -> Bool {
   :wall(feet, side) = before.place else return after == before.pot
   arc = Arc { center: feet, length: before.wheel.arc_length() }
@@ -105,7 +106,7 @@ pub spec fn has_acted_once(before: Studio, after: Pot, action: Action) -> Bool {
     }
     :pour if before.has_water =>
       pot.is_watered_once(before.pot, after, arc) and has_same_wall(before.pot, after)
-    :pour | :kick => after == before.pot
+    :pour | :kick | :brake => after == before.pot
   }
 }
 
@@ -128,6 +129,13 @@ pub spec fn has_obeyed(before: Studio, after: Studio, action: Action) -> Bool {
         and after.place == before.place
         and after.has_water == before.has_water
     }
+    :brake => {
+      is_in_reach = before.place is :wall(_, _) or before.place == :floor(wheel_tile)
+      after.wheel.speed == (if is_in_reach { before.wheel.speed / 2 } else { before.wheel.speed })
+        and after.wheel.angle == before.wheel.angle
+        and after.place == before.place
+        and after.has_water == before.has_water
+    }
     :pour => after.has_water == (before.has_water and before.place is :floor(_))
       and after.place == before.place
       and after.wheel == before.wheel
@@ -146,6 +154,7 @@ pub fn Studio.act(edit self, action: Action) {
   match action {
     :step(step) => @step(step)
     :kick => @kick()
+    :brake => @brake()
     :pour => @pour()
   }
 }
@@ -275,6 +284,11 @@ fn Studio.fill_thimble_if_at_bowl(edit self) {
 
 fn Studio.kick(edit self) {
   if @place == :floor(wheel_tile) { @wheel.kick() } else { @announce(:far_from_wheel) }
+}
+
+fn Studio.brake(edit self) {
+  if @place is :floor(tile) and tile != wheel_tile { return @announce(:far_from_brake) }
+  @wheel.brake()
 }
 
 fn Studio.pour(edit self) {

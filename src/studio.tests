@@ -86,7 +86,7 @@ test "she carries one thimble at a time, until the bowl is empty" {
   expect not studio.has_water and studio.notice == :bowl_empty
 }
 
-type Move = step(Step) | kick | pour | wait
+type Move = step(Step) | kick | brake | pour | wait
 
 test "she always has clay or the floor under her feet" (moves: List<(Move, u8)>) {
   var studio = Studio.new()
@@ -96,6 +96,7 @@ test "she always has clay or the floor under her feet" (moves: List<(Move, u8)>)
       match move {
         :step(step) => studio.step(step)
         :kick => studio.kick()
+        :brake => studio.brake()
         :pour => studio.pour()
         :wait => studio.wait(1)
       }

@@ -17,6 +17,7 @@ const action_keys: List<(Key, Action)> = [
   (:char(' '), :step(:pull)),
   (:char('x'), :step(:tamp)),
   (:char('k'), :kick),
+  (:char('b'), :brake),
   (:char('w'), :pour),
 ]
 

@@ -28,6 +28,8 @@ pub fn Wheel.bear_step(edit self) { @speed = max(@speed - drag_per_step, 0) }
 
 pub fn Wheel.kick(edit self) { @speed = min(@speed + speed_per_kick, max_speed) }
 
+pub fn Wheel.brake(edit self) { @speed /= 2 }
+
 // The column that's passing the place where she climbs on.
 pub fn Wheel.nearest_column(self) -> Column { grid.around(columns / 2 - @angle / angle_per_column) }
 

@@ -84,6 +84,7 @@ const careless_actions: List<Action> = [
   :step(:pull),
   :step(:tamp),
   :kick,
+  :brake,
   :pour,
 ]
 
