@@ -20,7 +20,7 @@ surface, unrolled                        profile        need over wet thk strain
                                            ▐▌           slumps if strain > 50
 ```
 
-She's the `@`, and `═` is the arc that her next step will press: a whole ring on a fast wheel, and a dent on a slow one. Steps on the outside narrow the pot, and steps on the inside widen it. A cell of the wall slumps once its strain, overhang × wetness ÷ thickness, has been over 50 for a second, so a `!` leaves that long to save it.
+She's the `@`, and `═` is the arc that her next step will press: a whole ring on a fast wheel, and a dent on a slow one. While she's on the floor, `^` shows where she'd climb on. Steps on the outside narrow the pot, and steps on the inside widen it. A cell of the wall slumps once its strain, overhang × wetness ÷ thickness, has been over 50 for a second, so a `!` leaves that long to save it.
 
 | Key | What she does |
 |-|-|

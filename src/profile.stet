@@ -52,7 +52,7 @@ fn glyph(outer: Pixel, outer_mark: Str, inner: Pixel, inner_mark: Str) -> (Str, 
 // The right wall is cut where she stands. The left is cut wherever the wheel has turned to, so it
 // wobbles if the pot is out of round.
 pub fn cross_section(work: Studio, order: Order) -> Frame {
-  right = if work.place is :wall(feet, _) { feet.column } else { work.wheel.nearest_column() }
+  right = work.her_column()
   left = grid.around(work.wheel.nearest_column() + columns / 2)
   var frame = paint((ring, offset) => {
     cell = work.pot.at(Spot { ring, column: if offset < 0 { left } else { right } })

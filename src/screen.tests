@@ -88,6 +88,17 @@ fn expect_true_surface(screen: Screen, work: Studio) {
   }
 }
 
+// The ^ is where she'd appear if she climbed on.
+fn expect_true_pointer(screen: Screen, work: Studio) {
+  expect screen.text_at(16, 0, 32) == (if work.place is :floor(_) { "^" } else { "" })
+  along = screen.lines[16].find('^') else return
+  var climber = work
+  while climber.place != :floor(studio.wheel_tile) { climber.step(:walk(:right)) }
+  climber.step(:walk(:up))
+  expect climber.place is :wall(feet, _)
+    and along == (2 * feet.column + work.wheel.angle / 1000) % 32
+}
+
 fn expect_true_next_step(screen: Screen, work: Studio) {
   line = screen.text_at(20, 0, 80)
   length = arc_spots(work).size
@@ -169,6 +180,7 @@ fn Witness.new(size: (Int, Int) = (80, 24)) -> Witness {
 fn Witness.look(edit self) {
   @screen = Screen.new(@player.screen(), @size)
   expect_true_surface(@screen, @player.app.work)
+  expect_true_pointer(@screen, @player.app.work)
   expect_true_next_step(@screen, @player.app.work)
   expect_true_readings(@screen, @player.app.work.pot)
 }
@@ -286,6 +298,16 @@ test "the arc is drawn where it is at every length, as the wheel carries it over
   }
 
   expect lengths.size == columns
+}
+
+test "the ^ stays under the column where she'd climb on, for a whole turn of the wheel" {
+  var witness = Witness.new()
+  witness.press(left, each(0, 4))
+  for _ in 0..60 { witness.tick() }
+  witness.press(right, 4)
+  along = witness.screen.lines[16].find('^')
+  witness.press(up)
+  expect along is not none and witness.screen.lines[15].find('@') == along
 }
 
 test "a ring's reading is that of its one deep dent, which then slumps" {

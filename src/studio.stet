@@ -1,5 +1,5 @@
 // One night's work: the sprite, the wheel and the pot on it.
-import ./grid { Arc, Direction, Spot }
+import ./grid { Arc, Column, Direction, Spot }
 import ./pot { Pot, Press, Side, has_same_counts, has_same_shape, prominence, stands }
 import ./wheel { Wheel, dent_speed, max_speed, ring_speed }
 
@@ -76,6 +76,11 @@ pub fn Studio.new() -> Studio { Studio { pot: Pot.new() } }
 fn Studio.announce(edit self, notice: Notice) {
   @notice = notice
   @notice_ticks_left = 3 * ticks_per_second
+}
+
+// On the floor, it's the column where she'd climb on.
+pub fn Studio.her_column(self) -> Column {
+  if @place is :wall(feet, _) { feet.column } else { @wheel.nearest_column() }
 }
 
 // She presses where she pushes off, so this is the same for every step that she could take.

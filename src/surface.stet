@@ -1,7 +1,7 @@
 // Draws the pot's surface, unrolled. It slides to the right as the wheel turns, and carries her
 // along.
 import extra/tui { Frame, Style }
-import ./grid { Ring, Spot, columns, rings }
+import ./grid { Column, Ring, Spot, columns, rings }
 import ./palette
 import ./pot { Pot, strain_limit }
 import ./studio { Studio }
@@ -14,7 +14,7 @@ pub const arc_mark = "═"
 
 pub fn draw(work: Studio) -> Frame {
   var frame = Frame.new((width, rings))
-  turned = work.wheel.angle * cell_width / angle_per_column
+  turned = left_edge(work, 0)
   for ring in 0..rings {
     for along in 0..width {
       spot = Spot { ring, column: along / cell_width }
@@ -24,6 +24,11 @@ pub fn draw(work: Studio) -> Frame {
   }
 
   frame
+}
+
+// Where a column's first character is, now that the wheel has turned.
+pub fn left_edge(work: Studio, column: Column) -> Int {
+  (column * cell_width + work.wheel.angle * cell_width / angle_per_column) % width
 }
 
 // She takes up only half of her cell, so even the shortest arc shows beside her.

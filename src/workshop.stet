@@ -107,6 +107,7 @@ fn draw_floor(edit frame: Frame, work: Studio) {
   frame.put(0, pot_bottom + 3, "▔".repeat(gauges_left - 1), faint)
   if work.place is :floor(tile) {
     frame.put(17 + 4 * tile, pot_bottom + 2, palette.sprite_mark, palette.sprite)
+    frame.put(surface.left_edge(work, work.her_column()), pot_bottom, "^", ink(palette.gold))
   }
 }
 
