@@ -63,6 +63,13 @@ pub fn Pot.ring(self, ring: Ring) -> List<Cell> {
   @cells[ring * columns..(ring + 1) * columns].filter(cell => cell.clay > 0)
 }
 
+// How far a cell stands out from its ring's median radius. It's none if the cell has no clay.
+pub fn Pot.relief(self, spot: Spot) -> Int? {
+  if not @has_clay(spot) { return none }
+  radii = @ring(spot.ring).map(cell => cell.radius).sorted()
+  @at(spot).radius - radii[radii.size / 2]
+}
+
 pub type Side = outside | inside
 
 // One footfall: the wall gives way from `side`, and clay is squeezed toward `flow`.

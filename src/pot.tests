@@ -38,6 +38,15 @@ test "a cell passes on one unit, and about a third of any more that it has than 
   expect pot.cell(2, 1).clay == before.cell(2, 1).clay + passed
 }
 
+test "relief is measured from the ring's median, which is the larger of two middle radii" {
+  (length, pressed, untouched) = each((7, -1, 0), (8, -1, 0), (9, 0, 1))
+  var pot = Pot.new()
+  pot.tread(2, :outside, :left, length)
+  expect pot.relief(Spot { ring: 2, column: 0 }) == pressed
+  expect pot.relief(Spot { ring: 2, column: 8 }) == untouched
+  expect pot.relief(Spot { ring: 6, column: 0 }) is none
+}
+
 test "pressing the whole ring takes a dent out" {
   var pot = Pot.new()
   pot.tread(2, :outside, :up, length: 1)

@@ -1,7 +1,7 @@
 // Draws the pot's surface, unrolled. It slides to the right as the wheel turns, and carries her
 // along.
 import extra/tui { Frame, Style }
-import ./grid { Column, Ring, Spot, columns, rings }
+import ./grid { Column, Spot, columns, rings }
 import ./palette
 import ./pot { Pot, strain_limit }
 import ./studio { Studio }
@@ -47,13 +47,12 @@ fn look(work: Studio, spot: Spot, is_left_half: Bool) -> (Str, Style) {
 }
 
 fn clay_look(clay: Pot, spot: Spot, is_left_half: Bool) -> (Str, Style) {
-  if not clay.has_clay(spot) { return (" ", palette.plain) }
+  relief = clay.relief(spot) else return (" ", palette.plain)
   if clay.strain(spot) > strain_limit { return ("!", palette.alarm) }
 
   // Without some flecks, a round pot wouldn't seem to turn.
   is_flecked = is_left_half and (spot.column * 3 + spot.ring * spot.ring) % 7 == 0
   cell = clay.at(spot)
-  relief = cell.radius - median_radius(clay, spot.ring)
   mark: Str = match relief.sign() {
     -1 => if is_left_half { "(" } else { ")" }
     1 => if is_left_half { "/" } else { "\\" }
@@ -63,9 +62,4 @@ fn clay_look(clay: Pot, spot: Spot, is_left_half: Bool) -> (Str, Style) {
   light = 100 + 10 * relief.clamp(-3, 3)
   groove = palette.clay(cell.wetness, if mark == "─" { 88 } else { 50 })
   (mark, Style { color: groove, background: palette.clay(cell.wetness, light) })
-}
-
-fn median_radius(clay: Pot, ring: Ring) -> Int {
-  radii = clay.ring(ring).map(cell => cell.radius).sorted()
-  radii[radii.size / 2]
 }
