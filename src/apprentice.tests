@@ -1,6 +1,7 @@
 // A simple player, who presses three keys a second, shows that the orders can be made in time.
 import ./app { App }
 import ./grid { Ring, Spot, columns, rings }
+import ./model
 import ./orders { Order }
 import ./pot { Side }
 import ./studio { Action, Step, ticks_per_second }
@@ -13,6 +14,10 @@ type Apprentice { app: App, now: Duration = 0s }
 // Every key, even a pour, takes its time.
 fn Apprentice.act(edit self, action: Action) {
   @app.act(action, @now + 1ms)
+  @wait()
+}
+
+fn Apprentice.wait(edit self) {
   for _ in 0..ticks_per_key {
     @now += 1s / ticks_per_second
     @app.tick(@now)
@@ -95,25 +100,63 @@ fn Apprentice.make_trip(edit self) {
   }
 }
 
+table action_for(key: Char) -> Action {
+  'U'  => :step(:walk(:up))
+  'D'  => :step(:walk(:down))
+  'L'  => :step(:walk(:left))
+  'R'  => :step(:walk(:right))
+  '_'  => :step(:pull)
+  'k'  => :kick
+  else => :brake
+}
+
+fn Apprentice.recite(edit self, keys: Str) {
+  for key in keys.chars { @act(action_for(key)) }
+}
+
+fn Apprentice.make_shape(edit self) {
+  while not @is_done() {
+    @prepare()
+    @make_trip()
+  }
+}
+
+// She has learned the orders with marks by heart, since a stray step would spoil one.
+fn Apprentice.make(edit self) {
+  match @app.order {
+    :mug => @recite("kULLULULUUULDDD" + "bbbRULDRULD")
+    :jug => @recite("kkU_U_U_U_U_U_U_UUDDDDDDDLULLULLLULLLULLUUULUDDDDDDDDkkUUUUUUUUU" + "bbbRDURL")
+    :planter => {
+      @recite("kkUUUUUUUDDDDDLULLULLLULLLLULLLLULLLLLUDDDDDD")
+      for flute in [0, 4, 8, 12] {
+        @recite("k")
+        while @app.work.her_column() != flute { @wait() }
+        @recite("UbbUUUDDDD")
+      }
+    }
+    else => @make_shape()
+  }
+}
+
 test "every order can be made, for three stars, before the clay dries" {
   order = each(Order.all)
   var apprentice = Apprentice { app: App.new() }
   apprentice.app.move_choice(Int(order))
   apprentice.app.start()
-  while not apprentice.is_done() {
-    apprentice.prepare()
-    apprentice.make_trip()
-  }
-
+  apprentice.make()
   expect apprentice.app.phase == :working and apprentice.app.work.pot.wetness() > 0
   apprentice.app.finish_if_good()
   expect apprentice.app.phase == :judged and apprentice.app.best_stars(order) == 3
 
   // A score that was too kind would pass all of that, so measure the pot too.
+  turn = model.judge(order, apprentice.app.work.pot, her_column: 0).turn
   for ring in 0..rings {
     cells = apprentice.app.work.pot.ring(ring)
     if order.radii.get(ring) is some(wanted) {
-      expect cells.count(cell => (cell.radius - wanted).abs() <= 1) == columns
+      expect cells.size == columns
+      for column, cell in cells {
+        expect (cell.radius - wanted - model.mark(order, turn, Spot { ring, column })).abs() <= 1
+      }
     } else {
       expect cells.is_empty()
     }

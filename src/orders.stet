@@ -1,5 +1,6 @@
 // The shapes that customers have asked for, and how a pot is judged against one.
-import ./grid { Ring, columns, rings }
+import ./grid { Column, Ring, Spot, columns, rings }
+import ./marks { Decoration, Mark }
 import ./pot { Pot, Radius }
 
 // The radii go from the bottom ring to the rim.
@@ -10,6 +11,23 @@ pub table Order | request: Str                                  | radii: [Radius
   jar           | "Round in the belly, for the beekeeper."      | [11, 14, 16, 18, 18, 17, 15, 12, 13]
   bottle        | "Long in the neck, for the apothecary."       | [14, 16, 16, 16, 14, 11, 8, 6, 6, 6, 7]
   vase          | "The potter's own. He has never managed it."  | [9, 12, 15, 17, 18, 17, 14, 11, 8, 8, 10, 13]
+  mug           | "With a thumb rest, for the ferryman."        | [9, 10, 10, 10, 10, 10]
+  jug           | "With a spout, for the dairymaid's milk."     | [10, 12, 13, 13, 12, 10, 9, 10]
+  planter       | "With four flutes, for the gardener's fern."  | [12, 14, 15, 16, 16, 17]
+}
+
+pub fn Order.decoration(self) -> Decoration? {
+  match self {
+    :cup | :bowl | :beaker | :jar | :bottle | :vase => none
+    :mug => Decoration.thumb_rest
+    :jug => Decoration.spout
+    :planter => Decoration.flutes
+  }
+}
+
+pub fn Order.marks(self) -> [Mark] {
+  decoration = @decoration() else return []
+  decoration.marks
 }
 
 // Returns none above the requested rim.
@@ -25,13 +43,53 @@ table points_for(miss: Int) -> Int {
   else => 0
 }
 
-// Each cell that was asked for earns points by how close its radius is. Clay above the requested
-// rim counts as a cell that earned none.
-pub fn Order.percent_match(self, clay: Pot) -> Int {
+// A cell earns points by how close its radius is to the one that was asked for.
+fn Order.shape_points_at(self, clay: Pot, spot: Spot) -> Int {
+  wanted = @radius(spot.ring) else return 0
+  if clay.has_clay(spot) { points_for((clay.at(spot).radius - wanted).abs()) } else { 0 }
+}
+
+// An order, turned so that its leftmost mark is in column `turn`.
+pub data Target { order: Order, turn: Column }
+
+fn Target.mark_points(self, clay: Pot) -> Int {
+  @order.marks().sum(mark => {
+    relief = clay.relief(mark.spot(@turn)) else return 0
+    points_for((mark.relief - relief).abs())
+  })
+}
+
+// What the marked cells would have earned for shape, if they weren't left out of it.
+fn Target.forgone_points(self, clay: Pot) -> Int {
+  @order.marks().sum(mark => @order.shape_points_at(clay, mark.spot(@turn)))
+}
+
+// Finds the turn with the most points for marks, and then for shape. If turns tie, it's the first
+// that's found going left from `start`.
+pub fn Order.target(self, clay: Pot, start: Column) -> Target {
+  var best = Target { order: self, turn: start }
+  for steps in 1..columns {
+    next = Target { order: self, turn: grid.around(start - steps) }
+    if next.rank(clay) > best.rank(clay) { best = next }
+  }
+
+  best
+}
+
+fn Target.rank(self, clay: Pot) -> (Int, Int) { (@mark_points(clay), -@forgone_points(clay)) }
+
+// Both are percentages. An order that has no marks has no score for them.
+pub data Score { shape: Int, marks: Int? }
+
+// Turns that tie have the same score, so it doesn't matter where the search starts.
+pub fn Order.score(self, clay: Pot) -> Score { @target(clay, start: 0).score(clay) }
+
+// Clay above the requested rim counts against the shape, as a cell that earned no points.
+fn Target.score(self, clay: Pot) -> Score {
   var points = 0, judged_cells = 0
   for ring in 0..rings {
     cells = clay.ring(ring)
-    if @radius(ring) is some(wanted) {
+    if @order.radius(ring) is some(wanted) {
       points += cells.sum(cell => points_for((cell.radius - wanted).abs()))
       judged_cells += columns
     } else {
@@ -39,15 +97,24 @@ pub fn Order.percent_match(self, clay: Pot) -> Int {
     }
   }
 
-  100 * points / (full_points * judged_cells)
+  marked_cells = @order.marks().size
+  Score {
+    shape: percent(points - @forgone_points(clay), judged_cells - marked_cells),
+    marks: if marked_cells == 0 { none } else { percent(@mark_points(clay), marked_cells) },
+  }
 }
+
+fn percent(points: Int, cells: Int) -> Int { 100 * points / (full_points * cells) }
+
+pub fn Score.percent_match(self) -> Int { min(@shape, @marks else @shape) }
 
 // The match that earns each star. One star fills the order.
 pub const star_marks = [80, 90, 97]
 
 pub type Stars = Int where 0 <= it <= 3
 
-pub fn Order.stars(self, clay: Pot) -> Stars {
-  percent = @percent_match(clay)
-  star_marks.count(mark => percent >= mark)
-}
+pub fn Score.stars(self) -> Stars { star_marks.count(mark => @percent_match() >= mark) }
+
+pub fn Order.percent_match(self, clay: Pot) -> Int { @score(clay).percent_match() }
+
+pub fn Order.stars(self, clay: Pot) -> Stars { @score(clay).stars() }

@@ -1,4 +1,6 @@
+import random
 import ./grid { Arc, ArcLength, Direction, Spot }
+import ./model
 import ./pot { Press, Side }
 
 fn tread(edit clay: Pot, ring: Ring, side: Side, flow: Direction, length: ArcLength = columns) {
@@ -45,4 +47,50 @@ test "a ring too many counts against the pot" {
   tread(edit clay, 5, :outside, :up)
   tread(edit clay, 5, :inside, :left)
   expect Order.cup.percent_match(clay) == 85
+}
+
+// Steps of every kind, with most of them dents, so that some look like marks. With one seed, every
+// `facing` gives the same pot, turned by that many columns.
+fn trodden_pot(seed: u32, facing: Column = 0) -> Pot {
+  var rng = random.new(seed), clay = Pot.new()
+  for ring in 5..5 + rng.below(4) {
+    for _ in 0..2 { tread(edit clay, ring, :outside, :up) }
+  }
+
+  for _ in 0..rng.below(60) {
+    center = Spot { ring: rng.below(9), column: grid.around(facing + rng.below(6)) }
+    length = if rng.below(4) == 0 { rng.between(1, columns) } else { 1 }
+    side: Side = if rng.below(2) == 0 { :outside } else { :inside }
+    press = Press { arc: Arc { center, length }, side, flow: Direction.all[rng.below(4)] }
+    for _ in 0..rng.between(1, 3) { clay.press(press) }
+  }
+
+  clay
+}
+
+test "the turn and the scores are those of a plain judge" (seed: u32, her_column: Column) {
+  clay = trodden_pot(seed)
+  for order in Order.all {
+    expected = model.judge(order, clay, her_column)
+    expect order.target(clay, her_column).turn == expected.turn
+    expect order.score(clay) == Score { shape: expected.shape(), marks: expected.marks() }
+    expect order.percent_match(clay) == min(expected.shape(), expected.marks() else 100)
+  }
+}
+
+test "which way the pot faces never changes its scores" (seed: u32, facing: Column) {
+  (clay, turned) = (trodden_pot(seed), trodden_pot(seed, facing))
+  for order in Order.all { expect order.score(turned) == order.score(clay) }
+}
+
+test "a round pot of just the right shape earns no star for an order with marks" {
+  (order, marks) = each((Order.mug, 0), (Order.jug, 37), (Order.planter, 12))
+  var clay = Pot.new()
+  for ring in 5..order.radii.size - 1 { tread(edit clay, ring, :outside, :up) }
+  for ring, wanted in order.radii {
+    while clay.ring(ring)[0].radius > wanted { tread(edit clay, ring, :outside, :left) }
+    while clay.ring(ring)[0].radius < wanted { tread(edit clay, ring, :inside, :left) }
+  }
+
+  expect order.score(clay) == Score { shape: 100, marks } and order.stars(clay) == 0
 }

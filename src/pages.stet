@@ -36,7 +36,7 @@ pub fn draw_orders(edit frame: Frame, state: App, has_colors: Bool) {
   put_lines(edit frame, 2, story)
   for place, order in Order.all {
     (pointer, style) = if order == state.order { ("▸", strong) } else { (" ", plain) }
-    frame.put(8, 6 + 2 * place, "{pointer} {order.name.pad_end(9)}", style)
+    frame.put(8, 8 + place, "{pointer} {order.name.pad_end(9)}", style)
     frame.append(star_row(state.best_stars(order)), ink(palette.gold))
   }
 

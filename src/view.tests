@@ -170,7 +170,16 @@ test "a screen of any size can be drawn" (columns: u8, rows: u8) {
 test "the list of orders wraps around, and Enter begins the chosen one" {
   var player = Player.at_title()
   player.press("{down}{up}{up}\r")
-  expect player.screen().contains("A vase.")
+  expect player.screen().contains("A planter.")
+}
+
+test "the list shows all nine orders, clear of the advice below it" {
+  var player = Player.at_title()
+  player.press(down.repeat(each(0..9)))
+  lines = player.screen().lines()
+  names = ["cup", "bowl", "beaker", "jar", "bottle", "vase", "mug", "jug", "planter"]
+  for place, name in names { expect lines[8 + place].contains("{name.pad_end(9)}☆☆☆") }
+  expect lines[18].trim() == player.app.order.request and lines[20].contains("Every step presses")
 }
 
 test "Enter finishes only a pot that fills the order, and then offers the next order" {
