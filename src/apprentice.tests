@@ -3,6 +3,7 @@ import ./app { App }
 import ./grid { Ring, Spot, columns, rings }
 import ./model
 import ./orders { Order }
+import ./player
 import ./pot { Side }
 import ./studio { Action, Step, ticks_per_second }
 import ./wheel { max_speed, ring_speed }
@@ -124,8 +125,8 @@ fn Apprentice.make_shape(edit self) {
 // She has learned the orders with marks by heart, since a stray step would spoil one.
 fn Apprentice.make(edit self) {
   match @app.order {
-    :mug => @recite("kULLULULUUULDDD" + "bbbRULDRULD")
-    :jug => @recite("kkU_U_U_U_U_U_U_UUDDDDDDDLULLULLLULLLULLUUULUDDDDDDDDkkUUUUUUUUU" + "bbbRDURL")
+    :mug => @recite(player.mug_shape + player.thumb_rest)
+    :jug => @recite(player.jug_shape + player.spout)
     :planter => {
       @recite("kkUUUUUUUDDDDDLULLULLLULLLLULLLLULLLLLUDDDDDD")
       for flute in [0, 4, 8, 12] {

@@ -115,6 +115,4 @@ pub type Stars = Int where 0 <= it <= 3
 
 pub fn Score.stars(self) -> Stars { star_marks.count(mark => @percent_match() >= mark) }
 
-pub fn Order.percent_match(self, clay: Pot) -> Int { @score(clay).percent_match() }
-
 pub fn Order.stars(self, clay: Pot) -> Stars { @score(clay).stars() }

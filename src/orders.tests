@@ -16,11 +16,14 @@ fn cup(too_wide_by: Int) -> Pot {
   clay
 }
 
-test "the untouched pot fills no order" { expect each(Order.all).percent_match(Pot.new()) < 50 }
+test "the untouched pot fills no order" {
+  expect each(Order.all).score(Pot.new()).percent_match() < 50
+}
 
 test "a closer pot is a better match" {
   (miss, percent, stars) = each((0, 100, 3), (1, 80, 1), (2, 50, 0), (3, 20, 0))
-  expect Order.cup.percent_match(cup(miss)) == percent and Order.cup.stars(cup(miss)) == stars
+  expect Order.cup.score(cup(miss)).percent_match() == percent
+    and Order.cup.stars(cup(miss)) == stars
 }
 
 test "the stars come at 80%, 90% and 97%" {
@@ -33,20 +36,20 @@ test "the stars come at 80%, 90% and 97%" {
     clay.press(Press { arc, side: :outside, flow: :left })
   }
 
-  expect Order.cup.percent_match(clay) == percent and Order.cup.stars(clay) == stars
+  expect Order.cup.score(clay).percent_match() == percent and Order.cup.stars(clay) == stars
 }
 
 test "one dent spoils a perfect match" {
   var clay = cup(0)
   tread(edit clay, 3, :outside, :left, length: 1)
-  expect Order.cup.percent_match(clay) == 99
+  expect Order.cup.score(clay).percent_match() == 99
 }
 
 test "a ring too many counts against the pot" {
   var clay = cup(0)
   tread(edit clay, 5, :outside, :up)
   tread(edit clay, 5, :inside, :left)
-  expect Order.cup.percent_match(clay) == 85
+  expect Order.cup.score(clay).percent_match() == 85
 }
 
 // Steps of every kind, with most of them dents, so that some look like marks. With one seed, every
@@ -74,7 +77,7 @@ test "the turn and the scores are those of a plain judge" (seed: u32, her_column
     expected = model.judge(order, clay, her_column)
     expect order.target(clay, her_column).turn == expected.turn
     expect order.score(clay) == Score { shape: expected.shape(), marks: expected.marks() }
-    expect order.percent_match(clay) == min(expected.shape(), expected.marks() else 100)
+    expect order.score(clay).percent_match() == min(expected.shape(), expected.marks() else 100)
   }
 }
 

@@ -6,7 +6,7 @@ import ./orders { Order, Stars, star_marks }
 import ./palette { faint, ink, plain, strong }
 import ./pot { Pot, strain_limit }
 import ./profile
-import ./workshop { star_row }
+import ./workshop { both_scores, star_row }
 
 const title = Style { color: palette.gold, bold: true }
 
@@ -97,9 +97,11 @@ table verdict(stars: Stars) -> Str {
 }
 
 pub fn draw_verdict(edit frame: Frame, clay: Pot, order: Order, has_colors: Bool) {
-  stars = order.stars(clay)
+  score = order.score(clay)
+  stars = score.stars()
   headline: Text = if stars == 0 { "The clay has dried." } else { "The {order.name} is done." }
-  frame.put(2, 0, "{headline}  {star_row(stars)}  {order.percent_match(clay)}% match", title)
+  frame.put(2, 0, "{headline}  {star_row(stars)}  {score.percent_match()}% match", title)
+  frame.put(2, 1, both_scores(score), plain)
   frame.put(2, 2, "In the morning the potter {verdict(stars)}", plain)
   put_on_shelf(edit frame, 12, profile.portrait(clay, is_glazed: stars > 0, has_colors), "her pot")
   put_on_shelf(edit frame, 44, profile.sketch(order, has_colors), "the order")

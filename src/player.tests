@@ -1,6 +1,7 @@
 // Plays the game through its keys, in a Session, which runs the view with no terminal.
 import extra/term_ui as ui
 import ./app { App }
+import ./orders { Order }
 import ./view
 
 pub const up = "\x1b[A"
@@ -14,11 +15,17 @@ pub const waist: Text = "kk" + up.repeat(3) + left.repeat(7)
 // Makes a perfect cup.
 pub const cup: Text = up + [4, 3, 2, 2, 2, 2].map(steps => left.repeat(steps) + up).join("")
 
+// These are for `play`. Each makes a round pot of just the right shape, and then its marks.
+pub const mug_shape = "kULLULULUUULDDD"
+pub const thumb_rest = "bbbRULDRULD"
+pub const jug_shape = "kkU_U_U_U_U_U_U_UUDDDDDDDLULLULLLULLLULLUUULUDDDDDDDDkkUUUUUUUUU"
+pub const spout = "bbbRDURL"
+
 pub data Player { app: App, session: ui.Session }
 
-pub fn Player.new() -> Player {
+pub fn Player.new(order: Order = :cup) -> Player {
   var player = Player.at_title()
-  player.press("\r")
+  player.press(down.repeat(Int(order)) + "\r")
   player
 }
 

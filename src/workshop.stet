@@ -2,7 +2,7 @@
 import extra/tui { Color, Frame, Style }
 import ./gauges
 import ./grid { columns, rings }
-import ./orders { Order, Stars, star_marks }
+import ./orders { Order, Score, Stars, star_marks }
 import ./palette { faint, ink, plain, strong }
 import ./pot { Pot, max_dent_length, strain_limit }
 import ./profile
@@ -16,7 +16,8 @@ const profile_left = surface.width
 const gauges_left = profile_left + profile.width
 
 pub fn draw(edit frame: Frame, work: Studio, order: Order) {
-  draw_order(edit frame, work, order)
+  score = order.score(work.pot)
+  draw_order(edit frame, order, score)
   draw_meters(edit frame, work)
 
   frame.put(0, pot_top - 1, "surface, unrolled", faint)
@@ -47,12 +48,19 @@ pub fn draw(edit frame: Frame, work: Studio, order: Order) {
 
 pub fn star_row(stars: Stars) -> Text { "★".repeat(stars) + "☆".repeat(3 - stars) }
 
-fn draw_order(edit frame: Frame, work: Studio, order: Order) {
+// It's empty for an order without marks, whose match is its only score.
+pub fn both_scores(score: Score) -> Text {
+  marks = score.marks else return ""
+  "shape {score.shape}%  marks {marks}%"
+}
+
+fn draw_order(edit frame: Frame, order: Order, score: Score) {
   frame.put(0, 0, "A {order.name}. ", strong)
   frame.append(order.request, faint)
-  frame.put(gauges_left, 0, "match {order.percent_match(work.pot)}% ", strong)
-  frame.append(star_row(order.stars(work.pot)), ink(palette.gold))
+  frame.put(gauges_left, 0, "match {score.percent_match()}% ", strong)
+  frame.append(star_row(score.stars()), ink(palette.gold))
   frame.append(" goal {star_marks[0]}%", faint)
+  frame.put(gauges_left, 2, both_scores(score), plain)
 }
 
 fn draw_meters(edit frame: Frame, work: Studio) {
