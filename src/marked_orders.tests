@@ -1,6 +1,7 @@
 // The orders with marks, played through their keys.
-import ./grid { Ring, Spot, columns }
+import ./grid { Ring, Spot, columns, rings }
 import ./orders { Order }
+import ./studio
 import ./player { Player, cup, jug_shape, mug_shape }
 
 fn Player.expect_scores(edit self, shape: Int, marks: Int) {
@@ -13,6 +14,22 @@ fn Player.radii(self, ring: Ring) -> List<Int> {
   @app.work.pot.ring(ring).map(cell => Int(cell.radius))
 }
 
+// The numbers on the surface, from left to right, of a ring that's counted from 0.
+fn Player.numbers(edit self, ring: Ring) -> Text {
+  marks = @screen().lines()[15 - ring].pad_end(32).char_list()[..32].map(mark => "{mark}")
+  numbers = List.filled_by(32, at => marks[at] + marks[(at + 1) % 32])
+  numbers.filter(number => number[0] is '-' | '+').join(" ")
+}
+
+// The characters of a ring's surface that start just above the ^.
+fn Player.above_pointer(edit self, ring: Ring, length: Int) -> Text {
+  lines = @screen().lines().map(line => line.char_list())
+  along = lines[16].find('^') else panic("there's no ^")
+  lines[15 - ring][along..along + length].map(mark => "{mark}").join("")
+}
+
+fn Player.next_step(edit self) -> Text { @screen().lines()[20] }
+
 fn Player.expect_three_stars(edit self) {
   @press("\r")
   expect @screen().contains("The {@app.order.name} is done.  ★★★  100% match")
@@ -23,6 +40,48 @@ test "a new order with marks shows both of its scores" {
   (order, shape, marks) = each((Order.mug, 44, 0), (Order.jug, 59, 0), (Order.planter, 25, 12))
   var player = Player.new(order)
   player.expect_scores(shape, marks)
+}
+
+test "on a round pot, the marks start above the ^ and stay there as the wheel turns" {
+  var player = Player.new(:mug)
+  player.wait(each(0, 1, 2, 25))
+  for ring in 0..rings {
+    expect player.numbers(ring) == if ring is 2 | 3 { "-4 -4" } else { "" }
+    if ring is 2 | 3 { expect player.above_pointer(ring, 4) == "-4-4" }
+  }
+}
+
+test "a mark that has no clay shows no number" {
+  var player = Player.new(:jug)
+  for ring in 0..rings { expect player.numbers(ring) == "" }
+}
+
+test "the next step says what her cell needs, and the cell shows it once she has left" {
+  var player = Player.new(:mug)
+  player.play(mug_shape)
+  expect player.next_step()
+    == "Next step: presses the whole ring in, from outside. Her cell needs -4"
+  player.play("bbbR")
+  expect player.numbers(2) == "-2" and player.numbers(3) == "-4 -4"
+  player.play("ULD")
+  expect player.next_step().ends_with("Her cell needs -2")
+  player.play("RULD")
+  expect player.next_step().ends_with("Her cell is right") and player.screen().count("()") == 3
+  player.play("D")
+  expect player.next_step().ends_with("from outside")
+}
+
+test "a number stops at 9 on the surface, and is given in full after even the longest step" {
+  (bumps, need) = each((2, ". Her cell needs -8"), (3, ". Cell needs -10"))
+  var player = Player.new(:mug)
+
+  // She has waited, so that the bump is too stiff to be flagged.
+  for _ in 0..50 * studio.ticks_per_second { player.app.tick(0s) }
+  player.play("kkkUUUUUUUDDDbbb" + "_".repeat(bumps))
+  expect player.next_step().ends_with(need)
+  expect "Next step: presses 15 of the ring's 16 cells out, from inside{need}".size <= 80
+  player.play("R")
+  expect player.numbers(2) == "-9"
 }
 
 test "an order without marks shows only its match" {
@@ -70,6 +129,7 @@ test "a spout is trodden from inside the rim" {
   player.expect_scores(100, 37)
   player.play("bbbR")
   player.expect_scores(100, 50)
+  expect player.next_step().ends_with("Her cell needs +4")
   player.play("DURL")
   player.expect_scores(100, 100)
 
@@ -85,8 +145,11 @@ test "flutes are trodden one at a time, as the wheel brings them round" {
   player.play("bbUUUUDDDD")
   expect List.filled_by(4, ring => player.radii(ring)[8]) == [8, 8, 8, 10]
   player.expect_scores(25, 34)
+  expect player.numbers(0) == "-4 -4 -4" and player.numbers(3) == "-2 -2 -2"
+  expect player.above_pointer(0, 2) == "()"
   player.play("k")
   player.wait(25)
+  expect player.above_pointer(0, 2) == "-4"
   player.play("UbUUUDDDD")
   player.expect_scores(25, 56)
 }
@@ -96,6 +159,7 @@ test "a fast step wears a flute away" {
   player.play("bbUUUUDDDDkkUD")
   expect player.radii(0) == List.filled_by(columns, at => if at == 8 { 8 } else { 11 })
   player.expect_scores(22, 33)
+  expect player.above_pointer(0, 2) == "-1"
 }
 
 test "a pot that dries shows both scores in its verdict" {

@@ -52,6 +52,17 @@ fn Order.shape_points_at(self, clay: Pot, spot: Spot) -> Int {
 // An order, turned so that its leftmost mark is in column `turn`.
 pub data Target { order: Order, turn: Column }
 
+// The relief that's wanted here. It's none for a cell that isn't marked.
+pub fn Target.mark(self, spot: Spot) -> Int? {
+  mark = try @order.marks().first_where(it => it.spot(@turn) == spot)
+  mark.relief
+}
+
+// A marked cell's mark less its relief. It's none if the cell isn't marked, or has no clay.
+pub fn Target.miss(self, clay: Pot, spot: Spot) -> Int? {
+  (try @mark(spot)) - (try clay.relief(spot))
+}
+
 fn Target.mark_points(self, clay: Pot) -> Int {
   @order.marks().sum(mark => {
     relief = clay.relief(mark.spot(@turn)) else return 0

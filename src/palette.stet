@@ -15,6 +15,8 @@ pub const faint = Style { dim: true }
 pub const strong = Style { bold: true }
 pub const alarm = Style { color: red, bold: true, reverse: true }
 
+pub const unmade_mark = Style { color: soot, background: chalk, bold: true }
+
 pub const sprite_mark = "@"
 pub const sprite = Style { color: soot, background: :rgb(170, 255, 235), bold: true }
 

@@ -2,6 +2,8 @@
 // the next event does to the pot. The numbers are worked out here afresh, from the cells alone.
 import random
 import ./grid { Spot, columns, rings }
+import ./model { ring_spots }
+import ./orders { Order }
 import ./player { Player, down, left, right, up }
 import ./pot { Cell, Pot }
 import ./studio { Studio, ticks_per_second }
@@ -47,8 +49,6 @@ fn Screen.marks(self, spot: Spot, work: Studio) -> (Char, Char) {
   line = @lines[row_of(spot.ring)]
   (line[along % 32], line[(along + 1) % 32])
 }
-
-fn ring_spots(ring: Int) -> List<Spot> { List.filled_by(columns, column => Spot { ring, column }) }
 
 fn radius_below(clay: Pot, spot: Spot) -> Int {
   clay.at(Spot { ..spot, ring: max(spot.ring - 1, 0) }).radius
@@ -108,8 +108,43 @@ fn expect_true_next_step(screen: Screen, work: Studio) {
     else => " {length} of the ring's 16 cells"
   })
 
-  expect line.ends_with("in, from outside") == (work.place is :wall(_, :outside))
-  expect line.ends_with("out, from inside") == (work.place is :wall(_, :inside))
+  step = line.cut('.').0
+  expect step.ends_with("in, from outside") == (work.place is :wall(_, :outside))
+  expect step.ends_with("out, from inside") == (work.place is :wall(_, :inside))
+}
+
+fn signed(number: Int) -> Text {
+  if number < 0 { "{number}" } else { "+{number}" }
+}
+
+// Only a marked cell that's wrong has a number, and only if nothing is drawn over it.
+fn expect_true_marks(screen: Screen, work: Studio, order: Order) {
+  her_column = if work.place is :wall(feet, _) { feet.column } else { work.wheel.nearest_column() }
+  turn = model.judge(order, work.pot, her_column).turn
+  var ending = "", arc = arc_spots(work)
+  for ring in 0..rings {
+    for spot in ring_spots(ring) {
+      reading = true_reading(work.pot, spot) else continue
+      mark = model.mark(order, turn, spot)
+      miss = if mark == 0 { 0 } else { mark - model.relief(work.pot, spot) }
+      if mark != 0 and work.place is :wall(feet, _) and spot == feet {
+        ending = if miss == 0 { "is right" } else { "needs {signed(miss)}" }
+      }
+
+      if arc.has(spot) or reading.strain > 50 { continue }
+      (first, second) = screen.marks(spot, work)
+      if miss != 0 {
+        expect "{first}{second}" == signed(miss.clamp(-9, 9))
+      } else if mark != 0 {
+        expect "{first}{second}" == if mark < 0 { "()" } else { "/\\" }
+      } else {
+        expect first is not '-' | '+' and not second.is_digit()
+      }
+    }
+  }
+
+  line = screen.text_at(20, 0, 80)
+  expect line.ends_with(ending) and line.contains(". ") == (ending != "")
 }
 
 fn expect_true_readings(screen: Screen, clay: Pot) {
@@ -170,8 +205,8 @@ type Witness {
   slumped_rings: Int = 0,
 }
 
-fn Witness.new(size: (Int, Int) = (80, 24)) -> Witness {
-  var player = Player.new()
+fn Witness.new(size: (Int, Int) = (80, 24), order: Order = :cup) -> Witness {
+  var player = Player.new(order)
   player.session.resize(size)
   screen = Screen.new(player.screen(), size)
   Witness { player, size, screen }
@@ -182,6 +217,7 @@ fn Witness.look(edit self) {
   expect_true_surface(@screen, @player.app.work)
   expect_true_pointer(@screen, @player.app.work)
   expect_true_next_step(@screen, @player.app.work)
+  expect_true_marks(@screen, @player.app.work, @player.app.order)
   expect_true_readings(@screen, @player.app.work.pot)
 }
 
@@ -339,8 +375,12 @@ test "of two dents in a ring, the reading is that of the one that she has wetted
   expect witness.slumped_rings == 1
 }
 
-test "whatever she does, the screen is true" (slowness: Repeats, events: List<Event>) {
-  var witness = Witness.new()
+test "whatever she does, the screen is true" (
+  order: Order,
+  slowness: Repeats,
+  events: List<Event>,
+) {
+  var witness = Witness.new(order: order)
   witness.wait(3 * slowness)
   witness.press(up, 4)
   for event in events.first_items(12) { witness.play(event) }
@@ -349,7 +389,8 @@ test "whatever she does, the screen is true" (slowness: Repeats, events: List<Ev
 // Generated lists are short, and seldom leave the wall as ragged as a long game does.
 test "the screen is true all through a long, careless game" {
   set_time_limit(120s)
-  var rng = random.new(each(1..=4)), witness = Witness.new()
+  (seed, order) = each((1, Order.cup), (2, Order.mug), (3, Order.jug), (4, Order.planter))
+  var rng = random.new(seed), witness = Witness.new(order: order)
   witness.press("k", 2)
   witness.press(left, 4)
   witness.press(right, 4)

@@ -2,6 +2,7 @@
 // along.
 import extra/tui { Frame, Style }
 import ./grid { Column, Spot, columns, rings }
+import ./orders { Target }
 import ./palette
 import ./pot { Pot, strain_limit }
 import ./studio { Studio }
@@ -12,13 +13,13 @@ pub const width = columns * cell_width
 
 pub const arc_mark = "═"
 
-pub fn draw(work: Studio) -> Frame {
+pub fn draw(work: Studio, target: Target) -> Frame {
   var frame = Frame.new((width, rings))
   turned = left_edge(work, 0)
   for ring in 0..rings {
     for along in 0..width {
       spot = Spot { ring, column: along / cell_width }
-      (mark, style) = look(work, spot, is_left_half: along % cell_width == 0)
+      (mark, style) = look(work, target, spot, is_left_half: along % cell_width == 0)
       frame.put((along + turned) % width, rings - 1 - ring, mark, style)
     }
   }
@@ -32,7 +33,7 @@ pub fn left_edge(work: Studio, column: Column) -> Int {
 }
 
 // She takes up only half of her cell, so even the shortest arc shows beside her.
-fn look(work: Studio, spot: Spot, is_left_half: Bool) -> (Str, Style) {
+fn look(work: Studio, target: Target, spot: Spot, is_left_half: Bool) -> (Str, Style) {
   // Nothing else is ever drawn in place of the arc, and nothing else looks like it.
   claim (result.0 == arc_mark or result.0 == palette.sprite_mark)
     == (work.next_arc() is some(arc) and arc.covers(spot))
@@ -43,12 +44,18 @@ fn look(work: Studio, spot: Spot, is_left_half: Bool) -> (Str, Style) {
     return (arc_mark, Style { color: palette.soot, background: palette.gold })
   }
 
-  clay_look(work.pot, spot, is_left_half)
+  clay_look(work.pot, target, spot, is_left_half)
 }
 
-fn clay_look(clay: Pot, spot: Spot, is_left_half: Bool) -> (Str, Style) {
+const digits: [Str; 9] = ["1", "2", "3", "4", "5", "6", "7", "8", "9"]
+
+fn clay_look(clay: Pot, target: Target, spot: Spot, is_left_half: Bool) -> (Str, Style) {
   relief = clay.relief(spot) else return (" ", palette.plain)
   if clay.strain(spot) > strain_limit { return ("!", palette.alarm) }
+  if target.miss(clay, spot) is some(miss) and miss != 0 {
+    sign: Str = if miss < 0 { "-" } else { "+" }
+    return (if is_left_half { sign } else { digits[min(miss.abs(), 9) - 1] }, palette.unmade_mark)
+  }
 
   // Without some flecks, a round pot wouldn't seem to turn.
   is_flecked = is_left_half and (spot.column * 3 + spot.ring * spot.ring) % 7 == 0

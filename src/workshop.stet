@@ -2,7 +2,7 @@
 import extra/tui { Color, Frame, Style }
 import ./gauges
 import ./grid { columns, rings }
-import ./orders { Order, Score, Stars, star_marks }
+import ./orders { Order, Score, Stars, Target, star_marks }
 import ./palette { faint, ink, plain, strong }
 import ./pot { Pot, max_dent_length, strain_limit }
 import ./profile
@@ -17,11 +17,12 @@ const gauges_left = profile_left + profile.width
 
 pub fn draw(edit frame: Frame, work: Studio, order: Order) {
   score = order.score(work.pot)
+  target = order.target(work.pot, work.her_column())
   draw_order(edit frame, order, score)
   draw_meters(edit frame, work)
 
   frame.put(0, pot_top - 1, "surface, unrolled", faint)
-  frame.put_frame(0, pot_top, surface.draw(work))
+  frame.put_frame(0, pot_top, surface.draw(work, target))
   frame.put(profile_left + 9, pot_top - 1, "profile", faint)
   frame.put_frame(profile_left, pot_top, profile.cross_section(work, order))
   frame.put(gauges_left, pot_top - 1, gauges.heading, faint)
@@ -31,7 +32,7 @@ pub fn draw(edit frame: Frame, work: Studio, order: Order) {
   frame.put(gauges_left, pot_bottom + 3, "wetness ÷ thickness", faint)
   draw_floor(edit frame, work)
 
-  frame.put(0, 20, "Next step: {next_step(work)}", ink(palette.gold))
+  frame.put(0, 20, "Next step: {next_step(work)}{need_underfoot(work, target)}", ink(palette.gold))
   if work.notice is some(notice) {
     frame.put(0, 21, notice.message, if notice is :slumped { palette.alarm } else { strong })
   } else {
@@ -125,6 +126,18 @@ fn next_step(work: Studio) -> Text {
   if arc.length == columns { return "presses the whole ring {way}" }
   verb: Str = if arc.length <= max_dent_length { "dents" } else { "presses" }
   "{verb} {arc.length} of the ring's {columns} cells {way}"
+}
+
+// She hides the number of the cell that she's on.
+fn need_underfoot(work: Studio, target: Target) -> Text {
+  :wall(feet, _) = work.place else return ""
+  miss = target.miss(work.pot, feet) else return ""
+  if miss == 0 { return ". Her cell is right" }
+
+  // After the longest step, the line has no room for both "Her" and a second digit.
+  cell: Str = if miss.abs() <= 9 { "Her cell" } else { "Cell" }
+  sign: Str = if miss < 0 { "-" } else { "+" }
+  ". {cell} needs {sign}{miss.abs()}"
 }
 
 fn hint(work: Studio, order: Order) -> Str {
