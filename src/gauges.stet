@@ -1,20 +1,21 @@
 // Draws a row for each ring, which says what the ring needs and how near it is to slumping.
 import extra/tui { Frame, Style }
 import ./grid { Ring, Spot, columns, rings }
-import ./orders { Order }
+import ./orders { Target }
 import ./palette
 import ./pot { Cell, Pot, Radius, strain_limit }
 
 pub const heading = "need over wet thk strain"
 
-pub fn draw(clay: Pot, order: Order) -> Frame {
+pub fn draw(clay: Pot, target: Target) -> Frame {
   var frame = Frame.new((heading.size, rings))
   for ring in 0..rings {
     row = rings - 1 - ring
-    cells = clay.ring(ring)
-    (advice, style) = need(cells, order.radius(ring))
+    spots = List.filled_by(columns, column => Spot { ring, column })
+    unmarked = spots.filter(spot => target.mark(spot) is none).map(spot => clay.at(spot))
+    (advice, style) = need(unmarked, target.order.radius(ring))
     frame.put(0, row, advice, style)
-    if cells.is_empty() { continue }
+    if clay.ring(ring).is_empty() { continue }
 
     spot = weakest_spot(clay, ring)
     cell = clay.at(spot)
@@ -60,12 +61,14 @@ fn strain_style(strain: Int) -> Style {
   palette.ink(if strain > strain_limit * 2 / 3 { palette.gold } else { palette.green })
 }
 
+// `cells` are the ring's unmarked ones, with clay or without.
 fn need(cells: [Cell], wanted: Radius?) -> (Text, Style) {
-  radius = wanted else return (if cells.is_empty() { "" } else { "tamp" }, palette.plain)
-  if cells.size < columns { return ("raise", palette.plain) }
+  filled = cells.count(cell => cell.clay > 0)
+  radius = wanted else return (if filled == 0 { "" } else { "tamp" }, palette.plain)
+  if filled < cells.size { return ("raise", palette.plain) }
   if cells.all(cell => cell.radius == radius) { return ("ok", palette.ink(palette.green)) }
 
-  excess = (cells.sum(cell => cell.radius) + columns / 2) / columns - radius
+  excess = (cells.sum(cell => cell.radius) + cells.size / 2) / cells.size - radius
   advice: Text = match excess.sign() {
     1 => "in {excess}"
     -1 => "out {-excess}"

@@ -1,8 +1,9 @@
 import ./grid { Arc }
+import ./orders { Order }
 import ./pot { Press }
 
 fn reading(clay: Pot, order: Order, ring: Ring) -> Text {
-  draw(clay, order).text().lines()[rings - 1 - ring].words().list().join(" ")
+  draw(clay, order.target(clay, start: 0)).text().lines()[rings - 1 - ring].words().list().join(" ")
 }
 
 test "each ring says what it needs" {
@@ -13,9 +14,26 @@ test "each ring says what it needs" {
 
   var cells = Pot.new().ring(0)
   expect need(cells, 12).0 == "ok" and need(cells, none).0 == "tamp"
-  expect need(cells[1..], 12).0 == "raise"
+  expect need(cells[1..] + [Cell { ..cells[0], clay: 0 }], 12).0 == "raise"
   cells[3].radius = 10
   expect need(cells, 12).0 == "lumpy"
+}
+
+test "a ring's need leaves out its marked cells" {
+  var clay = Pot.new()
+  for (column, advice) in [(0, "ok"), (4, "ok"), (8, "ok"), (12, "ok"), (13, "lumpy")] {
+    arc = Arc { center: Spot { ring: 0, column }, length: 1 }
+    for _ in 0..2 { clay.press(Press { arc, side: :outside, flow: :up }) }
+    expect reading(clay, :planter, 0).starts_with(advice)
+  }
+
+  // With the flutes counted in, the ring's mean would be 11, and it would need "out 3".
+  for column in [0, 4, 8, 12] {
+    arc = Arc { center: Spot { ring: 1, column }, length: 1 }
+    for _ in 0..2 { clay.press(Press { arc, side: :outside, flow: :up }) }
+  }
+
+  expect reading(clay, :planter, 1).starts_with("out 2")
 }
 
 test "one deep dent sets off its ring's warning" {

@@ -31,6 +31,7 @@ fn Player.above_pointer(edit self, ring: Ring, length: Int) -> Text {
 fn Player.next_step(edit self) -> Text { @screen().lines()[20] }
 
 fn Player.expect_three_stars(edit self) {
+  expect @screen().count(" ok ") == @app.order.radii.size
   @press("\r")
   expect @screen().contains("The {@app.order.name} is done.  ★★★  100% match")
   expect @screen().contains("shape 100%  marks 100%")
@@ -102,6 +103,7 @@ test "a round mug can't be finished until it has its thumb rest, wherever that i
 
   expect player.app.work.place == :wall(Spot { ring: 2, column }, :outside)
   player.expect_scores(100, 0)
+  expect player.screen().count(" ok ") == 6
   player.press("\r")
   expect player.app.phase == :working
 

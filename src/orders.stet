@@ -58,6 +58,11 @@ pub fn Target.mark(self, spot: Spot) -> Int? {
   mark.relief
 }
 
+// The radius that's wanted here, allowing for any mark. It's none above the requested rim.
+pub fn Target.radius(self, spot: Spot) -> Radius? {
+  (try @order.radius(spot.ring)) + (@mark(spot) else 0)
+}
+
 // A marked cell's mark less its relief. It's none if the cell isn't marked, or has no clay.
 pub fn Target.miss(self, clay: Pot, spot: Spot) -> Int? {
   (try @mark(spot)) - (try clay.relief(spot))

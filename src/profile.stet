@@ -1,7 +1,7 @@
 // Draws the pot from the side. A character is two units of radius wide.
 import extra/tui { Color, Frame, Style }
 import ./grid { Ring, Spot, columns, rings }
-import ./orders { Order }
+import ./orders { Order, Target }
 import ./palette
 import ./pot { Cell, Pot, Radius, max_radius }
 import ./studio { Studio }
@@ -51,12 +51,12 @@ fn glyph(outer: Pixel, outer_mark: Str, inner: Pixel, inner_mark: Str) -> (Str, 
 
 // The right wall is cut where she stands. The left is cut wherever the wheel has turned to, so it
 // wobbles if the pot is out of round.
-pub fn cross_section(work: Studio, order: Order) -> Frame {
+pub fn cross_section(work: Studio, target: Target) -> Frame {
   right = work.her_column()
   left = grid.around(work.wheel.nearest_column() + columns / 2)
   var frame = paint((ring, offset) => {
-    cell = work.pot.at(Spot { ring, column: if offset < 0 { left } else { right } })
-    section_pixel(cell, order.radius(ring), offset.abs())
+    spot = Spot { ring, column: if offset < 0 { left } else { right } }
+    section_pixel(work.pot.at(spot), target.radius(spot), offset.abs())
   })
 
   if work.place is :wall(feet, side) {

@@ -1,20 +1,31 @@
+import ./model
 import ./studio { Step }
+
+fn section(work: Studio, order: Order) -> Frame {
+  cross_section(work, order.target(work.pot, work.her_column()))
+}
 
 test "the profile shows the wall, the order's outline and which side she's on" {
   var work = Studio.new()
   for _ in 0..6 { work.step(:walk(:up)) }
-  expect cross_section(work, :bowl).text().lines()[6].trim_end() == "  ▌   ███▌    ▐███@  ▐"
+  expect section(work, :bowl).text().lines()[6].trim_end() == "  ▌   ███▌    ▐███@  ▐"
   work.step(:walk(:up))
-  expect cross_section(work, :bowl).text().lines()[6].trim_end() == "  ▌   ▐███   @███▌   ▐"
+  expect section(work, :bowl).text().lines()[6].trim_end() == "  ▌   ▐███   @███▌   ▐"
 }
 
 test "the outline goes on above a wall that's too short" {
-  expect cross_section(Studio.new(), :beaker).text().lines()[3].trim_end() == "     ▌            ▐"
+  expect section(Studio.new(), :beaker).text().lines()[3].trim_end() == "     ▌            ▐"
+}
+
+test "the outline allows for a mark where the wall is cut" {
+  // She'd climb on at a flute, and there's another opposite it. Their outline is at 11, not 15.
+  expect section(Studio.new(), :planter).text().lines()[9].trim_end() == "      ▌██      ██▐"
+  expect section(Studio.new(), :jug).text().lines()[4].trim_end() == "       ▌         ▐"
 }
 
 test "a round pot isn't lopsided on a terminal that has no colors" {
   // The wall's radius is 12, and the outline is just inside it.
-  expect cross_section(Studio.new(), :jar).text().lines()[11].trim_end() == "      ▌██      ██▐"
+  expect section(Studio.new(), :jar).text().lines()[11].trim_end() == "      ▌██      ██▐"
 }
 
 // How far from the axis the characters reach. They're given from the axis outward.
@@ -24,15 +35,17 @@ fn inked_radius(marks: [Char], inner_half: Char) -> Int {
 }
 
 fn expect_true_edges(work: Studio, order: Order) {
-  lines = cross_section(work, order).text().split('\n').list()
+  lines = section(work, order).text().split('\n').list()
   near = work.wheel.nearest_column()
   hers = if work.place is :wall(feet, _) { feet.column } else { near }
+  turn = model.judge(order, work.pot, hers).turn
   for ring in 0..rings {
     marks = lines[rings - 1 - ring].pad_end(width).char_list()
     sides = [(marks[..axis].reversed(), '▐', (near + 8) % 16), (copy marks[axis..], '▌', hers)]
     for (half, inner_half, column) in sides {
       cell = work.pot.at(Spot { ring, column })
-      edge = max(if cell.clay > 0 { cell.radius } else { 0 }, order.radii.get(ring) else 0)
+      outline = (order.radii.get(ring) else 0) + model.mark(order, turn, Spot { ring, column })
+      edge = max(if cell.clay > 0 { cell.radius } else { 0 }, outline)
       if half.last_where(mark => mark != ' ') == '@' {
         expect work.place == :wall(Spot { ring, column }, :outside)
         expect inked_radius(half, inner_half) == cell.radius.round_up(2) + 2

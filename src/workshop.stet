@@ -24,9 +24,9 @@ pub fn draw(edit frame: Frame, work: Studio, order: Order) {
   frame.put(0, pot_top - 1, "surface, unrolled", faint)
   frame.put_frame(0, pot_top, surface.draw(work, target))
   frame.put(profile_left + 9, pot_top - 1, "profile", faint)
-  frame.put_frame(profile_left, pot_top, profile.cross_section(work, order))
+  frame.put_frame(profile_left, pot_top, profile.cross_section(work, target))
   frame.put(gauges_left, pot_top - 1, gauges.heading, faint)
-  frame.put_frame(gauges_left, pot_top, gauges.draw(work.pot, order))
+  frame.put_frame(gauges_left, pot_top, gauges.draw(work.pot, target))
   frame.put(gauges_left, pot_bottom + 1, "slumps if strain > {strain_limit}", strong)
   frame.put(gauges_left, pot_bottom + 2, "strain = overhang ×", faint)
   frame.put(gauges_left, pot_bottom + 3, "wetness ÷ thickness", faint)
