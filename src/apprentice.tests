@@ -128,7 +128,7 @@ fn Apprentice.make(edit self) {
     :mug => @recite(player.mug_shape + player.thumb_rest)
     :jug => @recite(player.jug_shape + player.spout)
     :planter => {
-      @recite("kkUUUUUUUDDDDDLULLULLLULLLLULLLLULLLLLUDDDDDD")
+      @recite(player.planter_shape)
       for flute in [0, 4, 8, 12] {
         @recite("k")
         while @app.work.her_column() != flute { @wait() }

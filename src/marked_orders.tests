@@ -2,7 +2,7 @@
 import ./grid { Ring, Spot, columns, rings }
 import ./orders { Order }
 import ./studio
-import ./player { Player, cup, jug_shape, mug_shape }
+import ./player { Player, cup, jug_shape, mug_shape, planter_shape }
 
 fn Player.expect_scores(edit self, shape: Int, marks: Int) {
   lines = @screen().lines().map(line => "{line}")
@@ -169,4 +169,72 @@ test "a pot that dries shows both scores in its verdict" {
   while player.app.phase is :working { player.app.tick(0s) }
   expect player.screen().contains("The clay has dried.  ☆☆☆  12% match")
   expect player.screen().contains("shape 25%  marks 12%")
+}
+
+fn Player.hint(edit self) -> Text { @screen().lines()[21] }
+
+test "once the shape is made, the hint says how to make the marks, at any speed" {
+  (order, shape, advice) = each(
+    (
+      Order.mug,
+      mug_shape,
+      "For the thumb rest, brake with b to one cell, and tread each - from outside.",
+    ),
+    (
+      Order.jug,
+      jug_shape,
+      "For the spout, brake with b to one cell, and tread each + from inside.",
+    ),
+    (
+      Order.planter,
+      planter_shape,
+      "For flutes, kick, climb on as one passes ^, brake with b, and tread up and down.",
+    ),
+  )
+  var player = Player.new(order)
+  player.play(shape)
+  for _ in 0..4 {
+    expect player.hint() == advice
+    player.play("b")
+  }
+}
+
+test "the hint stays with the marks until they're as good as the shape" {
+  var player = Player.new(:mug)
+  player.play("{mug_shape}bbbRULDRUL")
+  player.expect_scores(100, 87)
+  expect player.hint().contains("thumb rest")
+  player.play("D")
+  expect player.hint().contains("all three stars")
+}
+
+test "the wheel is still said to be slow while the shape is what's lacking" {
+  (keys, shape, marks) = each(("kUUUbbb", 55, 0), ("kULLULULUUUDDDbbbRULDRULD", 96, 100))
+  var player = Player.new(:mug)
+  player.play(keys)
+  player.expect_scores(shape, marks)
+  expect player.hint().contains("The wheel is slow")
+}
+
+test "she isn't told to tread a spout that has no clay" {
+  var player = Player.new(:jug)
+  player.play(jug_shape)
+  while not player.radii(7).is_empty() { player.play("x") }
+  player.expect_scores(89, 12)
+  expect player.hint()
+    == "The wall is too low for the spout. Bring clay up, and raise it with space."
+}
+
+test "drying clay comes before the marks" {
+  var player = Player.new(:mug)
+  player.play(mug_shape)
+  for _ in 0..51 * studio.ticks_per_second { player.app.tick(0s) }
+  expect player.hint().contains("Fetch water")
+}
+
+test "the help says to make marks last, and all of it fits" {
+  var player = Player.new(:mug)
+  player.press("p")
+  expect player.screen().contains("marks last, since fast steps wear them away")
+  expect player.screen().lines()[21].ends_with("out by 2.") and player.screen().lines()[22] == ""
 }

@@ -58,13 +58,14 @@ const help = """
   Enter   Finish, once the match is {star_marks[0]}%. There are more stars at {star_marks[1]}% and {star_marks[2]}%.
 
   The profile's pale outline is the order. It turns green where it's met.
-
   Beside each ring are what it needs, and the overhang, wetness and thickness
   of its weakest cell. If their strain is over {strain_limit}, you have a second to save
   the wall before it slumps. So move neighboring rings a little at a time,
   bring clay up to a thin wall, and leave bold curves until it has stiffened.
 
   To mend a dent () or a bump /\\, step on its ring while the wheel is fast.
+  Make an order's marks last, since fast steps wear them away. A cell with -4
+  needs sinking by 4, and one with +2 needs pushing out by 2.
   """
 
 fn put_help(edit frame: Frame) {

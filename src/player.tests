@@ -20,6 +20,7 @@ pub const mug_shape = "kULLULULUUULDDD"
 pub const thumb_rest = "bbbRULDRULD"
 pub const jug_shape = "kkU_U_U_U_U_U_U_UUDDDDDDDLULLULLLULLLULLUUULUDDDDDDDDkkUUUUUUUUU"
 pub const spout = "bbbRDURL"
+pub const planter_shape = "kkUUUUUUUDDDDDLULLULLLULLLLULLLLULLLLLUDDDDDD"
 
 pub data Player { app: App, session: ui.Session }
 

@@ -2,6 +2,7 @@
 import extra/tui { Color, Frame, Style }
 import ./gauges
 import ./grid { columns, rings }
+import ./marks { Decoration }
 import ./orders { Order, Score, Stars, Target, star_marks }
 import ./palette { faint, ink, plain, strong }
 import ./pot { Pot, max_dent_length, strain_limit }
@@ -36,7 +37,7 @@ pub fn draw(edit frame: Frame, work: Studio, order: Order) {
   if work.notice is some(notice) {
     frame.put(0, 21, notice.message, if notice is :slumped { palette.alarm } else { strong })
   } else {
-    frame.put(0, 21, hint(work, order), plain)
+    frame.put(0, 21, hint(work, target, score), plain)
   }
 
   frame.put(
@@ -140,8 +141,25 @@ fn need_underfoot(work: Studio, target: Target) -> Text {
   ". {cell} needs {sign}{miss.abs()}"
 }
 
-fn hint(work: Studio, order: Order) -> Str {
-  stars = order.stars(work.pot)
+table recipe(decoration: Decoration) -> Str {
+  :thumb_rest => "For the thumb rest, brake with b to one cell, and tread each - from outside."
+  :spout      => "For the spout, brake with b to one cell, and tread each + from inside."
+  :flutes     => "For flutes, kick, climb on as one passes ^, brake with b, and tread up and down."
+}
+
+// It's none until the shape is good enough, and once the marks have caught up with it.
+fn advice_on_marks(clay: Pot, target: Target, score: Score) -> Text? {
+  decoration = try target.order.decoration()
+  if score.shape < star_marks[0] or (try score.marks) >= score.shape { return none }
+  if decoration.marks.all(mark => clay.has_clay(mark.spot(target.turn))) {
+    return recipe(decoration)
+  }
+
+  "The wall is too low for the {decoration.name.replace("_", " ")}. Bring clay up, and raise it with space."
+}
+
+fn hint(work: Studio, target: Target, score: Score) -> Text {
+  stars = score.stars()
   if stars == 3 {
     return "That's worth all three stars. Press Enter to finish."
   }
@@ -153,6 +171,7 @@ fn hint(work: Studio, order: Order) -> Str {
       "The clay is dry here, and won't give without water."
     _ if needs_water and not work.has_water and work.thimbles_in_bowl > 0 =>
       "The clay is drying. Fetch water from the bowl, left along the floor."
+    _ if advice_on_marks(work.pot, target, score) is some(advice) => advice
     :floor(_) if is_slow => "Stand by the wheel, and kick it a few times with k."
     :wall(_, :inside) if is_slow =>
       "The wheel is slow. The way down to it is back up and over the rim."
