@@ -170,21 +170,34 @@ fn screen_after(typed: Str, wait: Duration = 1s) -> Text {
 }
 
 // The shelf is 24 characters wide, and starts at column `shelf_left`.
-fn expect_solid_round_pot(screen: Str, shelf_left: Int, radii: [Int]) {
-  for ring, radius in radii {
+fn expect_solid_pot(screen: Str, shelf_left: Int, left_radii: [Int], right_radii: [Int]) {
+  for ring, radius in left_radii {
     marks = screen.lines()[16 - ring].pad_end(80).char_list()
-    (left_edge, right_edge) = if radius % 2 == 1 { ("▐", "▌") } else { ("", "") }
-    half = "█".repeat(radius / 2)
-    row = (left_edge + half).pad_start(12) + (half + right_edge).pad_end(12)
+    left_half = "▐".repeat(radius % 2) + "█".repeat(radius / 2)
+    right_half = "█".repeat(right_radii[ring] / 2) + "▌".repeat(right_radii[ring] % 2)
+    row = left_half.pad_start(12) + right_half.pad_end(12)
     expect marks[shelf_left..shelf_left + 24] == row.char_list()
   }
 }
 
-test "under NO_COLOR, each order on the shelf is solid" {
+fn expect_solid_round_pot(screen: Str, shelf_left: Int, radii: [Int]) {
+  expect_solid_pot(screen, shelf_left, radii, radii)
+}
+
+fn marked_edge(order: Order) -> List<Int> {
+  match order {
+    :mug => [9, 10, 6, 6, 10, 10]
+    :jug => [10, 12, 13, 13, 12, 10, 11, 14]
+    :planter => [8, 10, 11, 14, 16, 17]
+    else => order.radii.map(radius => Int(radius))
+  }
+}
+
+test "under NO_COLOR, each order on the shelf is solid, and its right edge shows any marks" {
   run_as_written()
   Env.vars["NO_COLOR"] = "1"
   order = each(Order.all)
-  expect_solid_round_pot(screen_after(down.repeat(Int(order))), 38, order.radii)
+  expect_solid_pot(screen_after(down.repeat(Int(order))), 38, order.radii, marked_edge(order))
 }
 
 test "under NO_COLOR, both pots in the verdict are solid, whether or not hers is fired" {
@@ -195,6 +208,16 @@ test "under NO_COLOR, both pots in the verdict are solid, whether or not hers is
   expect screen.contains(if is_fired { "The cup is done." } else { "The clay has dried." })
   expect_solid_round_pot(screen, 12, if is_fired { [7, 8, 9, 9, 9, 9] } else { [12; 6] })
   expect_solid_round_pot(screen, 44, Order.cup.radii)
+}
+
+test "under NO_COLOR, both jugs in the verdict show a spout" {
+  run_as_written()
+  Env.vars["NO_COLOR"] = "1"
+  screen = screen_after("{up}{up}\r{player.typed(player.jug_shape + player.spout)}\r")
+  expect screen.contains("The jug is done.  ★★★")
+  for shelf_left in [12, 44] {
+    expect_solid_pot(screen, shelf_left, Order.jug.radii, marked_edge(:jug))
+  }
 }
 
 test "in color, the shading still changes every half character" {

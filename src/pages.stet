@@ -104,7 +104,8 @@ pub fn draw_verdict(edit frame: Frame, clay: Pot, order: Order, has_colors: Bool
   frame.put(2, 0, "{headline}  {star_row(stars)}  {score.percent_match()}% match", title)
   frame.put(2, 1, both_scores(score), plain)
   frame.put(2, 2, "In the morning the potter {verdict(stars)}", plain)
-  put_on_shelf(edit frame, 12, profile.portrait(clay, is_glazed: stars > 0, has_colors), "her pot")
+  portrait = profile.portrait(clay, order, is_glazed: stars > 0, has_colors)
+  put_on_shelf(edit frame, 12, portrait, "her pot")
   put_on_shelf(edit frame, 44, profile.sketch(order, has_colors), "the order")
   frame.put(2, 23, "Enter orders   r try again   q quit", faint)
 }

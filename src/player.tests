@@ -51,11 +51,17 @@ pub fn Player.press(edit self, keys: Str) {
   _ = @screen()
 }
 
-// Presses keys as a ticket spells them: U, D, L and R are the arrows, and _ is space.
-pub fn Player.play(edit self, script: Str) {
-  arrows = script.replace("D", down).replace("U", up).replace("L", left).replace("R", right)
-  @press(arrows.replace("_", " "))
+// Spells keys as a ticket does: U, D, L and R are the arrows, and _ is space.
+pub fn typed(script: Str) -> Text {
+  script
+    .replace("D", down)
+    .replace("U", up)
+    .replace("L", left)
+    .replace("R", right)
+    .replace("_", " ")
 }
+
+pub fn Player.play(edit self, script: Str) { @press(typed(script)) }
 
 // Nothing is drawn between the tick and the keys.
 pub fn Player.press_with_tick(edit self, keys: Str) {

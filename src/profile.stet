@@ -1,6 +1,6 @@
 // Draws the pot from the side. A character is two units of radius wide.
 import extra/tui { Color, Frame, Style }
-import ./grid { Ring, Spot, columns, rings }
+import ./grid { Column, Ring, Spot, columns, rings }
 import ./orders { Order, Target }
 import ./palette
 import ./pot { Cell, Pot, Radius, max_radius }
@@ -86,33 +86,59 @@ fn section_pixel(cell: Cell, wanted: Radius?, distance: Int) -> Pixel {
 }
 
 pub fn sketch(order: Order, has_colors: Bool) -> Frame {
-  paint(
-    (ring, offset) => whole_pixel(order.radius(ring), ring, offset, is_glazed: true, has_colors)
+  target = Target { order, turn: 0 }
+  uncut(target, spot => target.radius(spot), spot => target.mark(spot), is_glazed: true, has_colors)
+}
+
+pub fn portrait(clay: Pot, order: Order, is_glazed: Bool, has_colors: Bool) -> Frame {
+  uncut(
+    order.target(clay, start: 0),
+    spot => if clay.has_clay(spot) { clay.at(spot).radius } else { none },
+    spot => clay.relief(spot),
+    is_glazed,
+    has_colors,
   )
 }
 
-pub fn portrait(clay: Pot, is_glazed: Bool, has_colors: Bool) -> Frame {
-  paint((ring, offset) => {
-    cell = clay.at(Spot { ring, column: if offset < 0 { 0 } else { columns / 2 } })
-    whole_pixel(if cell.clay > 0 { cell.radius } else { none }, ring, offset, is_glazed, has_colors)
-  })
+// The columns at the left and right edges of a pot on the shelf. Its boldest mark is on the right,
+// where the edge shows it even without colors. The left isn't quite opposite, since a flute on both
+// edges would look like a round pot.
+fn edges(target: Target, relief_at: fn(Spot) -> Int?) -> (Column, Column) {
+  marks = target.order.marks()
+  boldest = marks.max_by(mark => {
+    in_column = marks.filter(other => other.offset == mark.offset)
+    in_column.sum(other => other.relief * (relief_at(other.spot(target.turn)) else 0))
+  }) else return (0, columns / 2)
+
+  right = boldest.spot(target.turn).column
+  (grid.around(right - 7), right)
 }
 
-// An uncut pot, lit from the left. A glaze leaves the foot bare.
-fn whole_pixel(
-  ring_radius: Radius?,
-  ring: Ring,
-  offset: Int,
+// A whole pot, with the marks on its face in relief.
+fn uncut(
+  target: Target,
+  radius_at: fn(Spot) -> Radius?,
+  relief_at: fn(Spot) -> Int?,
   is_glazed: Bool,
   has_colors: Bool,
-) -> Pixel {
-  radius = ring_radius else return :backdrop(:usual)
-  if offset.abs() > radius { return :backdrop(:usual) }
+) -> Frame {
+  (left, right) = edges(target, relief_at)
+  paint((ring, offset) => {
+    edge = if offset < 0 { left } else { right }
+    radius = radius_at(Spot { ring, column: edge }) else return :backdrop(:usual)
+    if offset.abs() > radius { return :backdrop(:usual) }
 
-  // A character of two shades would lose the one that's its background, and leave a slit.
-  if not has_colors { return :solid(:usual) }
+    // A character of two shades would lose the one that's its background, and leave a slit.
+    if not has_colors { return :solid(:usual) }
 
-  light = 115 - (offset * 45 / radius + 18).abs()
-  if not is_glazed { return :solid(palette.clay(0, light)) }
-  :solid(if ring == 0 { palette.clay(70, light) } else { palette.glaze(light) })
+    // Each half of the face has four columns.
+    from_edge = 4 * (radius - offset.abs()) / radius
+    spot = Spot { ring, column: grid.around(edge - offset.sign() * from_edge) }
+    relief = if target.mark(spot) is none { 0 } else { relief_at(spot) else 0 }
+
+    // It's lit from the left. A glaze leaves the foot bare.
+    light = 115 - (offset * 45 / radius + 18).abs() + 10 * relief.clamp(-4, 4)
+    if not is_glazed { return :solid(palette.clay(0, light)) }
+    :solid(if ring == 0 { palette.clay(70, light) } else { palette.glaze(light) })
+  })
 }

@@ -1,4 +1,5 @@
 import ./model
+import ./player { Player }
 import ./studio { Step }
 
 fn section(work: Studio, order: Order) -> Frame {
@@ -96,10 +97,65 @@ test "without colors, any pot on the shelf is solid from edge to edge" (
   for _ in 0..2 * Int(ticks) { work.tick() }
   for step in path.first_items(30) {
     work.step(step)
-    for ring, offsets in inked_offsets(portrait(work.pot, is_glazed, has_colors: false)) {
+    for ring, offsets in inked_offsets(portrait(work.pot, :cup, is_glazed, has_colors: false)) {
       left = radius_or_zero(work.pot, Spot { ring, column: 0 })
       right = radius_or_zero(work.pot, Spot { ring, column: 8 })
       expect offsets == List.filled_by(left + right, at => at - left)
     }
+  }
+}
+
+test "without colors, a pot for an order with marks is solid too, however it came out" (
+  ticks: u8,
+  path: List<Step>,
+) {
+  var work = Studio.new()
+  for _ in 0..4 { work.step(:walk(:up)) }
+  for _ in 0..3 * Int(ticks) { work.tick() }
+  for step in path.first_items(30) { work.step(step) }
+  for order in [Order.mug, :jug, :planter] {
+    for offsets in inked_offsets(portrait(work.pot, order, is_glazed: false, has_colors: false)) {
+      expect offsets == List.filled_by(offsets.size, at => offsets[0] + at)
+    }
+  }
+}
+
+// Waits until she'd climb on at this column.
+fn Player.facing(order: Order, column: Column) -> Player {
+  var player = Player.new(order)
+  while player.app.work.her_column() != column { player.app.tick(0s) }
+  player
+}
+
+test "her finished pot looks just like the order, whichever way it faced" {
+  (order, keys) = each(
+    (Order.mug, player.mug_shape + player.thumb_rest),
+    (Order.jug, player.jug_shape + player.spout),
+  )
+  var maker = Player.facing(order, each(0..columns))
+  maker.play(keys)
+  for has_colors in [false, true] {
+    picture = portrait(maker.app.work.pot, order, is_glazed: true, has_colors)
+    expect picture.runs() == sketch(order, has_colors).runs()
+  }
+}
+
+test "the shelf shows the one mark that she has made, whichever way it faced" {
+  (order, keys, right_radii) =
+    each((Order.planter, "bbUUUUDDDD", [8, 8, 8, 10]), (Order.mug, "bbUUUUDD", [10, 10, 8, 10]))
+  var maker = Player.facing(order, each(0..columns))
+  maker.play(keys)
+  rows = inked_offsets(portrait(maker.app.work.pot, order, is_glazed: false, has_colors: false))
+  for ring, radius in right_radii {
+    expect rows[ring] == List.filled_by(12 + radius, at => at - 12)
+  }
+}
+
+test "in color, a flute runs down the planter's face" {
+  darkest = palette.glaze(0)
+  for ring in 1..6 {
+    runs = sketch(:planter, has_colors: true).runs()[rings - 1 - ring]
+    styles = runs.flat_map(run => List.filled(run.text.char_count(), run.style))
+    expect (styles[axis - 1].color == darkest) == (ring < 3)
   }
 }
