@@ -19,8 +19,12 @@ pub table opposite(direction: Direction) -> Direction {
 // Counts columns around the pot, in either direction.
 pub fn around(column: Int) -> Column { column.floor_mod(columns) }
 
-spec fn columns_rightward(from: Column, to: Column) -> Int {
+pub spec fn columns_rightward(from: Column, to: Column) -> Int {
   if from <= to { to - from } else { to + columns - from }
+}
+
+pub spec fn Spot.turned(self, angle: Column) -> Spot {
+  Spot { ring: @ring, column: around(@column + angle) }
 }
 
 // There's no neighbor below the bottom ring or above the top one.

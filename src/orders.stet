@@ -1,5 +1,7 @@
 // The shapes that customers have asked for, and how a pot is judged against one.
-import ./grid { Column, Ring, Spot, columns, rings }
+part fairness
+
+import ./grid { Column, Ring, Spot, columns, columns_rightward, rings }
 import ./marks { Decoration, Mark }
 import ./pot { Pot, Radius }
 
@@ -26,6 +28,8 @@ pub fn Order.decoration(self) -> Decoration? {
 }
 
 pub fn Order.marks(self) -> [Mark] {
+  claim result.size <= columns
+
   decoration = @decoration() else return []
   decoration.marks
 }
@@ -69,22 +73,45 @@ pub fn Target.miss(self, clay: Pot, spot: Spot) -> Int? {
 }
 
 fn Target.mark_points(self, clay: Pot) -> Int {
-  @order.marks().sum(mark => {
-    relief = clay.relief(mark.spot(@turn)) else return 0
-    points_for((mark.relief - relief).abs())
-  })
+  claim 0 <= result <= full_points * @order.marks().size
+
+  @order.marks().sum(mark => points_for_mark(mark, clay, @turn))
+}
+
+fn points_for_mark(mark: Mark, clay: Pot, turn: Column) -> Int {
+  relief = clay.relief(mark.spot(turn)) else return 0
+  points_for((mark.relief - relief).abs())
 }
 
 // What the marked cells would have earned for shape, if they weren't left out of it.
 fn Target.forgone_points(self, clay: Pot) -> Int {
+  claim 0 <= result <= full_points * @order.marks().size
+
   @order.marks().sum(mark => @order.shape_points_at(clay, mark.spot(@turn)))
 }
 
 // Finds the turn with the most points for marks, and then for shape. If turns tie, it's the first
 // that's found going left from `start`.
 pub fn Order.target(self, clay: Pot, start: Column) -> Target {
+  claim result.order == self
+  claim every turn: Column {
+    other = Target { order: self, turn }
+    other.rank(clay) < result.rank(clay)
+      or (other.rank(clay) == result.rank(clay)
+        and columns_rightward(result.turn, start) <= columns_rightward(turn, start))
+  }
+
   var best = Target { order: self, turn: start }
   for steps in 1..columns {
+    invariant best.order == self and columns_rightward(best.turn, start) < steps
+    invariant every turn: Column {
+      other = Target { order: self, turn }
+      columns_rightward(turn, start) >= steps
+        or other.rank(clay) < best.rank(clay)
+        or (other.rank(clay) == best.rank(clay)
+          and columns_rightward(best.turn, start) <= columns_rightward(turn, start))
+    }
+
     next = Target { order: self, turn: grid.around(start - steps) }
     if next.rank(clay) > best.rank(clay) { best = next }
   }
@@ -100,19 +127,25 @@ pub data Score { shape: Int, marks: Int? }
 // Turns that tie have the same score, so it doesn't matter where the search starts.
 pub fn Order.score(self, clay: Pot) -> Score { @target(clay, start: 0).score(clay) }
 
-// Clay above the requested rim counts against the shape, as a cell that earned no points.
-fn Target.score(self, clay: Pot) -> Score {
-  var points = 0, judged_cells = 0
-  for ring in 0..rings {
-    cells = clay.ring(ring)
-    if @order.radius(ring) is some(wanted) {
-      points += cells.sum(cell => points_for((cell.radius - wanted).abs()))
-      judged_cells += columns
-    } else {
-      judged_cells += cells.size
-    }
-  }
+fn Order.ring_points(self, clay: Pot, ring: Ring) -> Int {
+  claim 0 <= result <= full_points * columns
 
+  wanted = @radius(ring) else return 0
+  clay.ring(ring).sum(cell => points_for((cell.radius - wanted).abs()))
+}
+
+// Clay above the requested rim counts against the shape, as a cell that earned no points.
+fn Order.judged_cells(self, clay: Pot, ring: Ring) -> Int {
+  claim 0 <= result <= columns
+
+  if @radius(ring) is none { clay.ring(ring).size } else { columns }
+}
+
+const all_rings: List<Ring> = List.filled_by(rings, ring => ring)
+
+fn Target.score(self, clay: Pot) -> Score {
+  points = all_rings.sum(ring => @order.ring_points(clay, ring))
+  judged_cells = all_rings.sum(ring => @order.judged_cells(clay, ring))
   marked_cells = @order.marks().size
   Score {
     shape: percent(points - @forgone_points(clay), judged_cells - marked_cells),

@@ -1,5 +1,5 @@
 // The clay on the wheel, and everything that can change it.
-import ./grid { Arc, Direction, Ring, Spot, columns, rings }
+import ./grid { Arc, Column, Direction, Ring, Spot, columns, rings }
 
 pub const min_radius = 4
 pub const max_radius = 22
@@ -68,6 +68,75 @@ pub fn Pot.relief(self, spot: Spot) -> Int? {
   if not @has_clay(spot) { return none }
   radii = @ring(spot.ring).map(cell => cell.radius).sorted()
   @at(spot).radius - radii[radii.size / 2]
+}
+
+// In each ring, all of the clay has that ring's radius.
+pub spec fn Pot.has_round_rings(self, ring_radii: [Int; rings]) -> Bool {
+  every spot: Spot {
+    not @has_clay(spot) or @at(spot).radius == ring_radii[spot.ring]
+  }
+}
+
+pub proof fn round_rings_have_no_relief(clay: Pot, ring_radii: [Int; rings], spot: Spot) {
+  require clay.has_round_rings(ring_radii)
+
+  claim if clay.relief(spot) is some(relief) { relief == 0 }
+
+  if not clay.has_clay(spot) { return }
+  radius = ring_radii[spot.ring]
+  prove clay.at(spot).radius == radius
+  row = clay.cells[spot.ring * columns..(spot.ring + 1) * columns]
+  prove every column in 0..columns { row[column].clay == 0 or row[column].radius == radius } by {
+    other = Spot { ..spot, column }
+    prove row[column] == clay.at(other)
+    prove not clay.has_clay(other) or clay.at(other).radius == ring_radii[other.ring]
+  }
+
+  prove every cell in clay.ring(spot.ring) { cell.radius == radius }
+  radii = clay.ring(spot.ring).map(cell => cell.radius)
+  prove every each_radius in radii.sorted() { each_radius == radius }
+}
+
+// The same pot, facing `angle` columns further right.
+pub spec fn is_turned(clay: Pot, turned: Pot, angle: Column) -> Bool {
+  every spot: Spot { turned.at(spot.turned(angle)) == clay.at(spot) }
+}
+
+pub proof fn turning_keeps_cells(clay: Pot, turned: Pot, angle: Column, ring: Ring) {
+  require is_turned(clay, turned, angle)
+
+  claim is_permutation(clay.ring(ring), turned.ring(ring))
+
+  row = clay.cells[ring * columns..(ring + 1) * columns]
+  turned_row = turned.cells[ring * columns..(ring + 1) * columns]
+  prove every column in 0..columns { turned_row[grid.around(column + angle)] == row[column] } by {
+    prove turned.at(Spot { ring, column }.turned(angle)) == clay.at(Spot { ring, column })
+  }
+
+  (front, back) = (row[..columns - angle], row[columns - angle..])
+  prove every at in 0..columns { turned_row[at] == (back + front)[at] } by {
+    prove turned_row[grid.around(grid.around(at - angle) + angle)] == row[grid.around(at - angle)]
+  }
+
+  prove turned_row == back + front
+  prove row == front + back
+  prove is_permutation(front + back, back + front)
+  prove is_permutation(row, turned_row)
+  permutation_filter(row, turned_row, cell => cell.clay > 0)
+}
+
+pub proof fn turning_keeps_relief(clay: Pot, turned: Pot, angle: Column, spot: Spot) {
+  require is_turned(clay, turned, angle)
+
+  claim turned.relief(spot.turned(angle)) == clay.relief(spot)
+
+  turning_keeps_cells(clay, turned, angle, spot.ring)
+  permutation_map(clay.ring(spot.ring), turned.ring(spot.ring), cell => cell.radius)
+  radii = clay.ring(spot.ring).map(cell => cell.radius)
+  turned_radii = turned.ring(spot.ring).map(cell => cell.radius)
+  prove is_permutation(radii.sorted(), turned_radii.sorted())
+  permutation_sorted(radii.sorted(), turned_radii.sorted(), (a, b) => a < b)
+  prove radii.sorted() == turned_radii.sorted()
 }
 
 pub type Side = outside | inside
