@@ -66,14 +66,6 @@ proof fn turning_keeps_ring_points(
   claim order.judged_cells(turned, ring) == order.judged_cells(clay, ring)
 
   pot.turning_keeps_cells(clay, turned, angle, ring)
-  permutation_size(clay.ring(ring), turned.ring(ring))
-  if order.radius(ring) is some(wanted) {
-    permutation_sum(
-      clay.ring(ring),
-      turned.ring(ring),
-      cell => points_for((cell.radius - wanted).abs()),
-    )
-  }
 }
 
 proof fn turning_keeps_rank(order: Order, clay: Pot, turned: Pot, angle: Column, turn: Column) {

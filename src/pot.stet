@@ -114,15 +114,7 @@ pub proof fn turning_keeps_cells(clay: Pot, turned: Pot, angle: Column, ring: Ri
   }
 
   (front, back) = (row[..columns - angle], row[columns - angle..])
-  prove every at in 0..columns { turned_row[at] == (back + front)[at] } by {
-    prove turned_row[grid.around(grid.around(at - angle) + angle)] == row[grid.around(at - angle)]
-  }
-
   prove turned_row == back + front
-  prove row == front + back
-  prove is_permutation(front + back, back + front)
-  prove is_permutation(row, turned_row)
-  permutation_filter(row, turned_row, cell => cell.clay > 0)
 }
 
 pub proof fn turning_keeps_relief(clay: Pot, turned: Pot, angle: Column, spot: Spot) {
