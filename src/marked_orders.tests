@@ -223,6 +223,8 @@ test "she isn't told to tread a spout that has no clay" {
   player.expect_scores(89, 12)
   expect player.hint()
     == "The wall is too low for the spout. Bring clay up, and raise it with space."
+  player.play("_")
+  expect player.hint().starts_with("For the spout, brake")
 }
 
 test "drying clay comes before the marks" {

@@ -1,4 +1,5 @@
-// Makes a cup in the built program, PROGRAM, on a terminal of its own, and checks what it draws.
+// Makes a cup and a mug in the built program, PROGRAM, on a terminal of its own, and checks what it
+// draws.
 import exec
 import net
 import settings
@@ -6,6 +7,8 @@ import tasks
 import extra/tui
 
 const up = "\x1b[A"
+const down = "\x1b[B"
+const right = "\x1b[C"
 const left = "\x1b[D"
 
 // Plays the program's output on `screen`, which is a terminal emulator, until that shows `text`.
@@ -39,6 +42,13 @@ fn main() {
   wait_for(terminal, edit screen, "match 100%")
   terminal.add("\r".bytes)
   wait_for(terminal, edit screen, "In the morning")
+
+  terminal.add("\r{down.repeat(5)}\r".bytes)
+  wait_for(terminal, edit screen, "shape 44%  marks 0%")
+  terminal.add("k{up}{left}{left}{up}{left}{up}{left}{up.repeat(3)}{left}{down.repeat(3)}".bytes)
+  wait_for(terminal, edit screen, "shape 100%  marks 0%")
+  terminal.add("bbb{"{right}{up}{left}{down}".repeat(2)}\r".bytes)
+  wait_for(terminal, edit screen, "The mug is done.  ★★★")
   terminal.add("q".bytes)
 
   // Read to the end, since it can't end while the terminal's buffer is full.
