@@ -1,6 +1,6 @@
 # Footsteps on the Clay
 
-A terminal game. The potter has gone home, and a studio sprite tries to finish his pot by walking on it as the wheel coasts down. Match one of six orders before the clay dries.
+A terminal game. The potter has gone home, and a studio sprite tries to finish his pot by walking on it as the wheel coasts down. Match one of nine orders before the clay dries.
 
     stet build
     tmp/main
@@ -37,6 +37,13 @@ She's the `@`, and `═` is the arc that her next step will press: a whole ring 
 
 If a pot is under way, r, o and q ask first. Only y throws it away, and any other key returns to the pause. Ctrl-C always quits at once. A capital does what its small letter does.
 
+## Marks
+The mug wants a thumb rest, the jug a spout, and the planter four flutes. Shape the pot on a fast wheel, and then brake to tread its marks. Make them last, since fast steps wear them away.
+
+On the surface, a marked cell shows how far it has to go: `-4` is in by four, and `+2` is out by two. Once it's right, it looks like any dent or bump. When she stands on one, the "Next step" line says what it needs. The marks may face any way, so they follow her around a round pot, and settle where she begins them.
+
+These orders have two scores, and the match is the lower. *Marks* is how near each marked cell is to its depth or height, measured from its ring's median radius. *Shape* is how near the other cells are to the order's radii.
+
 ## Limits
 If the terminal stops taking output, as it may over a stalled connection, the clock runs on behind the frozen screen. The clay dries, and a wall may use up its second and slump unseen.
 
@@ -45,25 +52,29 @@ If the terminal stops taking output, as it may over a stalled connection, the cl
 - A step on the wall presses all of the arc that the game gives as the next one, once, and nothing outside it. Each unit that it moves goes to a neighboring cell.
 - The wall gives away from her, by two units at most, and only where it's soft. On a fast wheel, a soft round ring moves by one unit all the way around. On a slow one, the cell under her feet sinks by two, and no other is pressed. Both stop at the narrowest and the widest radius.
 - A cell slumps on the 21st tick of the clock in a row that finds it over the limit. Its count starts again when a tick finds it within the limit, and when it slumps, and no action or pause changes the count. It sags halfway to where the cell below it was, and drops a third of its clay on that cell. Time moves no other wall.
-- A kick or a pour never changes the wall's shape.
+- A kick, the brake or a pour never changes the wall's shape.
 - That all holds for an action that arrives together with a tick. The slump is the one that was due before the action, and the first such action finds the arc that she had before the tick. Pausing, asking a question, finishing and choosing an order leave her work as it is, and starting again leaves nothing of the old pot.
 - The cell that's picked for a ring's reading is its most strained, and that strain is overhang × wetness ÷ thickness, rounded up. The cells that are picked for the arc's marks are just those of the arc.
 - She walks one cell or one tile the way that she's told, and drops only where there's no clay. She never stands on air, and reaches the floor only from the outside of the bottom ring.
 - The wheel gains speed only when she's on the floor beside it, and her thimble fills only at the bowl. There, both do work, until the wheel is at its fastest or the bowl is empty.
+- The brake halves the wheel's speed, rounded down, anywhere on the pot and on the floor beside the wheel. Elsewhere it leaves the speed alone.
 - Each step on the wall costs the wheel the same speed, until it stops. A pour or a step on the floor costs none.
 - No action or tick changes the order, or ends the game while any clay is soft.
 - Each cell dries by 1% in every 20 ticks, and gets wetter only when she empties her thimble, which wets the arc and the wall below it. That isn't so of the wet meter, since clay takes the wetness of the cell that it's pushed into.
+- Which way the pot faces, and where she stands, never change its scores.
+- A round pot earns no star for the mug, the jug or the planter.
+- Of the marks' 16 turns, the one that's picked has the most points for marks, then the most for shape, and is then the first going left from the column where the search starts. Adding up those points, and that the search starts from her column, are only tested.
 - None of her actions, and no tick, can panic.
 
-The proofs cover the game's state, from `App.act` and `App.tick` down, and the choice of cells to show. They stop short of the terminal.
+The proofs cover the game's state, from `App.act` and `App.tick` down, the rules above about scores, and the choice of cells to show. They stop short of the terminal.
 
 ## What's only tested
 - The keys and the clock: which key is which action, that capitals work too, that 20 ticks take a second, that no time passes in a pause or a question, and that the terminal library gives a key and a tick the same time when they arrive together.
 - That in play and in the pause, no single keystroke but Ctrl-C loses her pot, and that only y answers yes to a question. src/leaving.tests tries each ASCII key and some of every other kind.
-- What's drawn. src/screen.tests reads the screen back after each event of scripted and random games. It checks that the limit is there, that the arc's marks are on the cells that a step then presses, that each ring's four numbers are those of its most strained cell, and that a ring was flagged whenever a cell of it slumps.
+- What's drawn. src/screen.tests reads the screen back after each event of scripted and random games. It checks that the limit is there, that the arc's marks are on the cells that a step then presses, that each ring's four numbers are those of its most strained cell, that a ring was flagged whenever a cell of it slumps, and that the marks' numbers and the `^` are true.
 - That each screen of play is sent to the terminal before the next key acts, however closely the keys come.
-- The profile's edges, that the pots on the shelf are solid without colors, the meters, and that the hint line's advice works.
-- How many units a pressed cell passes on, the arc's length between a dent and a whole ring, and the score.
-- That every order can be made: a simple player who presses three keys a second earns three stars on all six, and no cell of its pots is more than one unit off.
+- The profile's edges, each ring's need, that the pots on the shelf show their marks and are solid without colors, the meters, and that the hint line's advice works.
+- How many units a pressed cell passes on, the arc's length between a dent and a whole ring, and the scores themselves, which are compared with the plain judge in src/model.tests.
+- That every order can be made: a simple player who presses three keys a second earns three stars on all nine, and no cell of its pots is more than one unit off. For the three with marks, it knows the keys by heart.
 
 In the drawing and the menus, indexes and the ranges of numbers are checked as the game runs.
