@@ -1,8 +1,8 @@
 # Notes
 
 ## Open questions
-- The hint gives the marks "while shape is at least 80% and marks is lower". I read that as lower than shape, and not lower than 80%, so that she isn't sent to kick the wheel with a mark nearly made. Is that right?
-- A ring's need leaves out a marked cell even if it has no clay, so a jug's rim can say "ok" with a gap where the spout goes. The hint then says to raise it. Should the need say "raise" too?
+- What should z do after a slump? If clay has fallen into or out of the cells that the step changed, giving them their old thickness would make or lose clay, against rule 1. In just that case z is refused, with a notice. Would you rather it put back her place and the radii, and left the fallen clay where it is?
+- A cell that was worn away is to come back "as wet as the cell below it is now", but a step that's taken back at once must leave the pot just as it was. Those clash if the two cells differed, as when she has poured from just below the rim. So the cell has its own wetness until the pot next dries, slumps or is watered, and that of the cell below afterward. Should it always have the wetness that it would have had if it had stayed?
 
 ## Rules that must always hold
 1. No clay is ever made or lost.
@@ -15,6 +15,8 @@
 8. While she's working, no single keystroke but Ctrl-C throws her pot away, with Alt or without.
 9. Which way the pot faces, and where she stands, never change its scores.
 10. A round pot earns no star for an order with marks.
+11. A step that's taken back at once leaves the pot and her place just as they were before it.
+12. Taking a step back never gives her back time, speed or water.
 
 ## Other rules
 - A step presses where she pushes off, and not where she lands, so the arc is the same whichever key comes next.
@@ -31,6 +33,11 @@
 - A pressed cell passes on one unit of clay, and about a third of any more that it has than its neighbor does. It keeps its last unit, unless it's the rim and is pressed downward.
 - No clay moves if it would go into the wheel, above the top ring or over a gap, though the wall still gives.
 - Crossing the rim is a step, which smears clay along the rim. Climbing on from the floor presses nothing.
+- z gives each cell whose radius or thickness her last step changed the radius and thickness that it had before, even if it has slumped since. A cell that the step made is gone, and other cells stay as they are.
+- If that would change the total of the clay, which takes a slump, a notice says so and nothing else changes.
+- A cell that z brings back is as wet as the cell below it. But if the pot is still just as the step left it, the cell is as wet as it was.
+- On the floor, any arrow, space or x is a step, even if she goes nowhere, and leaves nothing to take back.
+- z changes no cell's count of ticks over the limit.
 - Clay starts 80% wet and loses 1% a second. A dry cell doesn't give until it's watered. The bowl holds four thimbles, and each adds 40%, up to 100%.
 - Clay takes the wetness of the cell that it joins. The wet meter is the average over all of the clay, so steps can raise or lower it.
 - Once every cell is dry, the pot is judged as it stands.
@@ -42,7 +49,7 @@
 - A cell's relief is its radius less the median radius of its ring's clay. Of two middle radii, the median is the larger.
 - The marks are tried at all 16 turns. The turn with the most points for marks counts, and among those the one with the most for shape. If turns still tie, it's the first whose leftmost mark is found going left from her column, starting with her own. On the floor, her column is where she'd climb on.
 - A marked cell's number stops at 9 on the surface, and is given in full in the "Next step" line. She, the arc and `!` are drawn over the numbers.
-- A ring's need leaves out its marked cells. At a marked cell, the profile's outline is the order's radius plus the mark.
+- A ring's need leaves out its marked cells, even those that have no clay. At a marked cell, the profile's outline is the order's radius plus the mark.
 - While shape is at least 80% and marks is lower than shape, the hint says how to make the marks. Only a notice, three stars, dry clay under her feet and the call to fetch water come before it.
 - On the shelf, a pot for an order with marks is turned so that its boldest mark is on its right edge, and its left edge has none. In color, the marks on its face are shaded too.
 - Without colors, the pots on the shelf have no shading, and each row is solid from edge to edge. The profile in play keeps its half blocks, which mark the order's outline.
