@@ -109,10 +109,10 @@ pub fn App.act(edit self, action: Action, now: Duration) {
   claim studio.has_obeyed((old self).work_for_key(now), @work_for_key(now), action)
   claim has_same_wall(@work_for_key(now).pot, @work.pot)
 
-  // So no key slumps a wall, or undoes a slump: just a step moves it, and only under the arc.
+  // So no key slumps a wall. Unless she takes a step back, just a step moves it, under the arc.
   claim pot.has_same_counts((old @work).pot, @work.pot)
-  claim action is :step(_) or has_same_wall((old @work).pot, @work.pot)
-  claim every spot: Spot {
+  claim action is :step(_) | :take_back or has_same_wall((old @work).pot, @work.pot)
+  claim action is :take_back or every spot: Spot {
     ((old self).work_for_key(now).next_arc() is some(shown) and shown.covers(spot))
       or stands((old @work).pot.at(spot), @work.pot.at(spot))
   }

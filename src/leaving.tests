@@ -58,11 +58,11 @@ fn keystrokes() -> List<Text> {
 
 test "no one keystroke loses the pot, in play or in the pause, with Alt or without" {
   var player = Player.new()
-  player.press(up + up + each("", "p"))
+  player.press(up.repeat(3) + each("", "p"))
   worked_ring = player.app.work.pot.ring(0).map(cell => cell.radius)
   expect worked_ring != Studio.new().pot.ring(0).map(cell => cell.radius)
 
-  // She has left that ring, so no step can change its radius.
+  // She left that ring two steps ago, so neither a step nor z can change its radius.
   player.press(each("", "\x1b") + each(keystrokes()))
   expect player.app.phase is not :choosing | :judged and not player.session.has_quit()
   expect player.app.work.pot.ring(0).map(cell => cell.radius) == worked_ring

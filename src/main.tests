@@ -106,6 +106,7 @@ const keys: List<Text> = [
   right,
   " ",
   "x",
+  "z",
   "k",
   "b",
   "w",
@@ -125,7 +126,7 @@ test "each key's screen is drawn, however closely the next one follows" (
   var typed: List<Text> = ["\r", up], now = 1s
   Stdin.after(now, typed.join(""))
 
-  // They all come before the first tick. The z settles what a last Esc was.
+  // They all come before the first tick. The unused j settles what a last Esc was.
   for (choice, is_later) in choices.first_items(20) {
     key = keys[choice % keys.size]
     if is_later { now += 2ms }
@@ -133,8 +134,8 @@ test "each key's screen is drawn, however closely the next one follows" (
     typed.push(key)
   }
 
-  Stdin.after(now + 1ms, "z")
-  typed.push("z")
+  Stdin.after(now + 1ms, "j")
+  typed.push("j")
   Stdin.after(now + 2ms, "\x03")
   expect main() == 130
   expect drawn_screens() == patient_screens(typed)

@@ -324,6 +324,27 @@ spec fn Pot.prominence_after(self, arc: Arc, side: Side, spot: Spot) -> Int {
   min(was, max(@peak(arc, side, columns) - depth, 0))
 }
 
+// What one step did to the pot.
+pub data Footprint { before: Pot, after: Pot }
+
+// Gives the cells that a step changed their old shape. A slump may since have moved clay into or
+// out of them, so this returns false, and changes nothing, if it would make or lose any.
+pub fn Pot.erase(edit self, footprint: Footprint) -> Bool {
+  cells = List.filled_by(rings * columns, at => @cell_without(footprint, spot_at(at)))
+  if cells.sum(cell => cell.clay) != total_clay { return false }
+  @cells = cells
+  true
+}
+
+fn Pot.cell_without(self, footprint: Footprint, spot: Spot) -> Cell {
+  (was, pressed) = (footprint.before.at(spot), footprint.after.at(spot))
+  if was.clay == pressed.clay and was.radius == pressed.radius { return @at(spot) }
+  if @has_clay(spot) { return Cell { ..was, wetness: @at(spot).wetness } }
+
+  below = spot.neighbor(:down) else panic("the bottom ring always has clay")
+  Cell { ..was, wetness: @at(below).wetness }
+}
+
 pub const strain_limit = 50
 
 // How far the cell stands out from the one below it, or in from it.

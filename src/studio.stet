@@ -1,6 +1,6 @@
 // One night's work: the sprite, the wheel and the pot on it.
 import ./grid { Arc, Column, Direction, Spot }
-import ./pot { Pot, Press, Side, has_same_counts, has_same_shape, prominence, stands }
+import ./pot { Footprint, Pot, Press, Side, has_same_counts, has_same_shape, prominence, stands }
 import ./wheel { Wheel, dent_speed, max_speed, ring_speed }
 
 pub const ticks_per_second = 20
@@ -16,7 +16,11 @@ pub type Place = floor(Tile) | wall(Spot, Side)
 
 // `pull` and `tamp` are steps on the spot, which squeeze the clay up and down.
 pub type Step = walk(Direction) | pull | tamp
-pub type Action = step(Step) | kick | brake | pour
+pub type Action = step(Step) | take_back | kick | brake | pour
+
+// A step on the wall, and where she pushed off for it. The footprint is shared, since every tick
+// copies her work.
+data WallStep { feet: Spot, side: Side, footprint: Frozen<Footprint> }
 
 pub table Notice | message: Str {
   slumped        | "The wall slumped! Its strain was over the limit."
@@ -28,6 +32,8 @@ pub table Notice | message: Str {
   bowl_empty     | "The bowl is empty."
   nothing_to_wet | "She has to be on the pot to wet it."
   poured         | "Water runs down the wall."
+  no_last_step   | "There's nothing to take back."
+  slumped_since  | "That step can't be taken back, since a slump has moved its clay."
 }
 
 pub type Studio {
@@ -37,6 +43,7 @@ pub type Studio {
   pub readonly has_water: Bool = false,
   pub readonly thimbles_in_bowl: Size = starting_thimbles,
   pub readonly notice: Notice? = none,
+  last_step: WallStep? = none,
   notice_ticks_left: Size = 0,
   tick_in_second: TickInSecond = 0,
 }
@@ -96,6 +103,7 @@ pub fn Studio.next_arc(self) -> Arc? {
 
 // All that an action does to the pot. A kick, the brake and a step on the floor do nothing to it.
 pub spec fn has_acted_once(before: Studio, after: Pot, action: Action) -> Bool {
+  if action is :take_back { return true }
   :wall(feet, side) = before.place else return after == before.pot
   arc = Arc { center: feet, length: before.wheel.arc_length() }
   match action {
@@ -111,7 +119,7 @@ pub spec fn has_acted_once(before: Studio, after: Pot, action: Action) -> Bool {
     }
     :pour if before.has_water =>
       pot.is_watered_once(before.pot, after, arc) and has_same_wall(before.pot, after)
-    :pour | :kick | :brake => after == before.pot
+    :pour | :kick | :brake | :take_back => after == before.pot
   }
 }
 
@@ -128,6 +136,7 @@ pub spec fn has_obeyed(before: Studio, after: Studio, action: Action) -> Bool {
         and after.wheel.speed == max(before.wheel.speed - drag, 0)
         and after.has_water == (before.has_water or (is_at_bowl and before.thimbles_in_bowl > 0))
     }
+    :take_back => after.wheel == before.wheel and after.has_water == before.has_water
     :kick => {
       gain = if before.place == :floor(wheel_tile) { 250 } else { 0 }
       after.wheel.speed == min(before.wheel.speed + gain, max_speed)
@@ -153,11 +162,12 @@ pub spec fn has_same_wall(before: Pot, after: Pot) -> Bool {
 
 pub fn Studio.act(edit self, action: Action) {
   claim has_acted_once(old self, @pot, action)
-  claim action is :step(_) or has_same_wall(old @pot, @pot)
+  claim action is :step(_) | :take_back or has_same_wall(old @pot, @pot)
   claim has_obeyed(old self, self, action)
 
   match action {
     :step(step) => @step(step)
+    :take_back => @take_back()
     :kick => @kick()
     :brake => @brake()
     :pour => @pour()
@@ -196,13 +206,18 @@ pub fn Studio.step(edit self, step: Step) {
   }
 
   match @place {
-    :floor(tile) => if step is :walk(direction) { @walk_floor(tile, direction) }
+    :floor(tile) => {
+      @last_step = none
+      if step is :walk(direction) { @walk_floor(tile, direction) }
+    }
     :wall(feet, side) => {
       arc = @next_arc() else panic("she's on the wall")
       is_crossing = step is :walk(:up) and @pot.is_rim(feet)
+      before = copy @pot
 
       // Crossing smears the clay along the rim, so the wall only grows when she means it to.
       @pot.press(Press { arc, side, flow: if is_crossing { :right } else { flow_of(step) } })
+      @last_step = WallStep { feet, side, footprint: Frozen.of(Footprint { before, after: @pot }) }
       @wheel.bear_step()
       @place = if is_crossing {
         :wall(feet, if side is :outside { :inside } else { :outside })
@@ -285,6 +300,13 @@ fn Studio.fill_thimble_if_at_bowl(edit self) {
   @thimbles_in_bowl -= 1
   @has_water = true
   @announce(:thimble_filled)
+}
+
+fn Studio.take_back(edit self) {
+  step = @last_step else return @announce(:no_last_step)
+  if not @pot.erase(step.footprint) { return @announce(:slumped_since) }
+  @place = :wall(step.feet, step.side)
+  @last_step = none
 }
 
 fn Studio.kick(edit self) {

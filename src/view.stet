@@ -16,6 +16,7 @@ const action_keys: List<(Key, Action)> = [
   (:right, :step(:walk(:right))),
   (:char(' '), :step(:pull)),
   (:char('x'), :step(:tamp)),
+  (:char('z'), :take_back),
   (:char('k'), :kick),
   (:char('b'), :brake),
   (:char('w'), :pour),
