@@ -330,6 +330,12 @@ pub data Footprint { before: Pot, after: Pot }
 // Gives the cells that a step changed their old shape. A slump may since have moved clay into or
 // out of them, so this returns false, and changes nothing, if it would make or lose any.
 pub fn Pot.erase(edit self, footprint: Footprint) -> Bool {
+  // Taken back at once, a step leaves no trace, even if it wore a cell down into wetter clay.
+  if @cells == footprint.after.cells {
+    @cells = footprint.before.cells
+    return true
+  }
+
   cells = List.filled_by(rings * columns, at => @cell_without(footprint, spot_at(at)))
   if cells.sum(cell => cell.clay) != total_clay { return false }
   @cells = cells

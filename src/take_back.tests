@@ -84,6 +84,26 @@ test "z brings back a ring that she wore away" {
   expect player.app.work.pot.ring(5).all(cell => cell.clay == 12)
 }
 
+// She waters all but the rim, and then wears that down to its last unit.
+const drier_rim = "LLLLRRRRUUUUUU_wUxxxxxx"
+
+test "a rim that's worn away and brought back at once has its own wetness" {
+  var player = Player.new()
+  player.play("{drier_rim}x")
+  expect player.app.work.pot.ring(6).is_empty()
+  player.play("z")
+  player.expect_ring(6, radius: 5, thickness: 1, wetness: 80)
+  expect player.app.work.pot == work_after(drier_rim).pot
+}
+
+test "a rim that's brought back later is as wet as the ring below it" {
+  var player = Player.new()
+  player.play("{drier_rim}x")
+  player.wait(20)
+  player.play("z")
+  player.expect_ring(6, radius: 5, thickness: 1, wetness: 99)
+}
+
 test "z brings her up from the floor to the column that she left, and keeps her kick" {
   // In 40 ticks the ^ goes all the way round to her column again.
   (ticks, pointer, wetness, speed) = each((40, 8, 78, 806), (20, 0, 79, 826))
