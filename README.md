@@ -27,6 +27,7 @@ She's the `@`, and `═` is the arc that her next step will press: a whole ring 
 | Arrows | Walks, and squeezes clay the way that she goes. ↑ at the rim crosses to the other side. |
 | Space | Steps on the spot, and squeezes clay up. At the rim, that raises a new ring, if there's clay to spare. |
 | x | Steps on the spot, and squeezes clay down. |
+| z | Takes back her last step, once, if she began it on the wall. It gives back no time, speed or water, and is refused if a slump has since moved clay into or out of the step's cells. |
 | k | Kicks the wheel, from the floor beside it. |
 | b | Brakes the wheel to half its speed, from anywhere on the pot or from the floor beside it. |
 | w | Pours her thimble, which she fills by walking left along the floor to the bowl. |

@@ -51,10 +51,10 @@ const help = """
           Steps on the outside narrow the pot, and on the inside widen it.
   space   Step on the spot, and squeeze clay up. At the rim, that adds a ring.
   x       Step on the spot, and squeeze clay down. That can wear a rim away.
+  z       Take back her last step, if she began it on the wall.
   k       Kick the wheel, from the floor beside it.
   b       Brake the wheel to half its speed, from the pot or beside the wheel.
-  w       Pour her thimble over the arc and all that's below it. She fills it
-          by walking left along the floor to the bowl.
+  w       Pour her thimble on the arc and below. Fill it at the bowl, far left.
   Enter   Finish, once the match is {star_marks[0]}%. There are more stars at {star_marks[1]}% and {star_marks[2]}%.
 
   The profile's pale outline is the order. It turns green where it's met.

@@ -229,3 +229,13 @@ test "z works after a slump from one of the step's cells to another" {
   player.expect_ring(5, radius: 19, thickness: 13, wetness: 79)
   player.expect_ring(4, radius: 11, thickness: 12, wetness: 79)
 }
+
+test "the line of keys and the help give z, and every other key" {
+  var player = Player.new()
+  expect player.screen().lines()[23]
+    == "arrows walk  space pull  x tamp  z undo  k kick  b brake  w wet  p pause  q quit"
+  player.press("p")
+  help = player.screen()
+  expect help.contains("z       Take back her last step") and help.contains("the bowl, far left.")
+  for key in ["arrows", "space", "x", "k", "b", "w", "Enter"] { expect help.contains("\n  {key} ") }
+}

@@ -43,7 +43,7 @@ pub fn draw(edit frame: Frame, work: Studio, order: Order) {
   frame.put(
     0,
     23,
-    "arrows walk  space pull up  x tamp  k kick  b brake  w water  p pause  q quit",
+    "arrows walk  space pull  x tamp  z undo  k kick  b brake  w wet  p pause  q quit",
     faint,
   )
 }

@@ -35,6 +35,7 @@ fn main() {
   wait_for(terminal, edit screen, "Footsteps on the Clay")
   terminal.add("\r".bytes)
   wait_for(terminal, edit screen, "79%")
+  wait_for(terminal, edit screen, "p pause  q quit")  // This ends in the screen's last corner.
   terminal.add("kk{up}".bytes)
   wait_for(terminal, edit screen, "presses the whole ring")
   terminal.add("{left}{left}{left}{left}{up}{left}{left}{left}{up}".bytes)
@@ -47,7 +48,11 @@ fn main() {
   wait_for(terminal, edit screen, "shape 44%  marks 0%")
   terminal.add("k{up}{left}{left}{up}{left}{up}{left}{up.repeat(3)}{left}{down.repeat(3)}".bytes)
   wait_for(terminal, edit screen, "shape 100%  marks 0%")
-  terminal.add("bbb{"{right}{up}{left}{down}".repeat(2)}\r".bytes)
+  terminal.add("bbb{"{right}{up}{left}{down}".repeat(2)}".bytes)
+  wait_for(terminal, edit screen, "marks 100%")
+  terminal.add(left.bytes)
+  wait_for(terminal, edit screen, "marks 87%")
+  terminal.add("z\r".bytes)
   wait_for(terminal, edit screen, "The mug is done.  ★★★")
   terminal.add("q".bytes)
 
