@@ -294,6 +294,7 @@ type Event =
   | key(KeyIndex, Repeats)
   | key_with_tick(KeyIndex)
   | key_with_slump(KeyIndex)
+  | take_back
   | tick
   | second
 
@@ -304,6 +305,10 @@ fn Witness.play(edit self, event: Event) {
     :key_with_slump(index) => {
       @skip_to_slump()
       @press_with_tick(keys[index])
+    }
+    :take_back => {
+      @player.press("z")
+      @look()
     }
     :tick => @tick()
     :second => @wait(1)

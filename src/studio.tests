@@ -86,7 +86,7 @@ test "she carries one thimble at a time, until the bowl is empty" {
   expect not studio.has_water and studio.notice == :bowl_empty
 }
 
-type Move = step(Step) | kick | brake | pour | wait
+type Move = step(Step) | take_back | kick | brake | pour | wait
 
 test "she always has clay or the floor under her feet" (moves: List<(Move, u8)>) {
   var studio = Studio.new()
@@ -95,6 +95,7 @@ test "she always has clay or the floor under her feet" (moves: List<(Move, u8)>)
     for _ in 0..=repeats % 16 {
       match move {
         :step(step) => studio.step(step)
+        :take_back => studio.take_back()
         :kick => studio.kick()
         :brake => studio.brake()
         :pour => studio.pour()

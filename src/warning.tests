@@ -124,6 +124,7 @@ const reckless_actions: List<Action> = [
   :step(:pull),
   :step(:pull),
   :step(:tamp),
+  :take_back,
   :pour,
 ]
 
