@@ -1,8 +1,8 @@
 // The whole game's state. This module knows nothing about the screen.
 import ./grid { Spot }
 import ./orders { Order, Stars }
-import ./pot { stands }
-import ./studio { Action, Studio, has_same_wall, ticks_per_second, wheel_tile }
+import ./pot { has_same_wall, stands }
+import ./studio { Action, Studio, ticks_per_second, wheel_tile }
 
 // `midway` is the work as it was between the tick's two halves.
 type Tick { time: Duration, midway: Studio }
@@ -121,6 +121,19 @@ pub fn App.act(edit self, action: Action, now: Duration) {
   claim @work.wheel.speed <= (old @work).wheel.speed
     or (action is :kick and (old @work).place == :floor(wheel_tile))
   claim (old @work).has_water or not @work.has_water or @work.place == :floor(studio.bowl_tile)
+
+  // Nor does taking a step back gain her any, or make any clay that's on the wall wetter.
+  claim if action is :take_back {
+    was = old @work
+    @work.wheel.speed == was.wheel.speed
+      and @work.has_water == was.has_water
+      and @work.thimbles_in_bowl == was.thimbles_in_bowl
+      and every spot: Spot {
+        if was.pot.has_clay(spot) and @work.pot.has_clay(spot) {
+          @work.pot.at(spot).wetness == was.pot.at(spot).wetness
+        }
+      }
+  }
 
   // A tick that arrives together with a key is handled first, but hasn't been shown. The action
   // goes in before the wheel slows, or a step could press a shorter arc than the one on the screen.

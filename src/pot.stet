@@ -330,6 +330,17 @@ pub data Footprint { before: Pot, after: Pot }
 // Gives the cells that a step changed their old shape. A slump may since have moved clay into or
 // out of them, so this returns false, and changes nothing, if it would make or lose any.
 pub fn Pot.erase(edit self, footprint: Footprint) -> Bool {
+  proved require fills_same_cells(footprint.after, self)
+
+  claim result == (old self).can_erase(footprint)
+  claim if result { is_erased_once(old self, self, footprint) } else { self == old self }
+  claim if result { fills_same_cells(footprint.before, self) }
+
+  // It always works unless something else has moved the wall.
+  claim if has_same_wall(footprint.after, old self) { result }
+
+  proof an_unmoved_wall_can_be_erased(self, footprint)
+
   // Taken back at once, a step leaves no trace, even if it wore a cell down into wetter clay.
   if @cells == footprint.after.cells {
     @cells = footprint.before.cells
@@ -337,6 +348,11 @@ pub fn Pot.erase(edit self, footprint: Footprint) -> Bool {
   }
 
   cells = List.filled_by(rings * columns, at => @cell_without(footprint, spot_at(at)))
+  proof owed_clay_adds_up(self, footprint, cells)
+
+  // The sum can't overflow on the way, since no cell has more than all of the clay.
+  prove every cell in cells { cell.clay <= total_clay }
+  prove every n in 0..=cells.size { 0 <= cells[..n].sum(cell => cell.clay) <= n * total_clay }
   if cells.sum(cell => cell.clay) != total_clay { return false }
   @cells = cells
   true
@@ -349,6 +365,54 @@ fn Pot.cell_without(self, footprint: Footprint, spot: Spot) -> Cell {
 
   below = spot.neighbor(:down) else panic("the bottom ring always has clay")
   Cell { ..was, wetness: @at(below).wetness }
+}
+
+pub spec fn fills_same_cells(before: Pot, after: Pot) -> Bool {
+  every spot: Spot { after.has_clay(spot) == before.has_clay(spot) }
+}
+
+// The cell whose shape this spot is to have, once the step is taken back.
+spec fn Pot.shape_owed(self, footprint: Footprint, spot: Spot) -> Cell {
+  was = footprint.before.at(spot)
+  if has_same_shape(was, footprint.after.at(spot)) { @at(spot) } else { was }
+}
+
+pub spec fn Pot.can_erase(self, footprint: Footprint) -> Bool {
+  range_list(0, rings * columns).sum(at => @shape_owed(footprint, spot_at(at)).clay) == total_clay
+}
+
+proof fn owed_clay_adds_up(clay: Pot, footprint: Footprint, cells: [Cell]) {
+  require cells.size == rings * columns
+  require every at, cell in cells { cell.clay == clay.shape_owed(footprint, spot_at(at)).clay }
+
+  claim clay.can_erase(footprint) == (cells.sum(cell => cell.clay) == total_clay)
+
+  prove cells.map(cell => Int(cell.clay))
+    == range_list(0, rings * columns).map(at => Int(clay.shape_owed(footprint, spot_at(at)).clay))
+}
+
+proof fn an_unmoved_wall_can_be_erased(clay: Pot, footprint: Footprint) {
+  claim if has_same_wall(footprint.after, clay) { clay.can_erase(footprint) }
+
+  if not has_same_wall(footprint.after, clay) { return }
+  prove every at in 0..rings * columns {
+    footprint.before.cells[at].clay == clay.shape_owed(footprint, spot_at(at)).clay
+  } by {
+    prove index(spot_at(at)) == at
+    prove has_same_shape(footprint.after.at(spot_at(at)), clay.at(spot_at(at)))
+  }
+
+  owed_clay_adds_up(clay, footprint, footprint.before.cells)
+}
+
+// All that taking a step back does to the pot.
+pub spec fn is_erased_once(before: Pot, after: Pot, footprint: Footprint) -> Bool {
+  if before.cells == footprint.after.cells { return after.cells == footprint.before.cells }
+  every spot: Spot {
+    source = if before.has_clay(spot) { spot } else { spot.neighbor(:down) else spot }
+    has_same_shape(before.shape_owed(footprint, spot), after.at(spot))
+      and (not after.has_clay(spot) or after.at(spot).wetness == before.at(source).wetness)
+  }
 }
 
 pub const strain_limit = 50
@@ -519,6 +583,10 @@ pub spec fn is_watered_once(before: Pot, after: Pot, arc: Arc) -> Bool {
 
 pub spec fn has_same_shape(before: Cell, after: Cell) -> Bool {
   after.clay == before.clay and after.radius == before.radius
+}
+
+pub spec fn has_same_wall(before: Pot, after: Pot) -> Bool {
+  every spot: Spot { has_same_shape(before.at(spot), after.at(spot)) }
 }
 
 // The average over all of the clay. It's rounded up, so it's 0 only once every cell is dry.

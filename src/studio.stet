@@ -1,6 +1,6 @@
 // One night's work: the sprite, the wheel and the pot on it.
 import ./grid { Arc, Column, Direction, Spot }
-import ./pot { Footprint, Pot, Press, Side, has_same_counts, has_same_shape, prominence, stands }
+import ./pot { Footprint, Pot, Press, Side, has_same_counts, has_same_wall, prominence, stands }
 import ./wheel { Wheel, dent_speed, max_speed, ring_speed }
 
 pub const ticks_per_second = 20
@@ -65,7 +65,7 @@ pub type Studio {
   // A cell only gets wetter by emptying her thimble, and the bowl is never refilled.
   claim every method {
     every spot: Spot {
-      not (old @pot).has_clay(spot)
+      not ((old @pot).has_clay(spot) and @pot.has_clay(spot))
         or @pot.at(spot).wetness <= (old @pot).at(spot).wetness
         or (old @has_water and not @has_water)
     }
@@ -77,6 +77,14 @@ pub type Studio {
 
   // She never stands on air.
   claim if @place is :wall(feet, _) { @pot.has_clay(feet) }
+
+  // Nor would she, or any clay, if she took her last step back. That step wetted and dried nothing.
+  claim if @last_step is some(step) {
+    (before, after) = (step.footprint.before, step.footprint.after)
+    before.has_clay(step.feet) and pot.fills_same_cells(after, @pot) and every spot: Spot {
+      not before.has_clay(spot) or before.at(spot).wetness == after.at(spot).wetness
+    }
+  }
 
 pub fn Studio.new() -> Studio { Studio { pot: Pot.new() } }
 
@@ -101,9 +109,16 @@ pub fn Studio.next_arc(self) -> Arc? {
   Arc { center, length: @wheel.arc_length() }
 }
 
+spec fn Studio.step_to_take_back(self) -> WallStep? {
+  if @last_step is some(step) and @pot.can_erase(step.footprint) { step } else { none }
+}
+
 // All that an action does to the pot. A kick, the brake and a step on the floor do nothing to it.
 pub spec fn has_acted_once(before: Studio, after: Pot, action: Action) -> Bool {
-  if action is :take_back { return true }
+  if action is :take_back and before.step_to_take_back() is some(step) {
+    return pot.is_erased_once(before.pot, after, step.footprint)
+  }
+
   :wall(feet, side) = before.place else return after == before.pot
   arc = Arc { center: feet, length: before.wheel.arc_length() }
   match action {
@@ -128,15 +143,20 @@ pub spec fn has_acted_once(before: Studio, after: Pot, action: Action) -> Bool {
 pub spec fn has_obeyed(before: Studio, after: Studio, action: Action) -> Bool {
   if not has_same_counts(before.pot, after.pot) { return false }
   if after.tick_in_second != before.tick_in_second { return false }
+  if action is :kick | :brake | :pour and after.last_step != before.last_step { return false }
   match action {
     :step(step) => {
       is_at_bowl = step is :walk(:left) and after.place == :floor(bowl_tile)
       drag = if before.place is :wall(_, _) { 4 } else { 0 }
       has_walked(before, after, step)
+        and has_remembered_step(before, after)
         and after.wheel.speed == max(before.wheel.speed - drag, 0)
         and after.has_water == (before.has_water or (is_at_bowl and before.thimbles_in_bowl > 0))
     }
-    :take_back => after.wheel == before.wheel and after.has_water == before.has_water
+    :take_back => has_gone_back(before, after)
+      and after.wheel == before.wheel
+      and after.has_water == before.has_water
+      and after.thimbles_in_bowl == before.thimbles_in_bowl
     :kick => {
       gain = if before.place == :floor(wheel_tile) { 250 } else { 0 }
       after.wheel.speed == min(before.wheel.speed + gain, max_speed)
@@ -154,10 +174,6 @@ pub spec fn has_obeyed(before: Studio, after: Studio, action: Action) -> Bool {
       and after.place == before.place
       and after.wheel == before.wheel
   }
-}
-
-pub spec fn has_same_wall(before: Pot, after: Pot) -> Bool {
-  every spot: Spot { has_same_shape(before.at(spot), after.at(spot)) }
 }
 
 pub fn Studio.act(edit self, action: Action) {
@@ -249,6 +265,13 @@ spec fn has_walked(before: Studio, after: Studio, step: Step) -> Bool {
   }
 }
 
+spec fn has_remembered_step(before: Studio, after: Studio) -> Bool {
+  step = after.last_step else return before.place is :floor(_)
+  before.place == :wall(step.feet, step.side)
+    and step.footprint.before == before.pot
+    and step.footprint.after == after.pot
+}
+
 spec fn is_soft_and_round(clay: Pot, ring: Int, radius: Int) -> Bool {
   every spot: Spot {
     cell = clay.at(spot)
@@ -303,10 +326,33 @@ fn Studio.fill_thimble_if_at_bowl(edit self) {
 }
 
 fn Studio.take_back(edit self) {
+  // Only a slump can stand in the way, since nothing else moves the wall between her steps.
+  claim if old @last_step is some(last) and has_same_wall(last.footprint.after, old @pot) {
+    has_same_wall(last.footprint.before, @pot) and @place == :wall(last.feet, last.side)
+  }
+
   step = @last_step else return @announce(:no_last_step)
   if not @pot.erase(step.footprint) { return @announce(:slumped_since) }
   @place = :wall(step.feet, step.side)
   @last_step = none
+}
+
+spec fn has_gone_back(before: Studio, after: Studio) -> Bool {
+  if before.step_to_take_back() is some(step) {
+    after.place == :wall(step.feet, step.side) and after.last_step is none
+  } else {
+    after.place == before.place and after.last_step == before.last_step
+  }
+}
+
+// Nothing calls this. It's here for its claim, which couldn't make these calls itself.
+pub fn a_step_taken_back_at_once_leaves_no_trace(before: Studio, step: Step) -> Bool {
+  claim result or before.place is :floor(_)
+
+  var work = copy before
+  work.act(:step(step))
+  work.act(:take_back)
+  work.pot == before.pot and work.place == before.place
 }
 
 fn Studio.kick(edit self) {
@@ -358,6 +404,7 @@ pub spec fn has_begun_tick(before: Studio, after: Studio) -> Bool {
     and pot.has_counted_tick(before.pot, after.pot)
     and after.wheel == before.wheel
     and after.place == before.place
+    and after.last_step == before.last_step
     and after.has_water == before.has_water
 }
 
@@ -377,7 +424,9 @@ pub spec fn has_ended_tick(before: Studio, after: Studio) -> Bool {
     and has_same_counts(before.pot, after.pot)
     and after.wheel.speed == max(before.wheel.speed - 1, 0)
     and after.place == before.place
+    and after.last_step == before.last_step
     and after.has_water == before.has_water
+    and after.thimbles_in_bowl == before.thimbles_in_bowl
     and after.tick_in_second == before.tick_in_second
     and every spot: Spot {
       after.pot.at(spot).wetness == max(before.pot.at(spot).wetness - drying, 0)
