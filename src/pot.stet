@@ -386,21 +386,12 @@ proof fn owed_clay_adds_up(clay: Pot, footprint: Footprint, cells: [Cell]) {
   require every at, cell in cells { cell.clay == clay.shape_owed(footprint, spot_at(at)).clay }
 
   claim clay.can_erase(footprint) == (cells.sum(cell => cell.clay) == total_clay)
-
-  prove cells.map(cell => Int(cell.clay))
-    == range_list(0, rings * columns).map(at => Int(clay.shape_owed(footprint, spot_at(at)).clay))
 }
 
 proof fn an_unmoved_wall_can_be_erased(clay: Pot, footprint: Footprint) {
   claim if has_same_wall(footprint.after, clay) { clay.can_erase(footprint) }
 
   if not has_same_wall(footprint.after, clay) { return }
-  prove every at in 0..rings * columns {
-    footprint.before.cells[at].clay == clay.shape_owed(footprint, spot_at(at)).clay
-  } by {
-    prove index(spot_at(at)) == at
-    prove has_same_shape(footprint.after.at(spot_at(at)), clay.at(spot_at(at)))
-  }
 
   owed_clay_adds_up(clay, footprint, footprint.before.cells)
 }
