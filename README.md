@@ -61,7 +61,11 @@ If the terminal stops taking output, as it may over a stalled connection, the cl
 - The brake halves the wheel's speed, rounded down, anywhere on the pot and on the floor beside the wheel. Elsewhere it leaves the speed alone.
 - Each step on the wall costs the wheel the same speed, until it stops. A pour or a step on the floor costs none.
 - No action or tick changes the order, or ends the game while any clay is soft.
-- Each cell dries by 1% in every 20 ticks, and gets wetter only when she empties her thimble, which wets the arc and the wall below it. That isn't so of the wet meter, since clay takes the wetness of the cell that it's pushed into.
+- Each cell dries by 1% in every 20 ticks, and gets wetter only when she empties her thimble, which wets the arc and the wall below it. That isn't so of the wet meter, since clay takes the wetness of the cell that it's pushed into, nor of a cell that's worn away and comes back.
+- A step on the wall that's taken back at once leaves the pot and her place just as they were.
+- Later too, z gives the cells that her last step changed their old radius and thickness, leaves the others alone, and puts her back where she pushed off. A cell that comes back is as wet as the one below it, or as wet as it was if the pot is still just as the step left it.
+- z works once, and only if her last step began on the wall. No tick, kick, brake, pour or pause makes her forget that step. It's refused just if it would make or lose clay, and so never unless a slump has moved the wall. When it doesn't work, the pot and her place stay as they are.
+- z never changes the wheel, her thimble, the bowl, when the clay next dries, or the wetness of a cell that has clay both before and after it.
 - Which way the pot faces, and where she stands, never change its scores.
 - A round pot earns no star for the mug, the jug or the planter.
 - Of the marks' 16 turns, the one that's picked has the most points for marks, then the most for shape, and is then the first going left from the column where the search starts. Adding up those points, and that the search starts from her column, are only tested.
@@ -71,6 +75,7 @@ The proofs cover the game's state, from `App.act` and `App.tick` down, the rules
 
 ## What's only tested
 - The keys and the clock: which key is which action, that capitals work too, that 20 ticks take a second, that no time passes in a pause or a question, and that the terminal library gives a key and a tick the same time when they arrive together.
+- Which notice z gives when it doesn't work. src/take_back_model.tests also compares z with a plain model, all through random games.
 - That in play and in the pause, no single keystroke but Ctrl-C loses her pot, and that only y answers yes to a question. src/leaving.tests tries each ASCII key and some of every other kind.
 - What's drawn. src/screen.tests reads the screen back after each event of scripted and random games. It checks that the limit is there, that the arc's marks are on the cells that a step then presses, that each ring's four numbers are those of its most strained cell, that a ring was flagged whenever a cell of it slumps, and that the marks' numbers and the `^` are true.
 - That each screen of play is sent to the terminal before the next key acts, however closely the keys come.
