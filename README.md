@@ -27,7 +27,7 @@ She's the `@`, and `═` is the arc that her next step will press: a whole ring 
 | Arrows | Walks, and squeezes clay the way that she goes. ↑ at the rim crosses to the other side. |
 | Space | Steps on the spot, and squeezes clay up. At the rim, that raises a new ring, if there's clay to spare. |
 | x | Steps on the spot, and squeezes clay down. |
-| z | Takes back her last step, once, if she began it on the wall. It gives back no time, speed or water, and is refused if a slump has since moved clay into or out of the step's cells. |
+| z | Takes back her last step, once, if she began it on the wall. It gives back no time, speed or water, and is refused if a slump has since left the step's cells holding a different total of clay. |
 | k | Kicks the wheel, from the floor beside it. |
 | b | Brakes the wheel to half its speed, from anywhere on the pot or from the floor beside it. |
 | w | Pours her thimble, which she fills by walking left along the floor to the bowl. |
@@ -49,29 +49,46 @@ These orders have two scores, and the match is the lower. *Marks* is how near ea
 If the terminal stops taking output, as it may over a stalled connection, the clock runs on behind the frozen screen. The clay dries, and a wall may use up its second and slump unseen.
 
 ## What's proved
+The proofs cover the game's state, from `App.act` and `App.tick` down, and the rules below about scores and which cells to show. They stop short of the terminal. A *tick* is one beat of the clock, a twentieth of a second. An *action* is a step, z, a kick, the brake or a pour. Clay is *soft* until it's completely dry.
+
+**The clay and her steps**
 - No clay is ever made or lost, and the wall never has a hole or clay in the air.
 - A step on the wall presses all of the arc that the game gives as the next one, once, and nothing outside it. Each unit that it moves goes to a neighboring cell.
-- The wall gives away from her, by two units at most, and only where it's soft. On a fast wheel, a soft round ring moves by one unit all the way around. On a slow one, the cell under her feet sinks by two, and no other is pressed. Both stop at the narrowest and the widest radius.
-- A cell slumps on the 21st tick of the clock in a row that finds it over the limit. Its count starts again when a tick finds it within the limit, and when it slumps, and no action or pause changes the count. It sags halfway to where the cell below it was, and drops a third of its clay on that cell. Time moves no other wall.
+- The wall moves away from her foot, by two units at most, and only where it's soft. On a fast wheel, a soft round ring moves by one unit all the way around. On a slow one, the cell under her feet sinks by two, and no other is pressed. Both stop at the narrowest and the widest radius.
 - A kick, the brake or a pour never changes the wall's shape.
-- That all holds for an action that arrives together with a tick. The slump is the one that was due before the action, and the first such action finds the arc that she had before the tick. Pausing, asking a question, finishing and choosing an order leave her work as it is, and starting again leaves nothing of the old pot.
-- The cell that's picked for a ring's reading is its most strained, and that strain is overhang × wetness ÷ thickness, rounded up. The cells that are picked for the arc's marks are just those of the arc.
-- She walks one cell or one tile the way that she's told, and drops only where there's no clay. She never stands on air, and reaches the floor only from the outside of the bottom ring.
-- The wheel gains speed only when she's on the floor beside it, and her thimble fills only at the bowl. There, both do work, until the wheel is at its fastest or the bowl is empty.
+- She walks one cell of the wall or one tile of the floor the way that she's told, and drops only where there's no clay. She never stands on air, and reaches the floor only from the outside of the bottom ring.
+
+**Slumps**
+- A cell slumps on the 21st tick in a row that finds it over the limit. The count starts again when a tick finds it within the limit, and when it slumps. No action or pause changes the count.
+- A cell that slumps sags halfway to where the cell below it was, and drops a third of its clay on that cell. Time moves the wall in no other way.
+- The cell that's picked for the numbers beside a ring is its most strained. Strain is overhang × wetness ÷ thickness, rounded up.
+
+**The wheel and the water**
+- The wheel gains speed only when she's on the floor beside it, and a kick there works until it's at its fastest.
 - The brake halves the wheel's speed, rounded down, anywhere on the pot and on the floor beside the wheel. Elsewhere it leaves the speed alone.
 - Each step on the wall costs the wheel the same speed, until it stops. A pour or a step on the floor costs none.
-- No action or tick changes the order, or ends the game while any clay is soft.
-- Each cell dries by 1% in every 20 ticks, and gets wetter only when she empties her thimble, which wets the arc and the wall below it. That isn't so of the wet meter, since clay takes the wetness of the cell that it's pushed into, nor of a cell that's worn away and comes back.
-- A step on the wall that's taken back at once leaves the pot and her place just as they were.
-- Later too, z gives the cells that her last step changed their old radius and thickness, leaves the others alone, and puts her back where she pushed off. A cell that comes back is as wet as the one below it, or as wet as it was if the pot is still just as the step left it.
-- z works once, and only if her last step began on the wall. No tick, kick, brake, pour or pause makes her forget that step. It's refused just if it would make or lose clay, and so never unless a slump has moved the wall. When it doesn't work, the pot and her place stay as they are.
+- Her thimble fills only at the bowl, and does fill there until the bowl is empty.
+- Each cell dries by 1% in every 20 ticks. It gets wetter only when she empties her thimble, which wets the arc and the wall below it. But a cell that z brings back may be wetter than it was. The wet meter can rise without a pour too, since clay takes the wetness of the cell that it joins.
+
+**Taking a step back**
+- If z follows a step on the wall before any tick or other action, the pot and her place are just as they were.
+- Later, z gives the cells that the step changed their old radius and thickness, leaves the others alone, and puts her back where she pushed off.
+- A cell that was worn away comes back as wet as the one below it. But if the pot is still just as the step left it, the cell is as wet as it was.
+- z works once, and only if her last step began on the wall. No tick, kick, brake, pour or pause makes her forget that step.
+- If she has a step to take back, z is refused only when it would make or lose clay, which can happen only after a slump. When z doesn't work, the pot and her place stay as they are.
 - z never changes the wheel, her thimble, the bowl, when the clay next dries, or the wetness of a cell that has clay both before and after it.
+
+**Scores**
 - Which way the pot faces, and where she stands, never change its scores.
 - A round pot earns no star for the mug, the jug or the planter.
-- Of the marks' 16 turns, the one that's picked has the most points for marks, then the most for shape, and is then the first going left from the column where the search starts. Adding up those points, and that the search starts from her column, are only tested.
-- None of her actions, and no tick, can panic.
+- Of the 16 ways that the marks could face, the game picks one that it ranks highest. The ranking itself is only tested: most points for marks, then most for shape, then the first going left from her column.
 
-The proofs cover the game's state, from `App.act` and `App.tick` down, the rules above about scores, and the choice of cells to show. They stop short of the terminal.
+**The game as a whole**
+- The cells that are picked to be drawn as the arc are just those of the arc.
+- These rules hold even for an action that arrives together with a tick. Any slump that was due comes first, and the first such action finds the arc that she had before the tick.
+- Pausing, asking a question, finishing and choosing an order leave her work as it is. Starting again leaves nothing of the old pot.
+- No action or tick changes the order, or ends the game while any clay is soft.
+- No action or tick can panic.
 
 ## What's only tested
 - The keys and the clock: which key is which action, that capitals work too, that 20 ticks take a second, that no time passes in a pause or a question, and that the terminal library gives a key and a tick the same time when they arrive together.
