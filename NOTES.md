@@ -1,8 +1,7 @@
 # Notes
 
 ## Open questions
-- What should z do after a slump? If clay has fallen into or out of the cells that the step changed, giving them their old thickness would make or lose clay, against rule 1. In just that case z is refused, with a notice. Would you rather it put back her place and the radii, and left the fallen clay where it is?
-- A cell that was worn away is to come back "as wet as the cell below it is now", but a step that's taken back at once must leave the pot just as it was. Those clash if the two cells differed, as when she has poured from just below the rim. So the cell has its own wetness until the pot next dries, slumps or is watered, and that of the cell below afterward. Should it always have the wetness that it would have had if it had stayed?
+None.
 
 ## Rules that must always hold
 1. No clay is ever made or lost.
