@@ -4,6 +4,7 @@ import sockets { FakeSignals }
 import system { FakeEnv, FakeLog, FakeStdin, FakeStdout }
 import unix { FakeTerminal }
 import extra/tui
+import ./eyes { is_wall_unlike_hollow, visible_surface }
 import ./orders { Order }
 import ./player { Player, cup, down, left, right, up, waist }
 
@@ -15,6 +16,7 @@ with Env = FakeEnv { vars: Map.of_pairs([("TERM", "xterm-256color")]) },
   Terminal = FakeTerminal.new()
 
 const escape = "\x1b"
+const end_of_frame = "\x1b[?2026l"
 
 test "q and y quit, and the terminal is put back" {
   // If a key were lost, the program would rightly keep running.
@@ -70,7 +72,6 @@ test "Esc pauses, even if a step comes hard on its heels" {
 
 // Each different screen that a terminal would have shown, in order.
 fn drawn_screens() -> List<Text> {
-  end_of_frame = "\x1b[?2026l"
   output = Stdout.out.utf8_lossy()
   var pane = tui.Pane.new(80, 24, 0), screens = List<Text>()
   for frame in output.split_text(end_of_frame).list().first_items(output.count(end_of_frame)) {
@@ -226,6 +227,32 @@ test "in color, the shading still changes every half character" {
   Env.vars["TERM"] = each("xterm", "xterm-256color")
   (typed, pots) = each(("\r{cup}\r", 2), ("", 1))
   expect screen_after(typed).lines()[16].count("▐▌▌▌▐▐▐▌") == pots
+}
+
+// The last screen that was drawn after these keys, with its colors.
+fn frame_after(script: Str) -> tui.Frame {
+  _ = screen_after(player.typed(script), wait: 10ms)
+  frames = Stdout.out.utf8_lossy().split_text(end_of_frame).map(frame => frame + end_of_frame)
+  var pane = tui.Pane.new(80, 24, 0)
+  _ = pane.push(frames[..frames.size - 1].join(""))
+  pane.frame(0)
+}
+
+test "with 16 colors, dents and flecks can be seen, and the wall differs from its hollow" {
+  run_as_written()
+  Env.vars["TERM"] = each("xterm", "screen", "linux")
+  screen = frame_after("\rkUUUbbbLLL")
+  expect visible_surface(screen, 2).contains("()()()")
+  for ring in 0..6 {
+    expect visible_surface(screen, ring).contains("~") and is_wall_unlike_hollow(screen, ring)
+  }
+}
+
+test "with 16 colors, a finished thumb rest can be seen" {
+  run_as_written()
+  Env.vars["TERM"] = "xterm"
+  screen = frame_after("UUU\r{player.mug_shape}{player.thumb_rest}")
+  expect visible_surface(screen, 3).contains("()()") and visible_surface(screen, 2).contains("@═()")
 }
 
 test "Ctrl-C quits even from a question, and isn't a success" {
