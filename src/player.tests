@@ -1,5 +1,7 @@
 // Plays the game through its keys, in a Session, which runs the view with no terminal.
+import colors { ColorSupport }
 import extra/term_ui as ui
+import extra/tui { Frame }
 import ./app { App }
 import ./orders { Order }
 import ./view
@@ -36,13 +38,13 @@ pub fn Player.at_title() -> Player {
   player
 }
 
-pub fn Player.screen(edit self) -> Text {
-  @session
-    .render((edit provider) => with ui.View = edit provider {
-      view.show(edit @app, has_colors: true)
-    })
-    .text()
+pub fn Player.frame(edit self, support: ColorSupport) -> Frame {
+  @session.render((edit provider) => with ui.View = edit provider {
+    view.show(edit @app, has_colors: support is not :plain | :no_color)
+  })
 }
+
+pub fn Player.screen(edit self) -> Text { @frame(:true_color).text() }
 
 // The clock moves a little first, or the keys would count as arriving with the last tick.
 pub fn Player.press(edit self, keys: Str) {

@@ -1,0 +1,86 @@
+// Whatever colors a terminal has, it hides nothing that's drawn on the pot.
+import colors { ColorSupport }
+import extra/tui { Frame }
+import ./eyes { is_wall_unlike_hollow, visible_surface }
+import ./grid { rings }
+import ./orders { Order }
+import ./player { Player }
+import ./studio { Action, ticks_per_second }
+import ./model
+
+// The terminal library rounds each color to the nearest that the terminal has.
+fn as_sent(frame: Frame, support: ColorSupport) -> Frame {
+  var display = tui.Display.new(tui.Modes { palette: support }), pane = tui.Pane.new(80, 24, 0)
+  _ = pane.push(display.draw(frame))
+  pane.frame(0)
+}
+
+// The grooves of smooth clay are meant to be faint.
+fn without_grooves(surface: Str) -> List<Char> {
+  surface.replace("─", " ").pad_end(32).char_list()[..32]
+}
+
+fn Player.expect_all_visible(edit self) {
+  drawn = @screen().lines().map(without_grooves)
+  for support in ColorSupport.all {
+    screen = as_sent(@frame(support), support)
+    for ring in 0..rings {
+      expect (support, without_grooves(visible_surface(screen, ring)))
+        == (support, drawn[15 - ring])
+      if @app.work.pot.ring(ring).size == grid.columns {
+        expect (support, is_wall_unlike_hollow(screen, ring)) == (support, true)
+      }
+    }
+  }
+}
+
+fn Player.dry(edit self, seconds: Int) {
+  for _ in 0..seconds * ticks_per_second { @app.tick(0s) }
+}
+
+// Leaves her on the rim, with all of the clay 100% wet.
+const soak = "LLLLRRRRUUUUUUw"
+
+test "dents and bumps of every shade can be seen at every wetness, on any terminal" {
+  var player = Player.new(:mug)
+  player.play("{soak}bDDUUUDDbLLxLxxLDDLLxLUUUUULLDDLxLLxxxLLLLLL")
+  spots = List.filled_by(rings, model.ring_spots).flat_map(ring => ring)
+  for relief in -3..=3 {
+    expect spots.any(spot => player.app.work.pot.relief(spot) == relief)
+  }
+
+  for mark in ["@═", "()", "/\\", "~", "-4", "!!"] { expect player.screen().contains(mark) }
+
+  for wetness in reverse 0..=100 {
+    expect player.app.work.pot.wetness() == wetness
+    player.expect_all_visible()
+    player.dry(1)
+  }
+}
+
+type Seconds = Int where 0 <= it < 100
+
+test "whatever she does, all of it can be seen on any terminal" (
+  order: Order,
+  seconds: Seconds,
+  actions: List<Action>,
+) {
+  var player = Player.new(order)
+  player.play(soak)
+  player.dry(seconds)
+  for action in actions { player.app.act(action, 1s) }
+  player.expect_all_visible()
+}
+
+test "three dents stay in sight as the clay dries, with 16 colors" {
+  var player = Player.new()
+  player.play("kUUUbbbLLL")
+  for _ in 0..80 {
+    screen = as_sent(player.frame(:ansi16), :ansi16)
+
+    // The wheel may have carried them over the seam.
+    expect visible_surface(screen, 2).repeat(2).contains("()()()")
+    expect visible_surface(screen, 2).contains("~") and is_wall_unlike_hollow(screen, 2)
+    player.dry(1)
+  }
+}
