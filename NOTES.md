@@ -16,6 +16,7 @@ None.
 10. A round pot earns no star for an order with marks.
 11. A step that's taken back at once leaves the pot and her place just as they were before it.
 12. Taking a step back never gives her back time, speed or water.
+13. Whatever colors my terminal has, I can see her, the arc, and the surface's dents, bumps, numbers and `!`.
 
 ## Other rules
 - A step presses where she pushes off, and not where she lands, so the arc is the same whichever key comes next.
@@ -51,5 +52,6 @@ None.
 - A ring's need leaves out its marked cells, even those that have no clay. At a marked cell, the profile's outline is the order's radius plus the mark.
 - While shape is at least 80% and marks is lower than shape, the hint says how to make the marks. Only a notice, three stars, dry clay under her feet and the call to fetch water come before it.
 - On the shelf, a pot for an order with marks is turned so that its boldest mark is on its right edge, and its left edge has none. In color, the marks on its face are shaded too.
+- With 16 colors, dents, bumps, flecks and the profile's hollow are black.
 - Without colors, the pots on the shelf have no shading, and each row is solid from edge to edge. The profile in play keeps its half blocks, which mark the order's outline.
 - Stars last until the program ends. Nothing is saved.

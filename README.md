@@ -95,6 +95,7 @@ The proofs cover the game's state, from `App.act` and `App.tick` down, and the r
 - Which notice z gives when it doesn't work. src/take_back_model.tests also compares z with a plain model, all through random games.
 - That in play and in the pause, no single keystroke but Ctrl-C loses her pot, and that only y answers yes to a question. src/leaving.tests tries each ASCII key and some of every other kind.
 - What's drawn. src/screen.tests reads the screen back after each event of scripted and random games. It checks that the limit is there, that the arc's marks are on the cells that a step then presses, that each ring's four numbers are those of its most strained cell, that a ring was flagged whenever a cell of it slumps, and that the marks' numbers and the `^` are true.
+- That with 16 colors, 256, full color or none, and at every wetness, nothing on the surface but its faint grooves is the color of its background, and the profile's wall isn't the color of its hollow. src/visibility.tests reads the colors that each kind of terminal is sent.
 - That each screen of play is sent to the terminal before the next key acts, however closely the keys come.
 - The profile's edges, each ring's need, that the pots on the shelf show their marks and are solid without colors, the meters, and that the hint line's advice works.
 - How many units a pressed cell passes on, the arc's length between a dent and a whole ring, and the scores themselves, which are compared with the plain judge in src/model.tests.

@@ -26,9 +26,9 @@ fn run_on_screen(edit app: App) -> ui.Ending {
       leaves_type_ahead: true,
     }
 
-    has_colors = ScreenIo.palette() is not :plain | :no_color
+    support = ScreenIo.palette()
     ui.run(edit app, options, (edit draft, edit provider) => with ui.View = edit provider {
-      view.show(edit draft, has_colors)
+      view.show(edit draft, support)
     })
   })
 

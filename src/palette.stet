@@ -1,4 +1,5 @@
 // The game's colors. On a terminal that has none, characters still give the arc, shape and strain.
+import colors { ColorSupport }
 import extra/tui { Color, Style }
 import ./pot { Wetness }
 
@@ -32,6 +33,17 @@ pub fn clay(wetness: Wetness, light: Int = 100) -> Color {
 }
 
 fn channel(level: Int, light: Int) -> u8 { u8((level * light / 100).clamp(0, 255)) }
+
+// The ink of a dent, a bump or a fleck. Among 16 colors, the nearest to any dark brown is the
+// clay's own red.
+pub fn crease(wetness: Wetness, support: ColorSupport) -> Color {
+  if support is :ansi16 { :black } else { clay(wetness, 50) }
+}
+
+// The inside of the pot. With 16 colors, soot too would be red.
+pub fn hollow(support: ColorSupport) -> Color {
+  if support is :ansi16 { :black } else { soot }
+}
 
 // These are numbered colors, since a blended sea green turns blotchy on a 256-color terminal.
 pub table glaze(light: Int) -> Color {

@@ -39,9 +39,7 @@ pub fn Player.at_title() -> Player {
 }
 
 pub fn Player.frame(edit self, support: ColorSupport) -> Frame {
-  @session.render((edit provider) => with ui.View = edit provider {
-    view.show(edit @app, has_colors: support is not :plain | :no_color)
-  })
+  @session.render((edit provider) => with ui.View = edit provider { view.show(edit @app, support) })
 }
 
 pub fn Player.screen(edit self) -> Text { @frame(:true_color).text() }

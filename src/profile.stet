@@ -1,4 +1,5 @@
 // Draws the pot from the side. A character is two units of radius wide.
+import colors { ColorSupport }
 import extra/tui { Color, Frame, Style }
 import ./grid { Column, Ring, Spot, columns, rings }
 import ./orders { Order, Target }
@@ -51,12 +52,12 @@ fn glyph(outer: Pixel, outer_mark: Str, inner: Pixel, inner_mark: Str) -> (Str, 
 
 // The right wall is cut where she stands. The left is cut wherever the wheel has turned to, so it
 // wobbles if the pot is out of round.
-pub fn cross_section(work: Studio, target: Target) -> Frame {
+pub fn cross_section(work: Studio, target: Target, support: ColorSupport) -> Frame {
   right = work.her_column()
   left = grid.around(work.wheel.nearest_column() + columns / 2)
   var frame = paint((ring, offset) => {
     spot = Spot { ring, column: if offset < 0 { left } else { right } }
-    section_pixel(work.pot.at(spot), target.radius(spot), offset.abs())
+    section_pixel(work.pot.at(spot), target.radius(spot), offset.abs(), support)
   })
 
   if work.place is :wall(feet, side) {
@@ -71,7 +72,7 @@ pub fn cross_section(work: Studio, target: Target) -> Frame {
 // Walls are drawn thinner than they are, so that there's always room for her inside.
 fn inner_radius(cell: Cell) -> Int { max(cell.radius - cell.clay.ceil_div(2), 2) }
 
-fn section_pixel(cell: Cell, wanted: Radius?, distance: Int) -> Pixel {
+fn section_pixel(cell: Cell, wanted: Radius?, distance: Int, support: ColorSupport) -> Pixel {
   if wanted is some(radius) and distance == radius {
     is_met = cell.clay > 0 and cell.radius == radius
     return :solid(if is_met { palette.green } else { palette.chalk })
@@ -81,7 +82,7 @@ fn section_pixel(cell: Cell, wanted: Radius?, distance: Int) -> Pixel {
   if distance > inner_radius(cell) {
     :solid(palette.clay(cell.wetness))
   } else {
-    :backdrop(palette.soot)
+    :backdrop(palette.hollow(support))
   }
 }
 

@@ -3,7 +3,7 @@ import ./player { Player }
 import ./studio { Step }
 
 fn section(work: Studio, order: Order) -> Frame {
-  cross_section(work, order.target(work.pot, work.her_column()))
+  cross_section(work, order.target(work.pot, work.her_column()), :true_color)
 }
 
 test "the profile shows the wall, the order's outline and which side she's on" {

@@ -1,5 +1,6 @@
 // Draws the pot's surface, unrolled. It slides to the right as the wheel turns, and carries her
 // along.
+import colors { ColorSupport }
 import extra/tui { Frame, Style }
 import ./grid { Column, Spot, columns, rings }
 import ./orders { Target }
@@ -13,13 +14,13 @@ pub const width = columns * cell_width
 
 pub const arc_mark = "═"
 
-pub fn draw(work: Studio, target: Target) -> Frame {
+pub fn draw(work: Studio, target: Target, support: ColorSupport) -> Frame {
   var frame = Frame.new((width, rings))
   turned = left_edge(work, 0)
   for ring in 0..rings {
     for along in 0..width {
       spot = Spot { ring, column: along / cell_width }
-      (mark, style) = look(work, target, spot, is_left_half: along % cell_width == 0)
+      (mark, style) = look(work, target, spot, is_left_half: along % cell_width == 0, support)
       frame.put((along + turned) % width, rings - 1 - ring, mark, style)
     }
   }
@@ -33,7 +34,13 @@ pub fn left_edge(work: Studio, column: Column) -> Int {
 }
 
 // She takes up only half of her cell, so even the shortest arc shows beside her.
-fn look(work: Studio, target: Target, spot: Spot, is_left_half: Bool) -> (Str, Style) {
+fn look(
+  work: Studio,
+  target: Target,
+  spot: Spot,
+  is_left_half: Bool,
+  support: ColorSupport,
+) -> (Str, Style) {
   // Nothing else is ever drawn in place of the arc, and nothing else looks like it.
   claim (result.0 == arc_mark or result.0 == palette.sprite_mark)
     == (work.next_arc() is some(arc) and arc.covers(spot))
@@ -44,12 +51,18 @@ fn look(work: Studio, target: Target, spot: Spot, is_left_half: Bool) -> (Str, S
     return (arc_mark, Style { color: palette.soot, background: palette.gold })
   }
 
-  clay_look(work.pot, target, spot, is_left_half)
+  clay_look(work.pot, target, spot, is_left_half, support)
 }
 
 const digits: [Str; 9] = ["1", "2", "3", "4", "5", "6", "7", "8", "9"]
 
-fn clay_look(clay: Pot, target: Target, spot: Spot, is_left_half: Bool) -> (Str, Style) {
+fn clay_look(
+  clay: Pot,
+  target: Target,
+  spot: Spot,
+  is_left_half: Bool,
+  support: ColorSupport,
+) -> (Str, Style) {
   relief = clay.relief(spot) else return (" ", palette.plain)
   if clay.strain(spot) > strain_limit { return ("!", palette.alarm) }
   if target.miss(clay, spot) is some(miss) and miss != 0 {
@@ -59,7 +72,7 @@ fn clay_look(clay: Pot, target: Target, spot: Spot, is_left_half: Bool) -> (Str,
 
   // Without some flecks, a round pot wouldn't seem to turn.
   is_flecked = is_left_half and (spot.column * 3 + spot.ring * spot.ring) % 7 == 0
-  cell = clay.at(spot)
+  wetness = clay.at(spot).wetness
   mark: Str = match relief.sign() {
     -1 => if is_left_half { "(" } else { ")" }
     1 => if is_left_half { "/" } else { "\\" }
@@ -67,6 +80,6 @@ fn clay_look(clay: Pot, target: Target, spot: Spot, is_left_half: Bool) -> (Str,
   }
 
   light = 100 + 10 * relief.clamp(-3, 3)
-  groove = palette.clay(cell.wetness, if mark == "─" { 88 } else { 50 })
-  (mark, Style { color: groove, background: palette.clay(cell.wetness, light) })
+  color = if mark == "─" { palette.clay(wetness, 88) } else { palette.crease(wetness, support) }
+  (mark, Style { color, background: palette.clay(wetness, light) })
 }

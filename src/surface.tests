@@ -10,7 +10,7 @@ fn on_wall(ticks: Int, steps_up: Int) -> Studio {
 }
 
 fn marks(work: Studio) -> List<List<Char>> {
-  lines = draw(work, cup).runs().map(runs => runs.map(run => run.text).join(""))
+  lines = draw(work, cup, :true_color).runs().map(runs => runs.map(run => run.text).join(""))
   lines.reversed().map(line => line.pad_end(width).char_list())
 }
 
@@ -22,7 +22,7 @@ test "the wheel carries her to the right" {
 }
 
 test "on a slow wheel she leaves a trail of dents" {
-  expect draw(on_wall(600, 4), cup).text().count("()") == 3
+  expect draw(on_wall(600, 4), cup, :true_color).text().count("()") == 3
 }
 
 test "a step presses just the cells that were marked" (ticks: u8, path: List<Step>) {
@@ -44,7 +44,7 @@ test "a step presses just the cells that were marked" (ticks: u8, path: List<Ste
 
 test "at every speed, as many cells are pressed as were marked" {
   var work = on_wall(each(0..60) * 10, 1)
-  screen = draw(work, cup).text()
+  screen = draw(work, cup, :true_color).text()
   marked = (screen.count(arc_mark) + screen.count(palette.sprite_mark)) / cell_width
   work.step(:pull)
   expect marked > 0 and work.pot.ring(0).count(cell => cell.radius < 12) == marked

@@ -1,4 +1,5 @@
 // Which screen is shown, and what each key does.
+import colors { ColorSupport }
 import extra/term_ui as ui
 import extra/tui { Frame, Key }
 import ./app { App, Exit }
@@ -28,7 +29,7 @@ fn is_pressed(key: Key) -> Bool {
 }
 
 // This runs again after every key or timer, so it changes the state only inside a handler.
-pub fn show(edit app: App, has_colors: Bool) {
+pub fn show(edit app: App, support: ColorSupport) {
   ui.with_size((columns, rows) => {
     // The game waits, since the arc or the limit might be out of sight.
     if columns < width or rows < height {
@@ -60,16 +61,17 @@ pub fn show(edit app: App, has_colors: Bool) {
     }
 
     ui.canvas((edit frame) => {
-      frame.put_frame((columns - width) / 2, (rows - height) / 2, draw(app, has_colors))
+      frame.put_frame((columns - width) / 2, (rows - height) / 2, draw(app, support))
     })
   })
 }
 
-fn draw(app: App, has_colors: Bool) -> Frame {
+fn draw(app: App, support: ColorSupport) -> Frame {
+  has_colors = support is not :plain | :no_color
   var frame = Frame.new((width, height))
   match app.phase {
     :choosing => pages.draw_orders(edit frame, app, has_colors)
-    :working => workshop.draw(edit frame, app.work, app.order)
+    :working => workshop.draw(edit frame, app.work, app.order, support)
     :paused => pages.draw_pause(edit frame)
     :asking(exit) => pages.draw_question(edit frame, exit)
     :judged => pages.draw_verdict(edit frame, app.work.pot, app.order, has_colors)

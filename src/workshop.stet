@@ -1,4 +1,5 @@
 // Draws the screen on which the game is played.
+import colors { ColorSupport }
 import extra/tui { Color, Frame, Style }
 import ./gauges
 import ./grid { columns, rings }
@@ -16,16 +17,16 @@ const pot_bottom = pot_top + rings
 const profile_left = surface.width
 const gauges_left = profile_left + profile.width
 
-pub fn draw(edit frame: Frame, work: Studio, order: Order) {
+pub fn draw(edit frame: Frame, work: Studio, order: Order, support: ColorSupport) {
   score = order.score(work.pot)
   target = order.target(work.pot, work.her_column())
   draw_order(edit frame, order, score)
   draw_meters(edit frame, work)
 
   frame.put(0, pot_top - 1, "surface, unrolled", faint)
-  frame.put_frame(0, pot_top, surface.draw(work, target))
+  frame.put_frame(0, pot_top, surface.draw(work, target, support))
   frame.put(profile_left + 9, pot_top - 1, "profile", faint)
-  frame.put_frame(profile_left, pot_top, profile.cross_section(work, target))
+  frame.put_frame(profile_left, pot_top, profile.cross_section(work, target, support))
   frame.put(gauges_left, pot_top - 1, gauges.heading, faint)
   frame.put_frame(gauges_left, pot_top, gauges.draw(work.pot, target))
   frame.put(gauges_left, pot_bottom + 1, "slumps if strain > {strain_limit}", strong)

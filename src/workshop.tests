@@ -20,7 +20,7 @@ test "she isn't sent to a bowl that's empty" {
 
 fn advice(work: Studio) -> Text {
   var frame = Frame.new((80, 24))
-  draw(edit frame, work, :cup)
+  draw(edit frame, work, :cup, :true_color)
   frame.text().lines()[21]
 }
 
