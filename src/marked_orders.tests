@@ -199,6 +199,19 @@ test "once the shape is made, the hint says how to make the marks, at any speed"
   }
 }
 
+test "the hint for flutes says to brake to one cell, which keeps the planter's shape" {
+  var player = Player.new(:planter)
+  player.play(planter_shape)
+  player.expect_scores(100, 12)
+  expect player.hint().contains("brake to one cell") and player.hint().ends_with("up and down.")
+  player.play("kUbb")
+  expect not player.next_step().contains("dents 1 of")
+  player.play("b")
+  expect player.next_step().contains("dents 1 of")
+  player.play("UUUDDDD")
+  player.expect_scores(100, 34)
+}
+
 test "the hint stays with the marks until they're as good as the shape" {
   var player = Player.new(:mug)
   player.play("{mug_shape}bbbRULDRUL")
