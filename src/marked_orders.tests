@@ -212,6 +212,32 @@ test "the hint for flutes says to brake to one cell, which keeps the planter's s
   player.expect_scores(100, 34)
 }
 
+// She takes the hint at its word, so she brakes just once unless it says how far.
+fn Player.brake_as_told(edit self) {
+  hint = @hint()
+  expect hint.contains("brake") and hint.ends_with(".")
+  @play("b")
+  while hint.contains("to one cell") and not @next_step().contains("dents 1 of") { @play("b") }
+}
+
+test "braking as a hint says and then treading helps the marks, and doesn't harm the shape" {
+  order = each(Order.all.filter(it => not it.marks().is_empty()))
+  (to_first_mark, treading) = match order.decoration() else panic("it has marks") {
+    :thumb_rest => ("{mug_shape}", "RULD")
+    :spout => ("{jug_shape}", "RDUR")
+    :flutes => ("{planter_shape}kU", "UUUDDDD")
+  }
+
+  var player = Player.new(order)
+  player.play(to_first_mark)
+  for _ in 0..each(0..10) * 100 { player.app.tick(0s) }
+  before = order.score(player.app.work.pot)
+  player.brake_as_told()
+  player.play(treading)
+  after = order.score(player.app.work.pot)
+  expect after.shape == before.shape and after.percent_match() > before.percent_match()
+}
+
 test "the hint stays with the marks until they're as good as the shape" {
   var player = Player.new(:mug)
   player.play("{mug_shape}bbbRULDRUL")
