@@ -188,7 +188,7 @@ test "once the shape is made, the hint says how to make the marks, at any speed"
     (
       Order.planter,
       planter_shape,
-      "For flutes, kick, climb on as one passes ^, brake with b, and tread up and down.",
+      "Flutes: kick, climb on as one passes ^, brake to one cell, tread up and down.",
     ),
   )
   var player = Player.new(order)

@@ -145,7 +145,7 @@ fn need_underfoot(work: Studio, target: Target) -> Text {
 table recipe(decoration: Decoration) -> Str {
   :thumb_rest => "For the thumb rest, brake with b to one cell, and tread each - from outside."
   :spout      => "For the spout, brake with b to one cell, and tread each + from inside."
-  :flutes     => "For flutes, kick, climb on as one passes ^, brake with b, and tread up and down."
+  :flutes     => "Flutes: kick, climb on as one passes ^, brake to one cell, tread up and down."
 }
 
 // It's none until the shape is good enough, and once the marks have caught up with it.
