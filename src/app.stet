@@ -117,6 +117,11 @@ pub fn App.act(edit self, action: Action, now: Duration) {
       or stands((old @work).pot.at(spot), @work.pot.at(spot))
   }
 
+  // An action that works is never shown as refused.
+  claim if @work.shows_refusal() {
+    studio.was_in_vain((old self).work_for_key(now), @work_for_key(now))
+  }
+
   // Going back into a tick gains her no speed or water that she couldn't have had anyway.
   claim @work.wheel.speed <= (old @work).wheel.speed
     or (action is :kick and (old @work).place == :floor(wheel_tile))

@@ -176,10 +176,24 @@ pub spec fn has_obeyed(before: Studio, after: Studio, action: Action) -> Bool {
   }
 }
 
+pub spec fn Studio.shows_refusal(self) -> Bool {
+  @notice is some(notice) and notice is not :slumped | :thimble_filled | :poured
+}
+
+// An action changed nothing, or only brought her to the bowl to be told that it's empty.
+pub spec fn was_in_vain(before: Studio, after: Studio) -> Bool {
+  is_at_empty_bowl = after.place == :floor(bowl_tile) and after.thimbles_in_bowl == 0
+  after.pot == before.pot
+    and after.wheel == before.wheel
+    and after.has_water == before.has_water
+    and (after.place == before.place or (is_at_empty_bowl and after.notice == :bowl_empty))
+}
+
 pub fn Studio.act(edit self, action: Action) {
   claim has_acted_once(old self, @pot, action)
   claim action is :step(_) | :take_back or has_same_wall(old @pot, @pot)
   claim has_obeyed(old self, self, action)
+  claim if @shows_refusal() { was_in_vain(old self, self) }
 
   match action {
     :step(step) => @step(step)
@@ -428,6 +442,7 @@ pub spec fn has_ended_tick(before: Studio, after: Studio) -> Bool {
     and after.has_water == before.has_water
     and after.thimbles_in_bowl == before.thimbles_in_bowl
     and after.tick_in_second == before.tick_in_second
+    and (after.notice is none or after.notice == before.notice)
     and every spot: Spot {
       after.pot.at(spot).wetness == max(before.pot.at(spot).wetness - drying, 0)
     }
