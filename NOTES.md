@@ -17,6 +17,7 @@ None.
 11. A step that's taken back at once leaves the pot and her place just as they were before it.
 12. Taking a step back never gives her back time, speed or water.
 13. Whatever colors my terminal has, I can see her, the arc, and the surface's dents, bumps, numbers and `!`.
+14. An action that works is never shown as refused.
 
 ## Other rules
 - A step presses where she pushes off, and not where she lands, so the arc is the same whichever key comes next.
@@ -26,6 +27,8 @@ None.
 - Esc pauses even if another key follows at once, and only p carries on. So Alt and a letter is Esc and then that letter: in play, Alt-r asks whether to start again, and in a question, Alt-y means no. The exception is an Esc whose next keys spell the start of a terminal's sequence, as Esc [ does.
 - In a question, Ctrl-Z and Ctrl-L mean no like any other key, and don't suspend or redraw.
 - While the terminal is too small, q quits without asking, even if a pot is under way. A question waits behind that notice, and can't be answered.
+- A notice lasts three seconds, unless another replaces it. One that refuses something also goes at her next step, z, kick, brake or pour. All of them refuse something but those of a slump, a full thimble and a pour.
+- Walking to an empty bowl with an empty thimble gives "The bowl is empty." That refuses her the water, and not the step.
 - Ctrl-J counts as Enter, and whatever is typed after the key that quits is left for the shell.
 - The wall has 16 columns and up to 12 rings, and its radius stays between 4 and 22.
 - The wheel loses speed with time and with each step on the clay. Four kicks take it from still to its fastest. The brake halves its speed, rounded down.

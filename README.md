@@ -86,13 +86,14 @@ The proofs cover the game's state, from `App.act` and `App.tick` down, and the r
 **The game as a whole**
 - The cells that are picked to be drawn as the arc are just those of the arc.
 - These rules hold even for an action that arrives together with a tick. Any slump that was due comes first, and the first such action finds the arc that she had before the tick.
+- If an action leaves a notice that refuses something, it changed neither the pot, the wheel, her thimble nor her place. The exception is a step to the bowl, which may tell her that the bowl is empty.
 - Pausing, asking a question, finishing and choosing an order leave her work as it is. Starting again leaves nothing of the old pot.
 - No action or tick changes the order, or ends the game while any clay is soft.
 - No action or tick can panic.
 
 ## What's only tested
 - The keys and the clock: which key is which action, that capitals work too, that 20 ticks take a second, that no time passes in a pause or a question, and that the terminal library gives a key and a tick the same time when they arrive together.
-- Which notice z gives when it doesn't work. src/take_back_model.tests also compares z with a plain model, all through random games.
+- Which notice an action gives when it doesn't work, and how long a notice lasts. src/take_back_model.tests also compares z with a plain model, all through random games.
 - That in play and in the pause, no single keystroke but Ctrl-C loses her pot, and that only y answers yes to a question. src/leaving.tests tries each ASCII key and some of every other kind.
 - What's drawn. src/screen.tests reads the screen back after each event of scripted and random games. It checks that the limit is there, that the arc's marks are on the cells that a step then presses, that each ring's four numbers are those of its most strained cell, that a ring was flagged whenever a cell of it slumps, and that the marks' numbers and the `^` are true.
 - That with 16 colors, 256, full color or none, and at every wetness, nothing on the surface but its faint grooves is the color of its background, and the profile's wall isn't the color of its hollow. src/visibility.tests reads the colors that each kind of terminal is sent.

@@ -53,3 +53,63 @@ test "a step doesn't hide the notice of a slump" {
   player.play("U")
   expect player.notice() == :slumped
 }
+
+const empty_the_bowl: Text = "LLLLRRRRUwD".repeat(4)
+
+// Brings up the notice in a new cup.
+fn Player.shown(notice: Notice) -> Player {
+  var player = Player.new()
+  if notice is :slumped | :slumped_since {
+    player.play(to_slump)
+    player.wait(21)
+  }
+
+  player.play(match notice {
+    :slumped => ""
+    :far_from_wheel => "UUk"
+    :far_from_brake => "Lb"
+    :far_from_pot => "LU"
+    :thimble_filled => "LLLL"
+    :thimble_empty => "w"
+    :bowl_empty => "{empty_the_bowl}LLLL"
+    :nothing_to_wet => "LLLLRRRRw"
+    :poured => "LLLLRRRRUw"
+    :no_last_step | :slumped_since => "z"
+  })
+
+  expect player.notice() == notice
+  player
+}
+
+// Returns how many ticks that took.
+fn Player.outwait_notice(edit self) -> Int {
+  var ticks = 0
+  while @app.work.notice is not none {
+    @app.tick(0s)
+    ticks += 1
+  }
+
+  ticks
+}
+
+test "after a refusal, any action gives the notice that it would have given later, or none" {
+  refusal = each(Notice.all.filter(it => it is not :slumped | :thimble_filled | :poured))
+  refused = Player.shown(refusal)
+  var later = copy refused
+  expect later.outwait_notice() == 61
+  for key in "UDLR_xzkbw".char_list().map(letter => player.typed("{letter}")) {
+    var hasty = copy refused, with_tick = copy refused, patient = copy later
+    hasty.press(key)
+    with_tick.press_with_tick(key)
+    patient.press(key)
+    expect hasty.notice() == patient.notice() and with_tick.notice() == patient.notice()
+  }
+}
+
+test "the notices of a slump, a full thimble and a pour last their three seconds as she steps" {
+  // The tick that slumps the wall counts as one.
+  (notice, ticks) = each((Notice.slumped, 60), (Notice.thimble_filled, 61), (Notice.poured, 61))
+  var player = Player.shown(notice)
+  player.play("RRRRbUUz")
+  expect player.notice() == notice and player.outwait_notice() == ticks
+}

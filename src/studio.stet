@@ -22,18 +22,18 @@ pub type Action = step(Step) | take_back | kick | brake | pour
 // copies her work.
 data WallStep { feet: Spot, side: Side, footprint: Frozen<Footprint> }
 
-pub table Notice | message: Str {
-  slumped        | "The wall slumped! Its strain was over the limit."
-  far_from_wheel | "She has to stand on the floor by the wheel to kick it."
-  far_from_brake | "She has to be on the pot, or on the floor by the wheel, to brake it."
-  far_from_pot   | "She can only climb up from beside the wheel."
-  thimble_filled | "Her thimble is full. Water runs down from the arc that it's poured on."
-  thimble_empty  | "Her thimble is empty. She fills it at the bowl, on the floor."
-  bowl_empty     | "The bowl is empty."
-  nothing_to_wet | "She has to be on the pot to wet it."
-  poured         | "Water runs down the wall."
-  no_last_step   | "There's nothing to take back."
-  slumped_since  | "That step can't be taken back, since a slump has moved its clay."
+pub table Notice | is_refusal: Bool | message: Str {
+  slumped        | false            | "The wall slumped! Its strain was over the limit."
+  far_from_wheel | true             | "She has to stand on the floor by the wheel to kick it."
+  far_from_brake | true             | "She has to be on the pot, or on the floor by the wheel, to brake it."
+  far_from_pot   | true             | "She can only climb up from beside the wheel."
+  thimble_filled | false            | "Her thimble is full. Water runs down from the arc that it's poured on."
+  thimble_empty  | true             | "Her thimble is empty. She fills it at the bowl, on the floor."
+  bowl_empty     | true             | "The bowl is empty."
+  nothing_to_wet | true             | "She has to be on the pot to wet it."
+  poured         | false            | "Water runs down the wall."
+  no_last_step   | true             | "There's nothing to take back."
+  slumped_since  | true             | "That step can't be taken back, since a slump has moved its clay."
 }
 
 pub type Studio {
@@ -195,6 +195,7 @@ pub fn Studio.act(edit self, action: Action) {
   claim has_obeyed(old self, self, action)
   claim if @shows_refusal() { was_in_vain(old self, self) }
 
+  if @notice is some(notice) and notice.is_refusal { @notice = none }
   match action {
     :step(step) => @step(step)
     :take_back => @take_back()
