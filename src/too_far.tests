@@ -1,0 +1,47 @@
+// The hint, once a mark has gone too far.
+import ./orders { Order }
+import ./player { Player, jug_shape, mug_shape, planter_shape, spout, thumb_rest }
+
+fn Player.hint(edit self) -> Text { @screen().lines()[21] }
+
+// She's on one of the marks, and the wheel is slow.
+fn Player.finished(order: Order) -> Player {
+  var player = Player.new(order)
+  match order.decoration() else panic("it has no marks") {
+    :thumb_rest => player.play(mug_shape + thumb_rest)
+    :spout => player.play(jug_shape + spout)
+    :flutes => {
+      player.play(planter_shape)
+      for flute in [0, 4, 8, 12] {
+        player.play("k")
+        while player.app.work.her_column() != flute { player.app.tick(0s) }
+        player.play("UbbbUUUDDDD")
+      }
+
+      player.play("U")
+    }
+  }
+
+  expect player.screen().contains("shape 100%  marks 100%")
+  player
+}
+
+test "after one step too many, the hint says to tread it back from the other side" {
+  (order, key, marks, number, advice) = each(
+    (Order.mug, "L", 87, "+2", "+ from inside"),
+    (Order.jug, "x", 87, "Her cell needs -2", "- from outside"),
+    (Order.planter, "L", 96, "+2", "+ from inside"),
+  )
+  var player = Player.finished(order)
+  player.play(key)
+  expect player.screen().contains("marks {marks}%") and player.screen().count(number) == 1
+  expect player.hint() == "A mark has gone too far, so brake to one cell, and tread each {advice}."
+}
+
+test "while any mark falls short, the usual advice stays" {
+  var player = Player.new(:mug)
+  player.play("{mug_shape}bbbxxx")
+  expect player.screen().contains("Her cell needs +2") and player.screen().count("-4") == 3
+  expect player.hint()
+    == "For the thumb rest, brake with b to one cell, and tread each - from outside."
+}
