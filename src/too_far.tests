@@ -1,6 +1,9 @@
 // The hint, once a mark has gone too far.
+import ./model
 import ./orders { Order }
 import ./player { Player, jug_shape, mug_shape, planter_shape, spout, thumb_rest }
+import ./studio { Step }
+import ./grid
 
 fn Player.hint(edit self) -> Text { @screen().lines()[21] }
 
@@ -44,4 +47,43 @@ test "while any mark falls short, the usual advice stays" {
   expect player.screen().contains("Her cell needs +2") and player.screen().count("-4") == 3
   expect player.hint()
     == "For the thumb rest, brake with b to one cell, and tread each - from outside."
+}
+
+// Each marked cell's mark and its relief, by the plain judge. They all have to have clay.
+fn Player.marked_cells(self) -> List<(Int, Int)> {
+  (order, clay) = (@app.order, @app.work.pot)
+  turn = model.judge(order, clay, @app.work.her_column()).turn
+  List.filled_by(grid.rings, model.ring_spots)
+    .flat_map(ring => ring.filter(spot => model.mark(order, turn, spot) != 0))
+    .map(spot => (model.mark(order, turn, spot), model.relief(clay, spot)))
+}
+
+fn Player.expect_useful_hint(edit self) {
+  hint = @hint()
+  if not hint.contains("tread") { return }
+
+  cells = @marked_cells()
+  is_any_short = cells.any(((mark, relief)) => if mark < 0 { relief > mark } else { relief < mark })
+  expect hint.contains("too far") != is_any_short
+
+  // She's only sent to a number that's there, and from the side that mends it.
+  if hint.contains("each -") {
+    expect hint.ends_with("from outside.") and cells.any(((mark, relief)) => relief > mark)
+  } else if hint.contains("each +") {
+    expect hint.ends_with("from inside.") and cells.any(((mark, relief)) => relief < mark)
+  } else {
+    expect is_any_short
+  }
+}
+
+test "however she strays over finished marks, the hint says what would mend them" (
+  path: List<Step>,
+) {
+  for order in [Order.mug, :jug, :planter] {
+    var player = Player.finished(order)
+    for step in path.first_items(10) {
+      player.app.act(:step(step), 1s)
+      player.expect_useful_hint()
+    }
+  }
 }
