@@ -53,7 +53,7 @@ None.
 - The marks are tried at all 16 turns. The turn with the most points for marks counts, and among those the one with the most for shape. If turns still tie, it's the first whose leftmost mark is found going left from her column, starting with her own. On the floor, her column is where she'd climb on.
 - A marked cell's number stops at 9 on the surface, and is given in full in the "Next step" line. She, the arc and `!` are drawn over the numbers.
 - A ring's need leaves out its marked cells, even those that have no clay. At a marked cell, the profile's outline is the order's radius plus the mark.
-- While shape is at least 80% and marks is lower than shape, the hint says how to make the marks. Only a notice, three stars, dry clay under her feet and the call to fetch water come before it.
+- While shape is at least 80% and marks is lower than shape, the hint says how to make the marks. If every marked cell that's wrong has gone too far, it says that instead, and how to tread them back. Only a notice, three stars, dry clay under her feet and the call to fetch water come before it.
 - On the shelf, a pot for an order with marks is turned so that its boldest mark is on its right edge, and its left edge has none. In color, the marks on its face are shaded too.
 - With 16 colors, dents, bumps, flecks and the profile's hollow are black.
 - Without colors, the pots on the shelf have no shading, and each row is solid from edge to edge. The profile in play keeps its half blocks, which mark the order's outline.

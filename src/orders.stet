@@ -72,6 +72,11 @@ pub fn Target.miss(self, clay: Pot, spot: Spot) -> Int? {
   (try @mark(spot)) - (try clay.relief(spot))
 }
 
+// Whether a marked cell has further to go the way of its mark.
+pub fn Target.falls_short(self, clay: Pot, spot: Spot) -> Bool {
+  @mark(spot) is some(mark) and @miss(clay, spot) is some(miss) and miss.sign() == mark.sign()
+}
+
 fn Target.mark_points(self, clay: Pot) -> Int {
   claim 0 <= result <= full_points * @order.marks().size
 

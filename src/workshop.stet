@@ -148,15 +148,23 @@ table recipe(decoration: Decoration) -> Str {
   :flutes     => "Flutes: kick, climb on as one passes ^, brake to one cell, tread up and down."
 }
 
+table remedy(decoration: Decoration) -> Str {
+  :thumb_rest or :flutes => "tread each + from inside"
+  :spout                 => "tread each - from outside"
+}
+
 // It's none until the shape is good enough, and once the marks have caught up with it.
 fn advice_on_marks(clay: Pot, target: Target, score: Score) -> Text? {
   decoration = try target.order.decoration()
   if score.shape < star_marks[0] or (try score.marks) >= score.shape { return none }
-  if decoration.marks.all(mark => clay.has_clay(mark.spot(target.turn))) {
-    return recipe(decoration)
+  spots = decoration.marks.map(mark => mark.spot(target.turn))
+  if not spots.all(spot => clay.has_clay(spot)) {
+    name = decoration.name.replace("_", " ")
+    return "The wall is too low for the {name}. Bring clay up, and raise it with space."
   }
 
-  "The wall is too low for the {decoration.name.replace("_", " ")}. Bring clay up, and raise it with space."
+  if spots.any(spot => target.falls_short(clay, spot)) { return recipe(decoration) }
+  "A mark has gone too far, so brake to one cell, and {remedy(decoration)}."
 }
 
 fn hint(work: Studio, target: Target, score: Score) -> Text {
