@@ -97,3 +97,29 @@ test "a question can't be answered while the terminal is too small to show it" {
   player.session.resize((80, 24))
   expect player.question() is not none and not player.session.has_quit()
 }
+
+fn Player.is_at_notice(edit self) -> Bool {
+  @screen().contains("The studio needs a terminal") and @question() is none
+}
+
+test "in a small terminal q asks too, and only y quits" {
+  var player = Player.new()
+  player.play("UUU")
+  work = copy player.app.work
+  player.session.resize((80, 23))
+  player.press("q")
+  expect not player.session.has_quit()
+  expect player.question() == "Quit? This pot will be lost.   y yes   any other key no"
+
+  key = each("y", "q", "n")
+  player.press(key)
+  expect player.session.has_quit() == (key == "y")
+  if key == "y" { return }
+
+  expect player.is_at_notice()
+  player.session.resize((80, 24))
+  player.wait(5)
+  expect player.is_in_pause()
+  player.press("p")
+  expect player.app.phase == :working and player.app.work == work
+}
