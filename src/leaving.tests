@@ -56,9 +56,10 @@ fn keystrokes() -> List<Text> {
   ascii + sequences.map(sequence => "\x1b{sequence}") + ["é", "Я"]
 }
 
-test "no one keystroke loses the pot, in play or in the pause, with Alt or without" {
+test "no one keystroke loses the pot, in play or in the pause, at any size, with Alt or without" {
   var player = Player.new()
   player.press(up.repeat(3) + each("", "p"))
+  player.session.resize(each((80, 24), (80, 23), (1, 1)))
   worked_ring = player.app.work.pot.ring(0).map(cell => cell.radius)
   expect worked_ring != Studio.new().pot.ring(0).map(cell => cell.radius)
 
@@ -66,6 +67,31 @@ test "no one keystroke loses the pot, in play or in the pause, with Alt or witho
   player.press(each("", "\x1b") + each(keystrokes()))
   expect player.app.phase is not :choosing | :judged and not player.session.has_quit()
   expect player.app.work.pot.ring(0).map(cell => cell.radius) == worked_ring
+}
+
+// Tries every sequence of this many keys and resizes.
+fn expect_no_loss_unasked(before: Player, is_small: Bool, events_left: Int) {
+  if events_left == 0 { return }
+
+  var resized = copy before
+  resized.session.resize(if is_small { (80, 24) } else { (40, 10) })
+  expect_no_loss_unasked(resized, not is_small, events_left - 1)
+  for key in ["q", "y", "p", "r", "o"] {
+    var player = copy before
+    is_asked = player.question() is not none
+    player.press(key)
+    is_lost = player.session.has_quit()
+      or player.app.phase is :choosing
+      or player.app.work != before.app.work
+    expect is_lost == (is_asked and key == "y")
+    if not is_lost { expect_no_loss_unasked(player, is_small, events_left - 1) }
+  }
+}
+
+test "however keys and resizes mix, just y to a question that's on the screen loses the pot" {
+  var player = Player.new()
+  player.play("UUU")
+  expect_no_loss_unasked(player, is_small: false, events_left: 4)
 }
 
 test "any key but y returns from a question to the pause, and does nothing more" {
