@@ -11,7 +11,7 @@ None.
 5. A fast wheel shapes a whole ring, and a slow one leaves a dent.
 6. She can only kick the wheel or fetch water once she has climbed down.
 7. All nine orders can be made for three stars before the clay dries, at three keys a second.
-8. While she's working, no single keystroke but Ctrl-C throws her pot away, with Alt or without.
+8. While a pot is under way, no single keystroke but Ctrl-C throws it away, with Alt or without, at any size of terminal.
 9. Which way the pot faces, and where she stands, never change its scores.
 10. A round pot earns no star for an order with marks.
 11. A step that's taken back at once leaves the pot and her place just as they were before it.
@@ -26,7 +26,8 @@ None.
 - Keys that arrive together each get a frame, though it may be too brief to see, and none is dropped. So on a terminal that can't keep up, she lags behind a held key.
 - Esc pauses even if another key follows at once, and only p carries on. So Alt and a letter is Esc and then that letter: in play, Alt-r asks whether to start again, and in a question, Alt-y means no. The exception is an Esc whose next keys spell the start of a terminal's sequence, as Esc [ does.
 - In a question, Ctrl-Z and Ctrl-L mean no like any other key, and don't suspend or redraw.
-- While the terminal is too small, q quits without asking, even if a pot is under way. A question waits behind that notice, and can't be answered.
+- While the terminal is too small, q asks whether to quit if a pot is under way, and otherwise quits at once. Any answer but y or Ctrl-C returns to the notice, and leaves the game paused.
+- A question about quitting stays open across a resize, either way. One about starting again or the orders waits behind the small terminal's notice and can't be answered, though q replaces it.
 - A notice lasts three seconds, unless another replaces it. One that refuses something also goes at her next step, z, kick, brake or pour. All of them refuse something but those of a slump, a full thimble and a pour.
 - Walking to an empty bowl with an empty thimble gives "The bowl is empty." That refuses her the water, and not the step.
 - Ctrl-J counts as Enter, and whatever is typed after the key that quits is left for the shell.

@@ -36,7 +36,7 @@ She's the `@`, and `═` is the arc that her next step will press: a whole ring 
 | r, o | In the pause, starts again or goes to the orders. |
 | q | Quits. |
 
-If a pot is under way, r, o and q ask first. Only y throws it away, and any other key returns to the pause. Ctrl-C always quits at once. A capital does what its small letter does.
+If a pot is under way, r, o and q ask first. Only y throws it away, and any other key returns to the pause. q asks even while the terminal is too small to play in. Ctrl-C always quits at once. A capital does what its small letter does.
 
 ## Marks
 The mug wants a thumb rest, the jug a spout, and the planter four flutes. Shape the pot on a fast wheel, and then brake to tread its marks. Make them last, since fast steps wear them away.
@@ -94,7 +94,7 @@ The proofs cover the game's state, from `App.act` and `App.tick` down, and the r
 ## What's only tested
 - The keys and the clock: which key is which action, that capitals work too, that 20 ticks take a second, that no time passes in a pause or a question, and that the terminal library gives a key and a tick the same time when they arrive together.
 - Which notice an action gives when it doesn't work, and how long a notice lasts. src/take_back_model.tests also compares z with a plain model, all through random games.
-- That in play and in the pause, no single keystroke but Ctrl-C loses her pot, and that only y answers yes to a question. src/leaving.tests tries each ASCII key and some of every other kind.
+- That in play, in the pause and in a terminal that's too small, no single keystroke but Ctrl-C loses her pot, and that only y answers yes to a question. src/leaving.tests tries each ASCII key and some of every other kind.
 - What's drawn. src/screen.tests reads the screen back after each event of scripted and random games. It checks that the limit is there, that the arc's marks are on the cells that a step then presses, that each ring's four numbers are those of its most strained cell, that a ring was flagged whenever a cell of it slumps, and that the marks' numbers and the `^` are true.
 - That with 16 colors, 256, full color or none, and at every wetness, nothing on the surface but its faint grooves is the color of its background, and the profile's wall isn't the color of its hollow. src/visibility.tests reads the colors that each kind of terminal is sent.
 - That each screen of play is sent to the terminal before the next key acts, however closely the keys come.

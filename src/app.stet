@@ -32,6 +32,8 @@ pub fn App.new() -> App { App { work: Studio.new() } }
 
 pub fn App.best_stars(self, order: Order) -> Stars { @best.get(order) else 0 }
 
+pub fn App.is_pot_under_way(self) -> Bool { @phase is :working | :paused | :asking(_) }
+
 pub fn App.move_choice(edit self, places: Int) {
   @order = Order.all[(Int(@order) + places).floor_mod(Order.all.size)]
 }

@@ -115,9 +115,9 @@ test "no time passes during a question" {
   expect player.question() is not none and player.app.work == work
 }
 
-test "a question can't be answered while the terminal is too small to show it" {
+test "a question about starting again or the orders can't be answered in a small terminal" {
   var player = Player.at_waist()
-  player.press(each("pr", "po", "q"))
+  player.press(each("pr", "po"))
   player.session.resize((79, 24))
   player.press(each("y", "n"))
   player.session.resize((80, 24))
@@ -148,4 +148,42 @@ test "in a small terminal q asks too, and only y quits" {
   expect player.is_in_pause()
   player.press("p")
   expect player.app.phase == :working and player.app.work == work
+}
+
+test "in a small terminal q replaces a hidden question, and any key but y returns to the notice" {
+  var player = Player.new()
+  player.play("UUU" + each("", "p", "pr", "po"))
+  work = copy player.app.work
+  player.session.resize((80, 23))
+  player.press("y")
+  expect player.is_at_notice()
+  for key in keystrokes().filter(key => key is not "y" | "Y") + ["\x1by", "\x1bO"] {
+    player.press("q")
+    expect player.question() is some(line) and line.contains("Quit?")
+    player.press(key)
+    expect player.is_at_notice() and player.is_in_pause() and player.app.work == work
+  }
+}
+
+test "a question about quitting stays open across a resize, either way" {
+  sizes = each([(80, 24), (80, 23)], [(80, 23), (80, 24)])
+  var player = Player.at_waist()
+  player.session.resize(sizes[0])
+  player.press("q")
+  player.session.resize(sizes[1])
+  expect player.question() is some(line) and line.contains("Quit?")
+  player.press("y")
+  expect player.session.has_quit()
+}
+
+test "a tiny terminal shows as much of the question as there's room for" {
+  (size, words) = each(
+    ((12, 10), "Quit? This pot will be lost. y yes any other key no"),
+    ((30, 1), "Quit? This pot will be lost."),
+    ((6, 1), "Quit?"),
+  )
+  var player = Player.new()
+  player.session.resize(size)
+  player.press("q")
+  expect player.screen().words().list().join(" ").starts_with(words)
 }

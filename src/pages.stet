@@ -1,5 +1,5 @@
 // Draws the screens on which no time passes.
-import extra/tui { Frame, Style }
+import extra/tui { Frame, Run, Style }
 import ./app { App, Exit }
 import ./grid { rings }
 import ./orders { Order, Stars, star_marks }
@@ -84,10 +84,16 @@ table question(exit: Exit) -> Str {
   :quit        => "Quit?"
 }
 
+pub fn question_row(exit: Exit) -> List<Run> {
+  [
+    Run { text: "{question(exit)} This pot will be lost.", style: palette.alarm },
+    Run { text: "   y yes   any other key no" },
+  ]
+}
+
 pub fn draw_question(edit frame: Frame, exit: Exit) {
   put_help(edit frame)
-  frame.put(2, 23, "{question(exit)} This pot will be lost.", palette.alarm)
-  frame.append("   y yes   any other key no", plain)
+  frame.put_row(2, 23, question_row(exit))
 }
 
 table verdict(stars: Stars) -> Str {

@@ -32,15 +32,10 @@ fn is_pressed(key: Key) -> Bool {
 pub fn show(edit app: App, support: ColorSupport) {
   ui.with_size((columns, rows) => {
     // The game waits, since the arc or the limit might be out of sight.
-    if columns < width or rows < height {
-      if is_pressed(:char('q')) { ui.quit() }
-      return ui.text("Paused. The studio needs a terminal of {width} by {height}. Press q to quit.")
-    }
+    if columns < width or rows < height { return wait_for_room(edit app) }
 
     // Esc O may begin an arrow key, so this is the one letter whose Alt doesn't arrive as Esc.
-    if app.phase is :working | :paused | :asking(_) and ui.is_pressed(:char('O'), mods: :alt) {
-      app.ask(:show_orders)
-    }
+    if app.is_pot_under_way() and ui.is_pressed(:char('O'), mods: :alt) { app.ask(:show_orders) }
 
     match app.phase {
       :choosing => choose(edit app)
@@ -64,6 +59,18 @@ pub fn show(edit app: App, support: ColorSupport) {
       frame.put_frame((columns - width) / 2, (rows - height) / 2, draw(app, support))
     })
   })
+}
+
+// Any question but the one about quitting waits behind the notice.
+fn wait_for_room(edit app: App) {
+  if app.phase is :asking(:quit) {
+    answer(edit app, :quit)
+  } else if is_pressed(:char('q')) {
+    if app.is_pot_under_way() { app.ask(:quit) } else { ui.quit() }
+  }
+
+  if app.phase is :asking(:quit) { return ui.styled_text(pages.question_row(:quit)) }
+  ui.text("Paused. The studio needs a terminal of {width} by {height}. Press q to quit.")
 }
 
 fn draw(app: App, support: ColorSupport) -> Frame {

@@ -267,10 +267,10 @@ test "q quits at once from the orders and the verdict" {
   expect choosing.session.has_quit() and judged.session.has_quit()
 }
 
-test "q quits at once while the terminal is too small, whatever that hides" {
-  var player = Player.new()
-  player.press(each("", "p", "pr", "q"))
-  player.session.resize(each((40, 10), (1, 1)))
+test "q quits at once while the terminal is too small, if no pot is under way" {
+  var player = Player.at_title()
+  player.press(each("", "\r{cup}\r", "\r{up}poy"))
+  player.session.resize(each((80, 23), (40, 10), (1, 1)))
   player.press("q")
   expect player.session.has_quit()
 }
