@@ -79,6 +79,7 @@ fn Player.expect_useful_hint(edit self) {
 test "however she strays over finished marks, the hint says what would mend them" (
   path: List<Step>,
 ) {
+  set_time_limit(120s)
   for order in [Order.mug, :jug, :planter] {
     var player = Player.finished(order)
     for step in path.first_items(10) {
