@@ -3,10 +3,10 @@ import ./app { App }
 import ./grid { Ring, Spot, columns, rings }
 import ./model
 import ./orders { Order }
-import ./player
 import ./pot { Side }
 import ./studio { Action, Step, ticks_per_second }
 import ./wheel { max_speed, ring_speed }
+import /test/keys { jug_shape, mug_shape, planter_shape, spout, thumb_rest }
 
 const ticks_per_key = 7
 
@@ -125,10 +125,10 @@ fn Apprentice.make_shape(edit self) {
 // She has learned the orders with marks by heart, since a stray step would spoil one.
 fn Apprentice.make(edit self) {
   match @app.order {
-    :mug => @recite(player.mug_shape + player.thumb_rest)
-    :jug => @recite(player.jug_shape + player.spout)
+    :mug => @recite(mug_shape + thumb_rest)
+    :jug => @recite(jug_shape + spout)
     :planter => {
-      @recite(player.planter_shape)
+      @recite(planter_shape)
       for flute in [0, 4, 8, 12] {
         @recite("k")
         while @app.work.her_column() != flute { @wait() }

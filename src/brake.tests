@@ -1,13 +1,13 @@
 // b halves the wheel's speed.
-import ./player { Player, up }
 import ./pot { Pot }
+import ./player { Player }
 
 test "the brake shortens the arc, and presses nothing" {
   var player = Player.new()
-  player.play("bU")
+  player.press("bU")
   expect player.app.work.wheel.speed == 300
   expect player.screen().contains("presses 9 of the ring's 16 cells")
-  player.play("b")
+  player.press("b")
   expect player.app.work.wheel.speed == 150
   expect player.screen().contains("dents 1 of the ring's 16 cells")
   expect player.app.work.pot == Pot.new() and player.app.work.notice is none
@@ -15,10 +15,10 @@ test "the brake shortens the arc, and presses nothing" {
 
 test "the brake works on either side of the wall, and rounds down until the wheel is still" {
   var player = Player.new()
-  player.play(each("", "UUU", "UUUUUUUD"))
+  player.press(each("", "UUU", "UUUUUUUD"))
   before = copy player.app.work
   for halvings in 1..=11 {
-    player.play("b")
+    player.press("b")
     expect player.app.work.wheel.speed == before.wheel.speed >> halvings
     expect player.app.work.pot == before.pot and player.app.work.place == before.place
   }
@@ -26,14 +26,14 @@ test "the brake works on either side of the wall, and rounds down until the whee
 
 test "away from the wheel, a notice says why she can't brake" {
   var player = Player.new()
-  player.play("L".repeat(each(1..=4)) + "b")
+  player.press("L".repeat(each(1..=4)) + "b")
   expect player.app.work.wheel.speed == 600
   expect player.screen().contains("on the pot, or on the floor by the wheel, to brake it.")
 }
 
 test "a brake that arrives with a tick acts before the wheel slows" {
   var player = Player.new()
-  player.press(up)
+  player.press("U")
   player.wait(2)
   player.press_with_tick("b")
   expect player.app.work.wheel.speed == 598 / 2 - 1

@@ -1,5 +1,6 @@
 // With Caps Lock on, every letter still works.
-import ./player { Player, cup, left, right, up }
+import ./player { Player }
+import /test/keys { cup, fetch_water }
 
 test "K kicks, P pauses, and Q and then Y quits" {
   var player = Player.new()
@@ -15,7 +16,7 @@ test "K kicks, P pauses, and Q and then Y quits" {
 }
 
 // She's on the wall with a full thimble, so that each letter of play has something to do.
-const to_play: Text = "\r" + left.repeat(4) + right.repeat(4) + up.repeat(2)
+const to_play: Text = "\r{fetch_water}UU"
 
 test "on every screen, each capital does what its small letter does, with Alt or without" {
   keys = each("", to_play, "{to_play}p", "{to_play}pr", "{to_play}po", "{to_play}q", "\r{cup}\r")
@@ -26,7 +27,7 @@ test "on every screen, each capital does what its small letter does, with Alt or
     var player = Player.at_title()
     player.press(keys)
     player.session.resize(size)
-    player.press(alt + key)
+    player.send(alt + key)
     (player.session.has_quit(), player.app)
   })
 

@@ -1,6 +1,7 @@
 // A pot that's under way is only thrown away after a question.
-import ./player { Player, up, waist }
 import ./studio { Studio }
+import ./player { Player }
+import /test/keys { waist }
 
 fn Player.at_waist() -> Player {
   var player = Player.new()
@@ -58,13 +59,13 @@ fn keystrokes() -> List<Text> {
 
 test "no one keystroke loses the pot, in play or in the pause, at any size, with Alt or without" {
   var player = Player.new()
-  player.press(up.repeat(3) + each("", "p"))
+  player.press("UUU" + each("", "p"))
   player.session.resize(each((80, 24), (80, 23), (1, 1)))
   worked_ring = player.app.work.pot.ring(0).map(cell => cell.radius)
   expect worked_ring != Studio.new().pot.ring(0).map(cell => cell.radius)
 
   // She left that ring two steps ago, so neither a step nor z can change its radius.
-  player.press(each("", "\x1b") + each(keystrokes()))
+  player.send(each("", "\x1b") + each(keystrokes()))
   expect player.app.phase is not :choosing | :judged and not player.session.has_quit()
   expect player.app.work.pot.ring(0).map(cell => cell.radius) == worked_ring
 }
@@ -90,7 +91,7 @@ fn expect_no_loss_unasked(before: Player, is_small: Bool, events_left: Int) {
 
 test "however keys and resizes mix, just y to a question that's on the screen loses the pot" {
   var player = Player.new()
-  player.play("UUU")
+  player.press("UUU")
   expect_no_loss_unasked(player, is_small: false, events_left: 4)
 }
 
@@ -102,7 +103,7 @@ test "any key but y returns from a question to the pause, and does nothing more"
   for key in keystrokes().filter(key => key is not "y" | "Y") {
     player.press(asking_key)
     expect player.question() is not none
-    player.press(key)
+    player.send(key)
     expect player.is_in_pause() and player.app.work == work
   }
 }
@@ -130,7 +131,7 @@ fn Player.is_at_notice(edit self) -> Bool {
 
 test "in a small terminal q asks too, and only y quits" {
   var player = Player.new()
-  player.play("UUU")
+  player.press("UUU")
   work = copy player.app.work
   player.session.resize((80, 23))
   player.press("q")
@@ -152,7 +153,7 @@ test "in a small terminal q asks too, and only y quits" {
 
 test "in a small terminal q replaces a hidden question, and any key but y returns to the notice" {
   var player = Player.new()
-  player.play("UUU" + each("", "p", "pr", "po"))
+  player.press("UUU" + each("", "p", "pr", "po"))
   work = copy player.app.work
   player.session.resize((80, 23))
   player.press("y")
@@ -160,7 +161,7 @@ test "in a small terminal q replaces a hidden question, and any key but y return
   for key in keystrokes().filter(key => key is not "y" | "Y") + ["\x1by", "\x1bO"] {
     player.press("q")
     expect player.question() is some(line) and line.contains("Quit?")
-    player.press(key)
+    player.send(key)
     expect player.is_at_notice() and player.is_in_pause() and player.app.work == work
   }
 }

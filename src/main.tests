@@ -6,7 +6,8 @@ import unix { FakeTerminal }
 import extra/tui
 import ./eyes { is_wall_unlike_hollow, visible_surface }
 import ./orders { Order }
-import ./player { Player, cup, down, left, right, up, waist }
+import ./player { Player }
+import /test/keys { cup, jug_shape, mug_shape, spout, thumb_rest, typed, waist }
 
 with Env = FakeEnv { vars: Map.of_pairs([("TERM", "xterm-256color")]) },
   Log = FakeLog.new(),
@@ -18,19 +19,21 @@ with Env = FakeEnv { vars: Map.of_pairs([("TERM", "xterm-256color")]) },
 const escape = "\x1b"
 const end_of_frame = "\x1b[?2026l"
 
+fn press_at(time: Duration, keys: Str) { Stdin.after(time, typed(keys)) }
+
 test "q and y quit, and the terminal is put back" {
   // If a key were lost, the program would rightly keep running.
   run_as_written()
-  Stdin.after(1s, "\r")
-  Stdin.after(2s, "qy")
+  press_at(1s, "\r")
+  press_at(2s, "qy")
   expect main() == 0 and Terminal.mode is :normal
   expect Stdout.out.contains("Next step")
 }
 
 test "a second q returns to the pause, and the program runs on" {
   run_as_written()
-  Stdin.after(1s, "\rqq")
-  Stdin.after(2s, "qy")
+  press_at(1s, "\rqq")
+  press_at(2s, "qy")
   expect main() == 0
 
   question = "Quit? This pot will be lost.   y yes   any other key no"
@@ -40,9 +43,9 @@ test "a second q returns to the pause, and the program runs on" {
 
 test "a strain is drawn before it slumps the wall, however near to the tick her step comes" {
   run_as_written()
-  Stdin.after(1s, "\r" + "\x1b[A".repeat(7) + "\x1b[D".repeat(8))
-  Stdin.after(each(1999ms, 2s, 2001ms), "\x1b[D")
-  Stdin.after(3200ms, "qy")
+  press_at(1s, "\rUUUUUUULLLLLLLL")
+  press_at(each(1999ms, 2s, 2001ms), "L")
+  press_at(3200ms, "qy")
   expect main() == 0
 
   (before_slump, rest) = Stdout.out.cut_bytes("The wall slumped!")
@@ -54,19 +57,19 @@ test "a wall stands for a second by the clock, however near to a tick her step c
   sim.set_max_delay(0ms)
   step_time = each(1951ms, 1999ms, 2s, 2001ms, 2525ms)
   (wait, has_slumped) = each((1s, false), (1051ms, true))
-  Stdin.after(1s, "\r" + waist)
-  Stdin.after(step_time, left)
-  Stdin.after(step_time + wait, "\x03")
+  press_at(1s, "\r{waist}")
+  press_at(step_time, "L")
+  press_at(step_time + wait, "\x03")
   expect main() == 130
   expect Stdout.out.contains("The wall slumped!") == has_slumped
 }
 
 test "Esc pauses, even if a step comes hard on its heels" {
   run_as_written()
-  Stdin.after(1s, "\r")
-  Stdin.after(2s, escape)
-  Stdin.after(2030ms, " ")
-  Stdin.after(3s, "\x03")
+  press_at(1s, "\r")
+  press_at(2s, escape)
+  press_at(2030ms, "_")
+  press_at(3s, "\x03")
   expect main() == 130 and Stdout.out.contains("Paused")
 }
 
@@ -84,15 +87,16 @@ fn drawn_screens() -> List<Text> {
 }
 
 // The same, for a player who waits for the screen after every key.
-fn patient_screens(typed: [Text]) -> List<Text> {
+fn patient_screens(keys: [Text]) -> List<Text> {
   var player = Player.at_title()
   var screens: List<Text> = [player.screen()]
-  for at, key in typed {
+  for at, key in keys {
     player.press(key)
 
     // Only the next byte tells Esc from an arrow. If that byte is a whole key, it comes before the
     // pause can be drawn.
-    is_hurried = key == escape and typed.get(at + 1) is some(next) and not next.starts_with(escape)
+    is_hurried =
+      key == escape and keys.get(at + 1) is some(next) and not typed(next).starts_with(escape)
     if not (is_hurried and player.app.phase is :paused) { screens.push(player.screen()) }
   }
 
@@ -100,53 +104,36 @@ fn patient_screens(typed: [Text]) -> List<Text> {
   screens
 }
 
-const keys: List<Text> = [
-  up,
-  down,
-  left,
-  right,
-  " ",
-  "x",
-  "z",
-  "k",
-  "b",
-  "w",
-  "\r",
-  escape,
-  "p",
-  "r",
-  "o",
-  "y",
-]
+const most_keys: List<Char> = "UDLR_xzkbw\r{escape}proy".char_list()
 
 test "each key's screen is drawn, however closely the next one follows" (
   choices: List<(u8, Bool)>,
 ) {
   run_as_written()
   sim.set_max_delay(0ms)
-  var typed: List<Text> = ["\r", up], now = 1s
-  Stdin.after(now, typed.join(""))
+  var keys: List<Text> = ["\r", "U"], now = 1s
+  press_at(now, keys.join(""))
 
   // They all come before the first tick. The unused j settles what a last Esc was.
   for (choice, is_later) in choices.first_items(20) {
-    key = keys[choice % keys.size]
+    key = "{most_keys[choice % most_keys.size]}"
     if is_later { now += 2ms }
-    Stdin.after(now, key)
-    typed.push(key)
+    press_at(now, key)
+    keys.push(key)
   }
 
-  Stdin.after(now + 1ms, "j")
-  typed.push("j")
-  Stdin.after(now + 2ms, "\x03")
+  press_at(now + 1ms, "j")
+  keys.push("j")
+  press_at(now + 2ms, "\x03")
   expect main() == 130
-  expect drawn_screens() == patient_screens(typed)
+  expect drawn_screens() == patient_screens(keys)
 }
 
 test "three steps that arrive together each have their arc drawn first" {
   run_as_written()
-  Stdin.after(1s, "\r")
-  Stdin.after(2010ms, up.repeat(3))
-  Stdin.after(2200ms, "\x03")
+  press_at(1s, "\r")
+  press_at(2010ms, "UUU")
+  press_at(2200ms, "\x03")
   expect main() == 130
 
   var rows = drawn_screens().filter_map(text => text.lines().find_where(line => line.contains("═")))
@@ -156,17 +143,17 @@ test "three steps that arrive together each have their arc drawn first" {
 
 test "Esc and a quick step can't press the clay from behind the help" {
   run_as_written()
-  Stdin.after(1s, "\r{up}p")
-  Stdin.after(2s, "{escape} ")
-  Stdin.after(2200ms, "\x03")
+  press_at(1s, "\rUp")
+  press_at(2s, "{escape}_")
+  press_at(2200ms, "\x03")
   expect main() == 130
   expect drawn_screens().last() is some(screen) and screen.contains("Paused")
 }
 
 // What's on the screen, some time after these keys.
-fn screen_after(typed: Str, wait: Duration = 1s) -> Text {
-  Stdin.after(1s, typed)
-  Stdin.after(1s + wait, "\x03")
+fn screen_after(keys: Str, wait: Duration = 1s) -> Text {
+  press_at(1s, keys)
+  press_at(1s + wait, "\x03")
   expect main() == 130
   drawn_screens().last() else panic("nothing was drawn")
 }
@@ -199,7 +186,7 @@ test "under NO_COLOR, each order on the shelf is solid, and its right edge shows
   run_as_written()
   Env.vars["NO_COLOR"] = "1"
   order = each(Order.all)
-  expect_solid_pot(screen_after(down.repeat(Int(order))), 38, order.radii, marked_edge(order))
+  expect_solid_pot(screen_after("D".repeat(Int(order))), 38, order.radii, marked_edge(order))
 }
 
 test "under NO_COLOR, both pots in the verdict are solid, whether or not hers is fired" {
@@ -215,7 +202,7 @@ test "under NO_COLOR, both pots in the verdict are solid, whether or not hers is
 test "under NO_COLOR, both jugs in the verdict show a spout" {
   run_as_written()
   Env.vars["NO_COLOR"] = "1"
-  screen = screen_after("{up}{up}\r{player.typed(player.jug_shape + player.spout)}\r")
+  screen = screen_after("UU\r{jug_shape}{spout}\r")
   expect screen.contains("The jug is done.  ★★★")
   for shelf_left in [12, 44] {
     expect_solid_pot(screen, shelf_left, Order.jug.radii, marked_edge(:jug))
@@ -225,13 +212,13 @@ test "under NO_COLOR, both jugs in the verdict show a spout" {
 test "in color, the shading still changes every half character" {
   run_as_written()
   Env.vars["TERM"] = each("xterm", "xterm-256color")
-  (typed, pots) = each(("\r{cup}\r", 2), ("", 1))
-  expect screen_after(typed).lines()[16].count("▐▌▌▌▐▐▐▌") == pots
+  (keys, pots) = each(("\r{cup}\r", 2), ("", 1))
+  expect screen_after(keys).lines()[16].count("▐▌▌▌▐▐▐▌") == pots
 }
 
 // The last screen that was drawn after these keys, with its colors.
-fn frame_after(script: Str) -> tui.Frame {
-  _ = screen_after(player.typed(script), wait: 10ms)
+fn frame_after(keys: Str) -> tui.Frame {
+  _ = screen_after(keys, wait: 10ms)
   frames = Stdout.out.utf8_lossy().split_text(end_of_frame).map(frame => frame + end_of_frame)
   var pane = tui.Pane.new(80, 24, 0)
   _ = pane.push(frames[..frames.size - 1].join(""))
@@ -251,13 +238,13 @@ test "with 16 colors, dents and flecks can be seen, and the wall differs from it
 test "with 16 colors, a finished thumb rest can be seen" {
   run_as_written()
   Env.vars["TERM"] = "xterm"
-  screen = frame_after("UUU\r{player.mug_shape}{player.thumb_rest}")
+  screen = frame_after("UUU\r{mug_shape}{thumb_rest}")
   expect visible_surface(screen, 3).contains("()()") and visible_surface(screen, 2).contains("@═()")
 }
 
 test "Ctrl-C quits even from a question, and isn't a success" {
   run_as_written()
-  Stdin.after(1s, each("", "\r", "\rp", "\rpr", "\rpo", "\rq") + "\x03")
+  press_at(1s, each("", "\r", "\rp", "\rpr", "\rpo", "\rq") + "\x03")
   expect main() == 130
 }
 

@@ -2,7 +2,8 @@
 import ./grid { Ring, Spot, columns, rings }
 import ./orders { Order }
 import ./studio
-import ./player { Player, cup, jug_shape, mug_shape, planter_shape }
+import ./player { Player }
+import /test/keys { cup, jug_shape, mug_shape, planter_shape }
 
 fn Player.expect_scores(edit self, shape: Int, marks: Int) {
   lines = @screen().lines().map(line => "{line}")
@@ -59,16 +60,16 @@ test "a mark that has no clay shows no number" {
 
 test "the next step says what her cell needs, and the cell shows it once she has left" {
   var player = Player.new(:mug)
-  player.play(mug_shape)
+  player.press(mug_shape)
   expect player.next_step()
     == "Next step: presses the whole ring in, from outside. Her cell needs -4"
-  player.play("bbbR")
+  player.press("bbbR")
   expect player.numbers(2) == "-2" and player.numbers(3) == "-4 -4"
-  player.play("ULD")
+  player.press("ULD")
   expect player.next_step().ends_with("Her cell needs -2")
-  player.play("RULD")
+  player.press("RULD")
   expect player.next_step().ends_with("Her cell is right") and player.screen().count("()") == 3
-  player.play("D")
+  player.press("D")
   expect player.next_step().ends_with("from outside")
 }
 
@@ -78,10 +79,10 @@ test "a number stops at 9 on the surface, and is given in full after even the lo
 
   // She has waited, so that the bump is too stiff to be flagged.
   for _ in 0..50 * studio.ticks_per_second { player.app.tick(0s) }
-  player.play("kkkUUUUUUUDDDbbb" + "_".repeat(bumps))
+  player.press("kkkUUUUUUUDDDbbb" + "_".repeat(bumps))
   expect player.next_step().ends_with(need)
   expect "Next step: presses 15 of the ring's 16 cells out, from inside{need}".size <= 80
-  player.play("R")
+  player.press("R")
   expect player.numbers(2) == "-9"
 }
 
@@ -96,7 +97,7 @@ test "a round mug can't be finished until it has its thumb rest, wherever that i
   (ticks, column) = each((0, 3), (40, 8))
   var player = Player.new(:mug)
   player.wait(ticks)
-  player.play(mug_shape)
+  player.press(mug_shape)
   for ring, radius in [9, 10, 10, 10, 10, 10] {
     expect player.radii(ring) == List.filled(columns, radius)
   }
@@ -108,7 +109,7 @@ test "a round mug can't be finished until it has its thumb rest, wherever that i
   expect player.app.phase == :working
 
   for (keys, marks) in [("bbbR", 12), ("ULD", 50), ("RULD", 100)] {
-    player.play(keys)
+    player.press(keys)
     player.expect_scores(100, marks)
   }
 
@@ -119,20 +120,20 @@ test "a round mug can't be finished until it has its thumb rest, wherever that i
 
 test "a thumb rest in a pot that's too wide earns no star" {
   var player = Player.new(:mug)
-  player.play("kUUUbbbRULDRULD")
+  player.press("kUUUbbbRULDRULD")
   player.expect_scores(55, 100)
   expect player.screen().contains("☆☆☆")
 }
 
 test "a spout is trodden from inside the rim" {
   var player = Player.new(:jug)
-  player.play(jug_shape)
+  player.press(jug_shape)
   expect player.app.work.place is :wall(Spot { ring: 7, .. }, :inside)
   player.expect_scores(100, 37)
-  player.play("bbbR")
+  player.press("bbbR")
   player.expect_scores(100, 50)
   expect player.next_step().ends_with("Her cell needs +4")
-  player.play("DURL")
+  player.press("DURL")
   player.expect_scores(100, 100)
 
   rim = player.radii(7)
@@ -144,21 +145,21 @@ test "a spout is trodden from inside the rim" {
 
 test "flutes are trodden one at a time, as the wheel brings them round" {
   var player = Player.new(:planter)
-  player.play("bbUUUUDDDD")
+  player.press("bbUUUUDDDD")
   expect List.filled_by(4, ring => player.radii(ring)[8]) == [8, 8, 8, 10]
   player.expect_scores(25, 34)
   expect player.numbers(0) == "-4 -4 -4" and player.numbers(3) == "-2 -2 -2"
   expect player.above_pointer(0, 2) == "()"
-  player.play("k")
+  player.press("k")
   player.wait(25)
   expect player.above_pointer(0, 2) == "-4"
-  player.play("UbUUUDDDD")
+  player.press("UbUUUDDDD")
   player.expect_scores(25, 56)
 }
 
 test "a fast step wears a flute away" {
   var player = Player.new(:planter)
-  player.play("bbUUUUDDDDkkUD")
+  player.press("bbUUUUDDDDkkUD")
   expect player.radii(0) == List.filled_by(columns, at => if at == 8 { 8 } else { 11 })
   player.expect_scores(22, 33)
   expect player.above_pointer(0, 2) == "-1"
@@ -192,23 +193,23 @@ test "once the shape is made, the hint says how to make the marks, at any speed"
     ),
   )
   var player = Player.new(order)
-  player.play(shape)
+  player.press(shape)
   for _ in 0..4 {
     expect player.hint() == advice
-    player.play("b")
+    player.press("b")
   }
 }
 
 test "the hint for flutes says to brake to one cell, which keeps the planter's shape" {
   var player = Player.new(:planter)
-  player.play(planter_shape)
+  player.press(planter_shape)
   player.expect_scores(100, 12)
   expect player.hint().contains("brake to one cell") and player.hint().ends_with("up and down.")
-  player.play("kUbb")
+  player.press("kUbb")
   expect not player.next_step().contains("dents 1 of")
-  player.play("b")
+  player.press("b")
   expect player.next_step().contains("dents 1 of")
-  player.play("UUUDDDD")
+  player.press("UUUDDDD")
   player.expect_scores(100, 34)
 }
 
@@ -216,8 +217,8 @@ test "the hint for flutes says to brake to one cell, which keeps the planter's s
 fn Player.brake_as_told(edit self) {
   hint = @hint()
   expect hint.contains("brake") and hint.ends_with(".")
-  @play("b")
-  while hint.contains("to one cell") and not @next_step().contains("dents 1 of") { @play("b") }
+  @press("b")
+  while hint.contains("to one cell") and not @next_step().contains("dents 1 of") { @press("b") }
 }
 
 test "braking as a hint says and then treading helps the marks, and doesn't harm the shape" {
@@ -229,46 +230,46 @@ test "braking as a hint says and then treading helps the marks, and doesn't harm
   }
 
   var player = Player.new(order)
-  player.play(to_first_mark)
+  player.press(to_first_mark)
   for _ in 0..each(0..10) * 100 { player.app.tick(0s) }
   before = order.score(player.app.work.pot)
   player.brake_as_told()
-  player.play(treading)
+  player.press(treading)
   after = order.score(player.app.work.pot)
   expect after.shape == before.shape and after.percent_match() > before.percent_match()
 }
 
 test "the hint stays with the marks until they're as good as the shape" {
   var player = Player.new(:mug)
-  player.play("{mug_shape}bbbRULDRUL")
+  player.press("{mug_shape}bbbRULDRUL")
   player.expect_scores(100, 87)
   expect player.hint().contains("thumb rest")
-  player.play("D")
+  player.press("D")
   expect player.hint().contains("all three stars")
 }
 
 test "the wheel is still said to be slow while the shape is what's lacking" {
   (keys, shape, marks) = each(("kUUUbbb", 55, 0), ("kULLULULUUUDDDbbbRULDRULD", 96, 100))
   var player = Player.new(:mug)
-  player.play(keys)
+  player.press(keys)
   player.expect_scores(shape, marks)
   expect player.hint().contains("The wheel is slow")
 }
 
 test "she isn't told to tread a spout that has no clay" {
   var player = Player.new(:jug)
-  player.play(jug_shape)
-  while not player.radii(7).is_empty() { player.play("x") }
+  player.press(jug_shape)
+  while not player.radii(7).is_empty() { player.press("x") }
   player.expect_scores(89, 12)
   expect player.hint()
     == "The wall is too low for the spout. Bring clay up, and raise it with space."
-  player.play("_")
+  player.press("_")
   expect player.hint().starts_with("For the spout, brake")
 }
 
 test "drying clay comes before the marks" {
   var player = Player.new(:mug)
-  player.play(mug_shape)
+  player.press(mug_shape)
   for _ in 0..51 * studio.ticks_per_second { player.app.tick(0s) }
   expect player.hint().contains("Fetch water")
 }

@@ -1,7 +1,8 @@
 // A notice that refuses something goes at her next action. Rings count from 0 here.
 import ./grid { Spot }
-import ./player { Player }
 import ./studio { Notice }
+import ./player { Player }
+import /test/keys { fetch_water, too_narrow_waist, use_a_thimble }
 
 // It's none if the line has a hint.
 fn Player.notice(edit self) -> Notice? {
@@ -10,9 +11,9 @@ fn Player.notice(edit self) -> Notice? {
   try Notice.all.first_where(notice => notice.message == line)
 }
 
-fn notice_after(script: Str) -> Notice? {
+fn notice_after(keys: Str) -> Notice? {
   var player = Player.new()
-  player.play(script)
+  player.press(keys)
   player.notice()
 }
 
@@ -32,48 +33,44 @@ test notice_after {
   "LLLLwRRRRU" => none
 }
 
-const to_slump = "kkUUULLLLLLLL"
-
 test "a z that works isn't shown as refused because of an earlier slump" {
   var player = Player.new()
-  player.play(to_slump)
+  player.press(too_narrow_waist)
   player.wait(21)
-  player.play("z")
+  player.press("z")
   expect player.notice() == :slumped_since
-  player.play("U")
+  player.press("U")
   expect player.notice() is none
-  player.play("z")
+  player.press("z")
   expect player.notice() is none and player.app.work.place is :wall(Spot { ring: 2, .. }, _)
 }
 
 test "a step doesn't hide the notice of a slump" {
   var player = Player.new()
-  player.play(to_slump)
+  player.press(too_narrow_waist)
   player.wait(21)
-  player.play("U")
+  player.press("U")
   expect player.notice() == :slumped
 }
-
-const empty_the_bowl: Text = "LLLLRRRRUwD".repeat(4)
 
 // Brings up the notice in a new cup.
 fn Player.shown(notice: Notice) -> Player {
   var player = Player.new()
   if notice is :slumped | :slumped_since {
-    player.play(to_slump)
+    player.press(too_narrow_waist)
     player.wait(21)
   }
 
-  player.play(match notice {
+  player.press(match notice {
     :slumped => ""
     :far_from_wheel => "UUk"
     :far_from_brake => "Lb"
     :far_from_pot => "LU"
     :thimble_filled => "LLLL"
     :thimble_empty => "w"
-    :bowl_empty => "{empty_the_bowl}LLLL"
-    :nothing_to_wet => "LLLLRRRRw"
-    :poured => "LLLLRRRRUw"
+    :bowl_empty => "{use_a_thimble.repeat(4)}LLLL"
+    :nothing_to_wet => "{fetch_water}w"
+    :poured => "{fetch_water}Uw"
     :no_last_step | :slumped_since => "z"
   })
 
@@ -97,7 +94,7 @@ test "after a refusal, any action gives the notice that it would have given late
   refused = Player.shown(refusal)
   var later = copy refused
   expect later.outwait_notice() == 61
-  for key in "UDLR_xzkbw".char_list().map(letter => player.typed("{letter}")) {
+  for key in "UDLR_xzkbw".char_list().map(letter => "{letter}") {
     var hasty = copy refused, with_tick = copy refused, patient = copy later
     hasty.press(key)
     with_tick.press_with_tick(key)
@@ -110,6 +107,6 @@ test "the notices of a slump, a full thimble and a pour last their three seconds
   // The tick that slumps the wall counts as one.
   (notice, ticks) = each((Notice.slumped, 60), (Notice.thimble_filled, 61), (Notice.poured, 61))
   var player = Player.shown(notice)
-  player.play("RRRRbUUz")
+  player.press("RRRRbUUz")
   expect player.notice() == notice and player.outwait_notice() == ticks
 }

@@ -5,30 +5,13 @@ import extra/tui { Frame }
 import ./app { App }
 import ./orders { Order }
 import ./view
-
-pub const up = "\x1b[A"
-pub const down = "\x1b[B"
-pub const right = "\x1b[C"
-pub const left = "\x1b[D"
-
-// Narrows the third ring, until one more step would put the ring above it over the limit.
-pub const waist: Text = "kk" + up.repeat(3) + left.repeat(7)
-
-// Makes a perfect cup.
-pub const cup: Text = up + [4, 3, 2, 2, 2, 2].map(steps => left.repeat(steps) + up).join("")
-
-// These are for `play`. Each makes a round pot of just the right shape, and then its marks.
-pub const mug_shape = "kULLULULUUULDDD"
-pub const thumb_rest = "bbbRULDRULD"
-pub const jug_shape = "kkU_U_U_U_U_U_U_UUDDDDDDDLULLULLLULLLULLUUULUDDDDDDDDkkUUUUUUUUU"
-pub const spout = "bbbRDURL"
-pub const planter_shape = "kkUUUUUUUDDDDDLULLULLLULLLLULLLLULLLLLUDDDDDD"
+import /test/keys { typed }
 
 pub data Player { app: App, session: ui.Session }
 
 pub fn Player.new(order: Order = :cup) -> Player {
   var player = Player.at_title()
-  player.press(down.repeat(Int(order)) + "\r")
+  player.press("D".repeat(Int(order)) + "\r")
   player
 }
 
@@ -44,24 +27,15 @@ pub fn Player.frame(edit self, support: ColorSupport) -> Frame {
 
 pub fn Player.screen(edit self) -> Text { @frame(:true_color).text() }
 
-// The clock moves a little first, or the keys would count as arriving with the last tick.
-pub fn Player.press(edit self, keys: Str) {
+pub fn Player.press(edit self, keys: Str) { @send(typed(keys)) }
+
+// This is for tests of the keyboard itself, where R has to be the letter. The clock moves a little
+// first, or the keys would count as arriving with the last tick.
+pub fn Player.send(edit self, bytes: Str) {
   @session.advance(1us)
-  @session.send_keys(keys, uses_alt: false)  // as in main
+  @session.send_keys(bytes, uses_alt: false)  // as in main
   _ = @screen()
 }
-
-// Spells keys as a ticket does: U, D, L and R are the arrows, and _ is space.
-pub fn typed(script: Str) -> Text {
-  script
-    .replace("D", down)
-    .replace("U", up)
-    .replace("L", left)
-    .replace("R", right)
-    .replace("_", " ")
-}
-
-pub fn Player.play(edit self, script: Str) { @press(typed(script)) }
 
 // Nothing is drawn between the tick and the keys.
 pub fn Player.press_with_tick(edit self, keys: Str) {

@@ -1,6 +1,7 @@
 import ./model
-import ./player { Player }
 import ./studio { Step }
+import ./player { Player }
+import /test/keys { jug_shape, mug_shape, spout, thumb_rest }
 
 fn section(work: Studio, order: Order) -> Frame {
   cross_section(work, order.target(work.pot, work.her_column()), :true_color)
@@ -128,12 +129,9 @@ fn Player.facing(order: Order, column: Column) -> Player {
 }
 
 test "her finished pot looks just like the order, whichever way it faced" {
-  (order, keys) = each(
-    (Order.mug, player.mug_shape + player.thumb_rest),
-    (Order.jug, player.jug_shape + player.spout),
-  )
+  (order, keys) = each((Order.mug, mug_shape + thumb_rest), (Order.jug, jug_shape + spout))
   var maker = Player.facing(order, each(0..columns))
-  maker.play(keys)
+  maker.press(keys)
   for has_colors in [false, true] {
     picture = portrait(maker.app.work.pot, order, is_glazed: true, has_colors)
     expect picture.runs() == sketch(order, has_colors).runs()
@@ -144,7 +142,7 @@ test "the shelf shows the one mark that she has made, whichever way it faced" {
   (order, keys, right_radii) =
     each((Order.planter, "bbUUUUDDDD", [8, 8, 8, 10]), (Order.mug, "bbUUUUDD", [10, 10, 8, 10]))
   var maker = Player.facing(order, each(0..columns))
-  maker.play(keys)
+  maker.press(keys)
   rows = inked_offsets(portrait(maker.app.work.pot, order, is_glazed: false, has_colors: false))
   for ring, radius in right_radii {
     expect rows[ring] == List.filled_by(12 + radius, at => at - 12)

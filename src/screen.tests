@@ -4,9 +4,9 @@ import random
 import ./grid { Spot, columns, rings }
 import ./model { ring_spots }
 import ./orders { Order }
-import ./player { Player, down, left, right, up }
 import ./pot { Cell, Pot }
 import ./studio { Studio, ticks_per_second }
+import ./player { Player }
 
 data Reading { overhang: Int, wetness: Int, thickness: Int, strain: Int }
 
@@ -285,7 +285,7 @@ fn Witness.wait(edit self, seconds: Int) {
   }
 }
 
-const keys: List<Text> = [up, down, left, right, " ", "x", "k", "w", "b"]
+const play_keys: List<Text> = ["U", "D", "L", "R", "_", "x", "k", "w", "b"]
 
 type KeyIndex = Int where 0 <= it < 9
 type Repeats = Int where 1 <= it <= 8
@@ -300,11 +300,11 @@ type Event =
 
 fn Witness.play(edit self, event: Event) {
   match event {
-    :key(index, repeats) => @press(keys[index], repeats)
-    :key_with_tick(index) => @press_with_tick(keys[index])
+    :key(index, repeats) => @press(play_keys[index], repeats)
+    :key_with_tick(index) => @press_with_tick(play_keys[index])
     :key_with_slump(index) => {
       @skip_to_slump()
-      @press_with_tick(keys[index])
+      @press_with_tick(play_keys[index])
     }
     :take_back => {
       @player.press("z")
@@ -318,10 +318,10 @@ fn Witness.play(edit self, event: Event) {
 test "the screen is true from the floor to the top ring, on any terminal that's large enough" {
   var witness = Witness.new(each((80, 24), (81, 25), (133, 50)))
   witness.press("k", 2)
-  witness.press(up, 6)
+  witness.press("U", 6)
   for _ in 0..6 {
-    witness.press(" ", 3)
-    witness.press(up)
+    witness.press("_", 3)
+    witness.press("U")
   }
 
   expect witness.player.app.work.place is :wall(Spot { ring: 11, .. }, :outside)
@@ -331,7 +331,7 @@ test "the screen is true from the floor to the top ring, on any terminal that's 
 
 test "the arc is drawn where it is at every length, as the wheel carries it over the seam" {
   var witness = Witness.new(), lengths = Set<Int>()
-  witness.press(up)
+  witness.press("U")
   for _ in 0..30 {
     for _ in 0..15 { witness.player.app.tick(0s) }
     witness.look()
@@ -343,20 +343,20 @@ test "the arc is drawn where it is at every length, as the wheel carries it over
 
 test "the ^ stays under the column where she'd climb on, for a whole turn of the wheel" {
   var witness = Witness.new()
-  witness.press(left, each(0, 4))
+  witness.press("L", each(0, 4))
   for _ in 0..60 { witness.tick() }
-  witness.press(right, 4)
+  witness.press("R", 4)
   along = witness.screen.lines[16].find('^')
-  witness.press(up)
+  witness.press("U")
   expect along is not none and witness.screen.lines[15].find('@') == along
 }
 
 test "a ring's reading is that of its one deep dent, which then slumps" {
   var witness = Witness.new()
   witness.wait(23)
-  witness.press(up, 4)
-  witness.press(left, each(0, 5, 11))
-  witness.press(" ", 8)
+  witness.press("U", 4)
+  witness.press("L", each(0, 5, 11))
+  witness.press("_", 8)
   expect witness.screen.reading(3) is some(shown) and shown.strain > 50
   witness.wait(2)
   expect witness.slumped_rings > 0
@@ -364,13 +364,13 @@ test "a ring's reading is that of its one deep dent, which then slumps" {
 
 test "of two dents in a ring, the reading is that of the one that she has wetted" {
   var witness = Witness.new()
-  witness.press(left, 4)
-  witness.press(right, 4)
+  witness.press("L", 4)
+  witness.press("R", 4)
   witness.wait(40)
-  witness.press(up, 4)
+  witness.press("U", 4)
   for _ in 0..2 {
-    witness.press(left, 3)
-    witness.press(" ", 4)
+    witness.press("L", 3)
+    witness.press("_", 4)
   }
 
   witness.press("w")
@@ -387,7 +387,7 @@ test "whatever she does, the screen is true" (
 ) {
   var witness = Witness.new(order: order)
   witness.wait(3 * slowness)
-  witness.press(up, 4)
+  witness.press("U", 4)
   for event in events.first_items(12) { witness.play(event) }
 }
 
@@ -397,9 +397,9 @@ test "the screen is true all through a long, careless game" {
   (seed, order) = each((1, Order.cup), (2, Order.mug), (3, Order.jug), (4, Order.planter))
   var rng = random.new(seed), witness = Witness.new(order: order)
   witness.press("k", 2)
-  witness.press(left, 4)
-  witness.press(right, 4)
-  witness.press(up, 6)
+  witness.press("L", 4)
+  witness.press("R", 4)
+  witness.press("U", 6)
   while witness.ticks < 60 * ticks_per_second {
     index = rng.choice([0, 0, 0, 1, 2, 2, 3, 4, 4, 5, 6, 7]) else panic("there are choices")
     witness.play(match rng.below(6) {

@@ -1,9 +1,10 @@
 // The hint, once a mark has gone too far.
 import ./model
 import ./orders { Order }
-import ./player { Player, jug_shape, mug_shape, planter_shape, spout, thumb_rest }
 import ./studio { Step }
 import ./grid
+import ./player { Player }
+import /test/keys { jug_shape, mug_shape, planter_shape, spout, thumb_rest }
 
 fn Player.hint(edit self) -> Text { @screen().lines()[21] }
 
@@ -11,17 +12,17 @@ fn Player.hint(edit self) -> Text { @screen().lines()[21] }
 fn Player.finished(order: Order) -> Player {
   var player = Player.new(order)
   match order.decoration() else panic("it has no marks") {
-    :thumb_rest => player.play(mug_shape + thumb_rest)
-    :spout => player.play(jug_shape + spout)
+    :thumb_rest => player.press(mug_shape + thumb_rest)
+    :spout => player.press(jug_shape + spout)
     :flutes => {
-      player.play(planter_shape)
+      player.press(planter_shape)
       for flute in [0, 4, 8, 12] {
-        player.play("k")
+        player.press("k")
         while player.app.work.her_column() != flute { player.app.tick(0s) }
-        player.play("UbbbUUUDDDD")
+        player.press("UbbbUUUDDDD")
       }
 
-      player.play("U")
+      player.press("U")
     }
   }
 
@@ -36,14 +37,14 @@ test "after one step too many, the hint says to tread it back from the other sid
     (Order.planter, "L", 96, "+2", "+ from inside"),
   )
   var player = Player.finished(order)
-  player.play(key)
+  player.press(key)
   expect player.screen().contains("marks {marks}%") and player.screen().count(number) == 1
   expect player.hint() == "A mark has gone too far, so brake to one cell, and tread each {advice}."
 }
 
 test "while any mark falls short, the usual advice stays" {
   var player = Player.new(:mug)
-  player.play("{mug_shape}bbbxxx")
+  player.press("{mug_shape}bbbxxx")
   expect player.screen().contains("Her cell needs +2") and player.screen().count("-4") == 3
   expect player.hint()
     == "For the thumb rest, brake with b to one cell, and tread each - from outside."

@@ -1,10 +1,11 @@
 import ./app { Phase }
-import ./player { Player, cup, down, left, right, up }
 import ./surface
+import ./player { Player }
+import /test/keys { cup, fetch_water }
 
 test "each key does its job" {
   var player = Player.new(), work = studio.Studio.new()
-  player.press("k{left.repeat(4)}{right.repeat(4)}{up.repeat(3)} {down}xw")
+  player.press("k{fetch_water}UUU_Dxw")
   work.act(:kick)
   for _ in 0..4 { work.step(:walk(:left)) }
   for _ in 0..4 { work.step(:walk(:right)) }
@@ -25,7 +26,7 @@ test "the wheel coasts and the clay dries while no key is pressed" {
 // She's on the bottom ring, and the next tick takes the wheel below the speed for a whole ring.
 fn Player.at_last_whole_ring() -> Player {
   var player = Player.new()
-  player.press(up)
+  player.press("U")
   player.wait(200)
   player
 }
@@ -33,7 +34,7 @@ fn Player.at_last_whole_ring() -> Player {
 test "a key that arrives together with a tick presses the arc that was on the screen" {
   var player = Player.at_last_whole_ring()
   expect player.screen().count(surface.arc_mark) == 31
-  player.press_with_tick(up)
+  player.press_with_tick("U")
   expect player.app.work.pot.ring(0).all(cell => cell.radius == 11)
   expect player.app.work.wheel.speed == 395
 }
@@ -42,12 +43,12 @@ test "a key that arrives just after a tick presses the shorter arc that the tick
   var player = Player.at_last_whole_ring()
   player.wait(1)
   expect player.screen().count(surface.arc_mark) == 29
-  player.press(up)
+  player.press("U")
   expect player.app.work.pot.ring(0).count(cell => cell.radius == 11) == 15
 }
 
 test "several keys that arrive with one tick each act once, in order, and the tick counts once" {
-  keys = each("{up}{left} x", "{down}kk{up}{up}", "{down}{left.repeat(4)}{right.repeat(4)}{up}w")
+  keys = each("UL_x", "DkkUU", "D{fetch_water}Uw")
   var together = Player.at_last_whole_ring(), apart = Player.at_last_whole_ring()
   together.press_with_tick(keys)
   apart.press(keys)
@@ -57,7 +58,7 @@ test "several keys that arrive with one tick each act once, in order, and the ti
 
 test "a pause that arrives with a tick keeps that tick, and the keys before it" {
   var player = Player.at_last_whole_ring()
-  player.press_with_tick("{up}p{up}")
+  player.press_with_tick("UpU")
   player.wait(5)
   expect player.app.phase == :paused and player.app.work.wheel.speed == 395
   expect player.app.work.pot.ring(0).all(cell => cell.radius == 11)
@@ -65,21 +66,21 @@ test "a pause that arrives with a tick keeps that tick, and the keys before it" 
   // The tick has been drawn by now, so her next step mustn't go back before it.
   player.press("p")
   expect player.screen().contains("presses 15 of the ring's 16 cells")
-  player.press(left)
+  player.press("L")
   expect player.app.work.pot.ring(1).count(cell => cell.radius == 11) == 15
 }
 
 test "a step after a pause that was never drawn presses the arc that's still on the screen" {
   var player = Player.at_last_whole_ring()
-  player.press_with_tick("pp{up}")
+  player.press_with_tick("ppU")
   expect player.app.work.pot.ring(0).all(cell => cell.radius == 11)
   expect player.app.work.wheel.speed == 395
 }
 
 test "a fresh start that arrives with a tick doesn't bring the old pot back" {
   var player = Player.on_flared_rim(9), fresh = Player.new()
-  player.press_with_tick(each("pry", "poy\r") + "k{up}{up}")
-  fresh.press("k{up}{up}")
+  player.press_with_tick(each("pry", "poy\r") + "kUU")
+  fresh.press("kUU")
   expect player.app.phase == :working and player.app.work == fresh.app.work
 }
 
@@ -88,7 +89,7 @@ test "a fresh start that arrives with a tick doesn't bring the old pot back" {
 fn Player.on_flared_rim(overhang: Int) -> Player {
   var player = Player.new()
   player.wait(ticks_per_second - 1)
-  player.press(up.repeat(7) + left.repeat(overhang))
+  player.press("UUUUUUU" + "L".repeat(overhang))
   player.wait(ticks_per_second)
   player
 }
@@ -96,7 +97,7 @@ fn Player.on_flared_rim(overhang: Int) -> Player {
 test "a step that arrives with a tick can't slump a wall that the screen gave as safe" {
   var player = Player.on_flared_rim(8)
   expect player.screen().contains("8  79  13    49")
-  player.press_with_tick(left)
+  player.press_with_tick("L")
   expect player.screen().contains("9  78  13    54!") and not player.screen().contains("slumped")
   player.wait(ticks_per_second)
   expect not player.screen().contains("slumped")
@@ -108,7 +109,7 @@ test "a wall that the screen gave as overloaded slumps once, whatever keys arriv
   steps = each(0..3)
   var player = Player.on_flared_rim(9)
   expect player.screen().contains("9  79  13    55!")
-  player.press_with_tick(left.repeat(steps))
+  player.press_with_tick("L".repeat(steps))
   expect player.screen().contains("The wall slumped!")
   expect player.app.work.pot.ring(5).all(cell => cell.clay == 9 and cell.radius == 15 + steps)
   expect player.app.work.pot.ring(4).all(cell => cell.clay == 16 and cell.wetness == 78)
@@ -118,11 +119,11 @@ test "the screen gives the limit, and says what the next step will press" {
   var player = Player.new()
   expect player.screen().contains("slumps if strain > 50")
   expect player.screen().contains("Next step: presses nothing")
-  player.press(up)
+  player.press("U")
   expect player.screen().contains("Next step: presses the whole ring in")
-  player.press(up.repeat(6) + left.repeat(70))
+  player.press("UUUUUU" + "L".repeat(70))
   expect player.screen().contains("Next step: presses 9 of the ring's 16 cells out")
-  player.press(left.repeat(40))
+  player.press("L".repeat(40))
   expect player.screen().contains("Next step: dents 1 of the ring's 16 cells out")
 }
 
@@ -130,21 +131,21 @@ fn Player.meters(edit self) -> Text { @screen().lines()[1].words().list().join("
 
 test "the meters follow the wheel, the clay's average wetness and the water" {
   var player = Player.new()
-  player.press(left.repeat(4) + right.repeat(4))
+  player.press(fetch_water)
   for _ in 0..20 * ticks_per_second { player.app.tick(0s) }
   expect player.meters() == "wheel ━━━········· dents wet ━━━━━━━━···· 60% thimble ● bowl ●●●○"
 
   // Half of the pot gets 40% wetter.
-  player.press("kkkk{up.repeat(3)}w")
+  player.press("kkkkUUUw")
   expect player.meters()
     == "wheel ━━━━━━━━━━━━ whole rings wet ━━━━━━━━━━·· 80% thimble ○ bowl ●●●○"
 }
 
 test "a strain over the limit is shown, and then the wall slumps" {
   var player = Player.new()
-  player.press(up.repeat(7) + left.repeat(8))
+  player.press("UUUUUUULLLLLLLL")
   expect player.screen().contains("8  80  13    50") and not player.screen().contains("!")
-  player.press(left)
+  player.press("L")
   expect player.screen().contains("9  80  13    56!")
   player.wait(21)
   expect player.screen().contains("The wall slumped!")
@@ -154,7 +155,7 @@ test "the game waits while the terminal is too small to show the arc" {
   var player = Player.new()
   player.session.resize(each((79, 24), (80, 23)))
   expect player.screen().contains("Paused")
-  player.press(up)
+  player.press("U")
   player.wait(5)
   expect player.app.work == studio.Studio.new()
   player.session.resize((120, 40))
@@ -169,13 +170,13 @@ test "a screen of any size can be drawn" (columns: u8, rows: u8) {
 
 test "the list of orders wraps around, and Enter begins the chosen one" {
   var player = Player.at_title()
-  player.press("{down}{up}{up}\r")
+  player.press("DUU\r")
   expect player.screen().contains("A planter.")
 }
 
 test "the list shows all nine orders, clear of the advice below it" {
   var player = Player.at_title()
-  player.press(down.repeat(each(0..9)))
+  player.press("D".repeat(each(0..9)))
   lines = player.screen().lines()
   names = ["cup", "bowl", "beaker", "jar", "bottle", "vase", "mug", "jug", "planter"]
   for place, name in names { expect lines[8 + place].contains("{name.pad_end(9)}☆☆☆") }
@@ -197,7 +198,7 @@ test "a pot of one or two stars can be finished, and earns just those" {
   (extra_steps, stars, verdict) = each((2, "★★☆", "smiles"), (3, "★☆☆", "shrugs"))
   var player = Player.new()
   player.press(cup)
-  player.press(left.repeat(extra_steps) + "\r")
+  player.press("L".repeat(extra_steps) + "\r")
   expect player.screen().contains("The cup is done.  {stars}") and player.screen().contains(verdict)
   player.press("\r")
   expect player.screen().contains("cup      {stars}")
@@ -219,7 +220,7 @@ test "a pot that dries is judged as it stands, and a worse try doesn't cost star
 test "water that arrives with the last tick of drying saves the pot, and a tick later it's too late" {
   (ticks, phase, wetness) = each((1599, Phase.working, 1 + 40 - 1), (1600, Phase.judged, 0))
   var player = Player.new()
-  player.press("{left.repeat(4)}{right.repeat(4)}{up}")
+  player.press("{fetch_water}U")
   for _ in 0..ticks { player.app.tick(0s) }
   player.press_with_tick("w")
   player.wait(1)
@@ -229,7 +230,7 @@ test "water that arrives with the last tick of drying saves the pot, and a tick 
 
 test "nothing moves during a pause" {
   var player = Player.new()
-  player.press("p{up}k")
+  player.press("pUk")
   player.wait(30)
   expect player.screen().contains("Paused")
   player.press("p")
@@ -238,7 +239,7 @@ test "nothing moves during a pause" {
 
 test "a pause lets her start again, or pick another order" {
   var player = Player.new()
-  player.press("{up}{up}pry")
+  player.press("UUpry")
   expect player.app.phase == :working and player.app.work == studio.Studio.new()
   player.press("poy")
   expect player.screen().contains("▸ cup")
@@ -246,7 +247,7 @@ test "a pause lets her start again, or pick another order" {
 
 test "whatever she does, the arc and the limit stay on the screen" (choices: List<u8>) {
   var player = Player.new()
-  player.press(up.repeat(6))
+  player.press("UUUUUU")
   for choice in choices.first_items(30) {
     (key, _) = action_keys[choice % action_keys.size]
     player.session.send_event(:key(key, :plain))
@@ -269,7 +270,7 @@ test "q quits at once from the orders and the verdict" {
 
 test "q quits at once while the terminal is too small, if no pot is under way" {
   var player = Player.at_title()
-  player.press(each("", "\r{cup}\r", "\r{up}poy"))
+  player.press(each("", "\r{cup}\r", "\rUpoy"))
   player.session.resize(each((80, 23), (40, 10), (1, 1)))
   player.press("q")
   expect player.session.has_quit()
@@ -278,7 +279,7 @@ test "q quits at once while the terminal is too small, if no pot is under way" {
 test "she's still warned of a slow wheel once the pot is good enough" {
   var player = Player.new()
   player.press(cup)
-  player.press(left.repeat(2))
+  player.press("LL")
   expect player.screen().contains("go on for more stars")
   for _ in 0..10 * ticks_per_second { player.app.tick(0s) }
   expect player.screen().contains("The wheel is slow")

@@ -4,9 +4,10 @@ import extra/tui { Frame }
 import ./eyes { is_wall_unlike_hollow, visible_surface }
 import ./grid { rings }
 import ./orders { Order }
-import ./player { Player }
 import ./studio { Action, ticks_per_second }
 import ./model
+import ./player { Player }
+import /test/keys { fetch_water }
 
 // The terminal library rounds each color to the nearest that the terminal has.
 fn as_sent(frame: Frame, support: ColorSupport) -> Frame {
@@ -39,11 +40,11 @@ fn Player.dry(edit self, seconds: Int) {
 }
 
 // Leaves her on the rim, with all of the clay 100% wet.
-const soak = "LLLLRRRRUUUUUUw"
+const soak: Text = "{fetch_water}UUUUUUw"
 
 test "dents and bumps of every shade can be seen at every wetness, on any terminal" {
   var player = Player.new(:mug)
-  player.play("{soak}bDDUUUDDbLLxLxxLDDLLxLUUUUULLDDLxLLxxxLLLLLL")
+  player.press("{soak}bDDUUUDDbLLxLxxLDDLLxLUUUUULLDDLxLLxxxLLLLLL")
   spots = List.filled_by(rings, model.ring_spots).flat_map(ring => ring)
   for relief in -3..=3 {
     expect spots.any(spot => player.app.work.pot.relief(spot) == relief)
@@ -66,7 +67,7 @@ test "whatever she does, all of it can be seen on any terminal" (
   actions: List<Action>,
 ) {
   var player = Player.new(order)
-  player.play(soak)
+  player.press(soak)
   player.dry(seconds)
   for action in actions { player.app.act(action, 1s) }
   player.expect_all_visible()
@@ -74,7 +75,7 @@ test "whatever she does, all of it can be seen on any terminal" (
 
 test "three dents stay in sight as the clay dries, with 16 colors" {
   var player = Player.new()
-  player.play("kUUUbbbLLL")
+  player.press("kUUUbbbLLL")
   for _ in 0..80 {
     screen = as_sent(player.frame(:ansi16), :ansi16)
 

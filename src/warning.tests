@@ -2,9 +2,10 @@
 import random
 import ./app { App }
 import ./grid { Ring, Spot, columns, rings }
-import ./player { Player, left, right, up, waist }
 import ./pot { Cell }
 import ./studio { Action }
+import ./player { Player }
+import /test/keys { fetch_water, too_narrow_waist, waist }
 
 // The strain that's shown beside a ring.
 fn Player.strain(edit self, ring: Ring) -> Text {
@@ -32,7 +33,7 @@ test "a step on the last tick of a second still gets a whole second's warning" {
   var player = Player.new()
   player.press(waist)
   player.wait(19)
-  player.press(left)
+  player.press("L")
   expect player.strain(3) == "54!"
   player.expect_to_stand(20)
   expect player.shape(3) == round(12, thickness: 12) and player.strain(3) == "53!"
@@ -43,16 +44,16 @@ test "a step on the last tick of a second still gets a whole second's warning" {
 
 test "a wall can be saved at the very end of its second" {
   var player = Player.new()
-  player.press(waist + left)
+  player.press(too_narrow_waist)
   player.wait(20)
-  player.press(up)
+  player.press("U")
   expect player.shape(3) == round(12, thickness: 13) and player.strain(3) == "49"
   player.expect_to_stand(100)
 }
 
 test "the second waits during a pause" {
   var player = Player.new()
-  player.press(waist + left)
+  player.press(too_narrow_waist)
   player.wait(10)
   player.press("p")
   player.wait(100)
@@ -64,7 +65,7 @@ test "the second waits during a pause" {
 
 test "cells that water puts over the limit get their second, and slump together" {
   var player = Player.new()
-  player.press(left.repeat(4) + right.repeat(4) + waist + up)
+  player.press("{fetch_water}{waist}U")
   player.wait(10)
   player.press("w")
   expect player.strain(2) == "59!" and player.strain(3) == "62!"

@@ -5,11 +5,9 @@ import net
 import settings
 import tasks
 import extra/tui
+import ./keys { cup, mug_shape, thumb_rest, typed }
 
-const up = "\x1b[A"
-const down = "\x1b[B"
-const right = "\x1b[C"
-const left = "\x1b[D"
+fn press(terminal: net.Conn, keys: Str) { terminal.add(typed(keys).bytes) }
 
 // Plays the program's output on `screen`, which is a terminal emulator, until that shows `text`.
 fn wait_for(terminal: net.Conn, edit screen: tui.Pane, text: Str) {
@@ -33,28 +31,27 @@ fn main() {
   terminal = Exec.stream(child, :input) else panic("it has no terminal")
   var screen = tui.Pane.new(80, 24, 0)
   wait_for(terminal, edit screen, "Footsteps on the Clay")
-  terminal.add("\r".bytes)
+  press(terminal, "\r")
   wait_for(terminal, edit screen, "79%")
   wait_for(terminal, edit screen, "p pause  q quit")  // This ends in the screen's last corner.
-  terminal.add("kk{up}".bytes)
+  press(terminal, "kkU")
   wait_for(terminal, edit screen, "presses the whole ring")
-  terminal.add("{left}{left}{left}{left}{up}{left}{left}{left}{up}".bytes)
-  terminal.add("{left}{left}{up}".repeat(4).bytes)
+  press(terminal, cup.trim_prefix("U"))
   wait_for(terminal, edit screen, "match 100%")
-  terminal.add("\r".bytes)
+  press(terminal, "\r")
   wait_for(terminal, edit screen, "In the morning")
 
-  terminal.add("\r{down.repeat(5)}\r".bytes)
+  press(terminal, "\rDDDDD\r")
   wait_for(terminal, edit screen, "shape 44%  marks 0%")
-  terminal.add("k{up}{left}{left}{up}{left}{up}{left}{up.repeat(3)}{left}{down.repeat(3)}".bytes)
+  press(terminal, mug_shape)
   wait_for(terminal, edit screen, "shape 100%  marks 0%")
-  terminal.add("bbb{"{right}{up}{left}{down}".repeat(2)}".bytes)
+  press(terminal, thumb_rest)
   wait_for(terminal, edit screen, "marks 100%")
-  terminal.add(left.bytes)
+  press(terminal, "L")
   wait_for(terminal, edit screen, "marks 87%")
-  terminal.add("z\r".bytes)
+  press(terminal, "z\r")
   wait_for(terminal, edit screen, "The mug is done.  ★★★")
-  terminal.add("q".bytes)
+  press(terminal, "q")
 
   // Read to the end, since it can't end while the terminal's buffer is full.
   while tasks.limit_waits(10s, () => terminal.next()) is not none {}
