@@ -1,7 +1,6 @@
 // The orders with marks, played through their keys.
 import ./grid { Ring, Spot, columns, rings }
 import ./orders { Order }
-import ./studio
 import ./player { Player }
 import /test/keys { cup, jug_shape, mug_shape, planter_shape }
 
@@ -78,7 +77,7 @@ test "a number stops at 9 on the surface, and is given in full after even the lo
   var player = Player.new(:mug)
 
   // She has waited, so that the bump is too stiff to be flagged.
-  for _ in 0..50 * studio.ticks_per_second { player.app.tick(0s) }
+  player.skip_seconds(50)
   player.press("kkkUUUUUUUDDDbbb" + "_".repeat(bumps))
   expect player.next_step().ends_with(need)
   expect "Next step: presses 15 of the ring's 16 cells out, from inside{need}".size <= 80
@@ -167,7 +166,7 @@ test "a fast step wears a flute away" {
 
 test "a pot that dries shows both scores in its verdict" {
   var player = Player.new(:planter)
-  while player.app.phase is :working { player.app.tick(0s) }
+  while player.app.phase is :working { player.skip(1) }
   expect player.screen().contains("The clay has dried.  ☆☆☆  12% match")
   expect player.screen().contains("shape 25%  marks 12%")
 }
@@ -231,7 +230,7 @@ test "braking as a hint says and then treading helps the marks, and doesn't harm
 
   var player = Player.new(order)
   player.press(to_first_mark)
-  for _ in 0..each(0..10) * 100 { player.app.tick(0s) }
+  player.skip(each(0..10) * 100)
   before = order.score(player.app.work.pot)
   player.brake_as_told()
   player.press(treading)
@@ -270,7 +269,7 @@ test "she isn't told to tread a spout that has no clay" {
 test "drying clay comes before the marks" {
   var player = Player.new(:mug)
   player.press(mug_shape)
-  for _ in 0..51 * studio.ticks_per_second { player.app.tick(0s) }
+  player.skip_seconds(51)
   expect player.hint().contains("Fetch water")
 }
 

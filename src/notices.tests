@@ -2,7 +2,7 @@
 import ./grid { Spot }
 import ./studio { Notice }
 import ./player { Player }
-import /test/keys { fetch_water, too_narrow_waist, use_a_thimble }
+import /test/keys { fetch_water, play_keys, too_narrow_waist, use_a_thimble }
 
 // It's none if the line has a hint.
 fn Player.notice(edit self) -> Notice? {
@@ -82,7 +82,7 @@ fn Player.shown(notice: Notice) -> Player {
 fn Player.outwait_notice(edit self) -> Int {
   var ticks = 0
   while @app.work.notice is not none {
-    @app.tick(0s)
+    @skip(1)
     ticks += 1
   }
 
@@ -94,7 +94,7 @@ test "after a refusal, any action gives the notice that it would have given late
   refused = Player.shown(refusal)
   var later = copy refused
   expect later.outwait_notice() == 61
-  for key in "UDLR_xzkbw".char_list().map(letter => "{letter}") {
+  for key in play_keys {
     var hasty = copy refused, with_tick = copy refused, patient = copy later
     hasty.press(key)
     with_tick.press_with_tick(key)

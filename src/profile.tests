@@ -124,7 +124,7 @@ test "without colors, a pot for an order with marks is solid too, however it cam
 // Waits until she'd climb on at this column.
 fn Player.facing(order: Order, column: Column) -> Player {
   var player = Player.new(order)
-  while player.app.work.her_column() != column { player.app.tick(0s) }
+  while player.app.work.her_column() != column { player.skip(1) }
   player
 }
 

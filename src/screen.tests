@@ -5,8 +5,9 @@ import ./grid { Spot, columns, rings }
 import ./model { ring_spots }
 import ./orders { Order }
 import ./pot { Cell, Pot }
-import ./studio { Studio, ticks_per_second }
-import ./player { Player }
+import ./studio { Studio }
+import ./player { Player, ticks_per_second }
+import /test/keys { play_keys }
 
 data Reading { overhang: Int, wetness: Int, thickness: Int, strain: Int }
 
@@ -271,7 +272,7 @@ fn Witness.tick(edit self) {
 fn Witness.skip_to_slump(edit self) {
   while (@ticks + 1) % ticks_per_second != 0 and @due_spots().is_empty() {
     _ = @count_tick()
-    @player.app.tick(0s)
+    @player.skip(1)
   }
 
   @look()
@@ -285,7 +286,8 @@ fn Witness.wait(edit self, seconds: Int) {
   }
 }
 
-const play_keys: List<Text> = ["U", "D", "L", "R", "_", "x", "k", "w", "b"]
+// z is an event of its own, since it changes cells outside the arc.
+const keys_but_z: List<Text> = play_keys.filter(key => key != "z")
 
 type KeyIndex = Int where 0 <= it < 9
 type Repeats = Int where 1 <= it <= 8
@@ -300,11 +302,11 @@ type Event =
 
 fn Witness.play(edit self, event: Event) {
   match event {
-    :key(index, repeats) => @press(play_keys[index], repeats)
-    :key_with_tick(index) => @press_with_tick(play_keys[index])
+    :key(index, repeats) => @press(keys_but_z[index], repeats)
+    :key_with_tick(index) => @press_with_tick(keys_but_z[index])
     :key_with_slump(index) => {
       @skip_to_slump()
-      @press_with_tick(play_keys[index])
+      @press_with_tick(keys_but_z[index])
     }
     :take_back => {
       @player.press("z")
@@ -333,7 +335,7 @@ test "the arc is drawn where it is at every length, as the wheel carries it over
   var witness = Witness.new(), lengths = Set<Int>()
   witness.press("U")
   for _ in 0..30 {
-    for _ in 0..15 { witness.player.app.tick(0s) }
+    witness.player.skip(15)
     witness.look()
     lengths.add(arc_spots(witness.player.app.work).size)
   }

@@ -165,7 +165,7 @@ test "outside play, z is like any other unused key" {
 test "z works on clay that has dried since" {
   var player = Player.new()
   player.press("{fetch_water}UwUUU")
-  for _ in 0..80 * studio.ticks_per_second { player.app.tick(0s) }
+  player.skip_seconds(80)
   player.press("z")
   player.expect_ring(2, radius: 12, thickness: 13, wetness: 0)
   player.expect_ring(3, radius: 12, thickness: 12, wetness: 0)

@@ -1,10 +1,10 @@
 // Compares z with a plain model, written from its ticket's words, all through careless games.
 import random
-import ./app { App }
 import ./grid { Direction, Spot, rings }
 import ./model { ring_spots }
 import ./pot { Cell, Pot }
-import ./studio { Action, Place, Step }
+import ./studio { Place, Step }
+import ./player { Player }
 
 // Only the cells that have clay.
 type Wall = Map<Spot, Cell>
@@ -42,33 +42,26 @@ fn Memory.undo(self, now: Wall) -> Wall {
 
 type Outcome = nothing | refused | undone | undone_after_slump | cell_gone | cell_back
 
-type Game { app: App, now: Duration = 0s, memory: Memory? = none }
-
-fn Game.act(edit self, action: Action) { @app.act(action, @now + 1ms) }
-
-fn Game.wait(edit self, ticks: Int) {
-  for _ in 0..ticks {
-    @now += 50ms
-    @app.tick(@now)
-  }
-}
+// A game, and what the model remembers of her last step in it.
+type Game { player: Player, memory: Memory? = none }
 
 fn Game.step(edit self, step: Step) {
-  (place, before) = (@app.work.place, wall_of(@app.work.pot))
-  @act(:step(step))
-  after = wall_of(@app.work.pot)
+  (place, before) = (@player.app.work.place, wall_of(@player.app.work.pot))
+  @player.act(:step(step))
+  after = wall_of(@player.app.work.pot)
   @memory = if place is :floor(_) { none } else { Memory { place, before, after } }
 }
 
 fn Game.take_back(edit self) -> Outcome {
-  work = copy @app.work
-  @act(:take_back)
-  expect @app.work.wheel == work.wheel and @app.work.has_water == work.has_water
-  expect @app.work.thimbles_in_bowl == work.thimbles_in_bowl
+  work = copy @player.app.work
+  @player.act(:take_back)
+  after = @player.app.work
+  expect after.wheel == work.wheel and after.has_water == work.has_water
+  expect after.thimbles_in_bowl == work.thimbles_in_bowl
 
-  is_unchanged = @app.work.pot == work.pot and @app.work.place == work.place
+  is_unchanged = after.pot == work.pot and after.place == work.place
   memory = @memory else {
-    expect is_unchanged and @app.work.notice == :no_last_step
+    expect is_unchanged and after.notice == :no_last_step
     return :nothing
   }
 
@@ -76,11 +69,11 @@ fn Game.take_back(edit self) -> Outcome {
   wanted = memory.undo(wall)
   has_slumped = all_spots().any(spot => shape(wall, spot) != shape(memory.after, spot))
   if total(wanted) != total(wall) {
-    expect has_slumped and is_unchanged and @app.work.notice == :slumped_since
+    expect has_slumped and is_unchanged and after.notice == :slumped_since
     return :refused
   }
 
-  expect wall_of(@app.work.pot) == wanted and @app.work.place == memory.place
+  expect wall_of(after.pot) == wanted and after.place == memory.place
   @memory = none
   match (wanted.size - wall.size).sign() {
     -1 => :cell_gone
@@ -102,9 +95,8 @@ const steps: List<Step> = [
 
 // She starts at the rim with her thimble full, and the wheel at any speed.
 fn play_careless_game(seed: u32) -> List<Outcome> {
-  var rng = random.new(seed), game = Game { app: App.new() }, outcomes = List<Outcome>()
-  game.app.start()
-  game.wait(rng.below(450))
+  var rng = random.new(seed), game = Game { player: Player.new() }, outcomes = List<Outcome>()
+  game.player.skip(rng.below(450))
   for (direction, times) in [(Direction.left, 4), (:right, 4), (:up, 6)] {
     for _ in 0..times { game.step(:walk(direction)) }
   }
@@ -113,11 +105,11 @@ fn play_careless_game(seed: u32) -> List<Outcome> {
     step = rng.choice(steps) else panic("there are choices")
     for _ in 0..rng.below(9) { game.step(step) }
     match rng.below(8) {
-      0 => game.act(:pour)
-      1 => game.act(:kick)
-      2 => game.act(:brake)
+      0 => game.player.act(:pour)
+      1 => game.player.act(:kick)
+      2 => game.player.act(:brake)
       3 => {}
-      else => game.wait(rng.below(40))
+      else => game.player.skip(rng.below(40))
     }
 
     outcomes.push(game.take_back())

@@ -18,7 +18,7 @@ fn Player.finished(order: Order) -> Player {
       player.press(planter_shape)
       for flute in [0, 4, 8, 12] {
         player.press("k")
-        while player.app.work.her_column() != flute { player.app.tick(0s) }
+        while player.app.work.her_column() != flute { player.skip(1) }
         player.press("UbbbUUUDDDD")
       }
 
@@ -84,7 +84,7 @@ test "however she strays over finished marks, the hint says what would mend them
   for order in [Order.mug, :jug, :planter] {
     var player = Player.finished(order)
     for step in path.first_items(10) {
-      player.app.act(:step(step), 1s)
+      player.act(:step(step))
       player.expect_useful_hint()
     }
   }

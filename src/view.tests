@@ -1,7 +1,7 @@
 import ./app { Phase }
 import ./surface
 import ./player { Player }
-import /test/keys { cup, fetch_water }
+import /test/keys { cup, fetch_water, play_keys }
 
 test "each key does its job" {
   var player = Player.new(), work = studio.Studio.new()
@@ -132,7 +132,7 @@ fn Player.meters(edit self) -> Text { @screen().lines()[1].words().list().join("
 test "the meters follow the wheel, the clay's average wetness and the water" {
   var player = Player.new()
   player.press(fetch_water)
-  for _ in 0..20 * ticks_per_second { player.app.tick(0s) }
+  player.skip_seconds(20)
   expect player.meters() == "wheel ━━━········· dents wet ━━━━━━━━···· 60% thimble ● bowl ●●●○"
 
   // Half of the pot gets 40% wetter.
@@ -208,7 +208,7 @@ test "a pot that dries is judged as it stands, and a worse try doesn't cost star
   var player = Player.new()
   player.press(cup)
   for headline in ["The cup is done.", "The clay has dried."] {
-    for _ in 0..80 * ticks_per_second { player.app.tick(0s) }
+    player.skip_seconds(80)
     expect player.app.phase == :working
     player.wait(1)
     expect player.screen().contains(headline) and player.app.best_stars(:cup) == 3
@@ -221,7 +221,7 @@ test "water that arrives with the last tick of drying saves the pot, and a tick 
   (ticks, phase, wetness) = each((1599, Phase.working, 1 + 40 - 1), (1600, Phase.judged, 0))
   var player = Player.new()
   player.press("{fetch_water}U")
-  for _ in 0..ticks { player.app.tick(0s) }
+  player.skip(ticks)
   player.press_with_tick("w")
   player.wait(1)
   expect player.app.phase == phase
@@ -249,9 +249,8 @@ test "whatever she does, the arc and the limit stay on the screen" (choices: Lis
   var player = Player.new()
   player.press("UUUUUU")
   for choice in choices.first_items(30) {
-    (key, _) = action_keys[choice % action_keys.size]
-    player.session.send_event(:key(key, :plain))
-    for _ in 0..choice / 8 { player.app.tick(1h) }
+    player.skip(choice / 8)
+    player.press(play_keys[choice % play_keys.size])
 
     screen = player.screen()
     marks = if player.app.work.next_arc() is some(arc) { 2 * arc.length - 1 } else { 0 }
@@ -281,6 +280,6 @@ test "she's still warned of a slow wheel once the pot is good enough" {
   player.press(cup)
   player.press("LL")
   expect player.screen().contains("go on for more stars")
-  for _ in 0..10 * ticks_per_second { player.app.tick(0s) }
+  player.skip_seconds(10)
   expect player.screen().contains("The wheel is slow")
 }

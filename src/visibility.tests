@@ -4,7 +4,7 @@ import extra/tui { Frame }
 import ./eyes { is_wall_unlike_hollow, visible_surface }
 import ./grid { rings }
 import ./orders { Order }
-import ./studio { Action, ticks_per_second }
+import ./studio { Action }
 import ./model
 import ./player { Player }
 import /test/keys { fetch_water }
@@ -35,10 +35,6 @@ fn Player.expect_all_visible(edit self) {
   }
 }
 
-fn Player.dry(edit self, seconds: Int) {
-  for _ in 0..seconds * ticks_per_second { @app.tick(0s) }
-}
-
 // Leaves her on the rim, with all of the clay 100% wet.
 const soak: Text = "{fetch_water}UUUUUUw"
 
@@ -55,7 +51,7 @@ test "dents and bumps of every shade can be seen at every wetness, on any termin
   for wetness in reverse 0..=100 {
     expect player.app.work.pot.wetness() == wetness
     player.expect_all_visible()
-    player.dry(1)
+    player.skip_seconds(1)
   }
 }
 
@@ -68,8 +64,8 @@ test "whatever she does, all of it can be seen on any terminal" (
 ) {
   var player = Player.new(order)
   player.press(soak)
-  player.dry(seconds)
-  for action in actions { player.app.act(action, 1s) }
+  player.skip_seconds(seconds)
+  for action in actions { player.act(action) }
   player.expect_all_visible()
 }
 
@@ -82,6 +78,6 @@ test "three dents stay in sight as the clay dries, with 16 colors" {
     // The wheel may have carried them over the seam.
     expect visible_surface(screen, 2).repeat(2).contains("()()()")
     expect visible_surface(screen, 2).contains("~") and is_wall_unlike_hollow(screen, 2)
-    player.dry(1)
+    player.skip_seconds(1)
   }
 }

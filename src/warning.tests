@@ -1,10 +1,9 @@
 // A cell that goes over the limit has a second of its own before it slumps.
 import random
-import ./app { App }
 import ./grid { Ring, Spot, columns, rings }
 import ./pot { Cell }
 import ./studio { Action }
-import ./player { Player }
+import ./player { Player, ticks_per_second }
 import /test/keys { fetch_water, too_narrow_waist, waist }
 
 // The strain that's shown beside a ring.
@@ -82,11 +81,11 @@ test "the help says that there's a second to save the wall" {
   expect player.screen().words().list().join(" ").contains("you have a second to save the wall")
 }
 
-// Times each cell's warning by the clock, from the cells alone.
+// Times each cell's warning, from the cells alone. `over_since` has the tick on which it began.
 type Timekeeper {
-  app: App,
-  now: Duration = 0s,
-  over_since: List<Duration?> = List.filled(rings * columns, none),
+  player: Player,
+  ticks: Int = 0,
+  over_since: List<Int?> = List.filled(rings * columns, none),
   slumps: Int = 0,
   rescues: Int = 0,
 }
@@ -96,16 +95,16 @@ fn is_over_limit(cell: Cell, below: Cell) -> Bool {
 }
 
 fn Timekeeper.tick(edit self) {
-  before = copy @app.work.pot
-  @now += 50ms
-  @app.tick(@now)
+  before = copy @player.app.work.pot
+  @player.skip(1)
+  @ticks += 1
   for at, edit since in @over_since {
     spot = Spot { ring: at / columns, column: at % columns }
     cell = before.at(spot)
-    has_slumped = @app.work.pot.at(spot).radius != cell.radius
+    has_slumped = @player.app.work.pot.at(spot).radius != cell.radius
     if is_over_limit(cell, before.at(Spot { ..spot, ring: max(spot.ring - 1, 0) })) {
-      start = since else @now
-      expect has_slumped == (@now - start == 1s)
+      start = since else @ticks
+      expect has_slumped == (@ticks - start == ticks_per_second)
       since = if has_slumped { none } else { start }
       if has_slumped { @slumps += 1 }
     } else {
@@ -131,20 +130,19 @@ const reckless_actions: List<Action> = [
 
 // She starts on the wall with her thimble full, and the wheel at any speed.
 fn time_reckless_game(seed: u32) -> Timekeeper {
-  var rng = random.new(seed), keeper = Timekeeper { app: App.new() }
-  keeper.app.start()
-  for _ in 0..rng.below(450) { keeper.app.tick(0s) }
-  for direction in [grid.Direction.left, :right, :up] {
-    for _ in 0..4 { keeper.app.act(:step(:walk(direction)), 0s) }
-  }
-
+  var rng = random.new(seed), keeper = Timekeeper { player: Player.new() }
+  keeper.player.skip(rng.below(450))
+  keeper.player.press("{fetch_water}UUUU")
   for _ in 0..25 {
     action = rng.choice(reckless_actions) else panic("there are choices")
-    arrival = if rng.below(2) == 0 { keeper.now } else { keeper.now + 1ms }
-    for _ in 0..rng.between(1, 5) { keeper.app.act(action, arrival) }
+    is_with_tick = rng.below(2) == 0
+    for _ in 0..rng.between(1, 5) {
+      if is_with_tick { keeper.player.act_in_last_tick(action) } else { keeper.player.act(action) }
+    }
+
     if rng.below(4) == 0 {
-      keeper.app.pause()
-      keeper.app.resume()
+      keeper.player.app.pause()
+      keeper.player.app.resume()
     }
 
     for _ in 0..rng.below(15) { keeper.tick() }

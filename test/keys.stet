@@ -13,6 +13,8 @@ table sent_for(key: Char) -> Text {
   else => "{key}"
 }
 
+pub const play_keys: List<Text> = ["U", "D", "L", "R", "_", "x", "z", "k", "w", "b"]
+
 // These two start and end on the floor, beside the wheel.
 pub const fetch_water = "LLLLRRRR"
 pub const use_a_thimble: Text = "{fetch_water}UwD"
