@@ -8,11 +8,11 @@ fn section(work: Studio, order: Order) -> Frame {
 }
 
 test "the profile shows the wall, the order's outline and which side she's on" {
-  var work = Studio.new()
-  for _ in 0..6 { work.step(:walk(:up)) }
-  expect section(work, :bowl).text().lines()[6].trim_end() == "  ▌   ███▌    ▐███@  ▐"
-  work.step(:walk(:up))
-  expect section(work, :bowl).text().lines()[6].trim_end() == "  ▌   ▐███   @███▌   ▐"
+  var player = Player.new()
+  player.press("UUUUUU")
+  expect section(player.app.work, :bowl).text().lines()[6].trim_end() == "  ▌   ███▌    ▐███@  ▐"
+  player.press("U")
+  expect section(player.app.work, :bowl).text().lines()[6].trim_end() == "  ▌   ▐███   @███▌   ▐"
 }
 
 test "the outline goes on above a wall that's too short" {
@@ -59,14 +59,14 @@ fn expect_true_edges(work: Studio, order: Order) {
 }
 
 test "the characters alone give each edge's radius" (order: Order, ticks: u8, path: List<Step>) {
-  var work = Studio.new()
-  for _ in 0..2 * Int(ticks) { work.tick() }
-  expect_true_edges(work, order)
-  for _ in 0..6 { work.step(:walk(:up)) }
+  var player = Player.new()
+  player.skip(2 * Int(ticks))
+  expect_true_edges(player.app.work, order)
+  player.press("UUUUUU")
   for step in path.first_items(30) {
-    work.step(step)
-    work.tick()
-    expect_true_edges(work, order)
+    player.act(:step(step))
+    player.skip(1)
+    expect_true_edges(player.app.work, order)
   }
 }
 
@@ -93,14 +93,15 @@ test "without colors, any pot on the shelf is solid from edge to edge" (
   path: List<Step>,
   is_glazed: Bool,
 ) {
-  var work = Studio.new()
-  for _ in 0..6 { work.step(:walk(:up)) }
-  for _ in 0..2 * Int(ticks) { work.tick() }
+  var player = Player.new()
+  player.press("UUUUUU")
+  player.skip(2 * Int(ticks))
   for step in path.first_items(30) {
-    work.step(step)
-    for ring, offsets in inked_offsets(portrait(work.pot, :cup, is_glazed, has_colors: false)) {
-      left = radius_or_zero(work.pot, Spot { ring, column: 0 })
-      right = radius_or_zero(work.pot, Spot { ring, column: 8 })
+    player.act(:step(step))
+    pot = player.app.work.pot
+    for ring, offsets in inked_offsets(portrait(pot, :cup, is_glazed, has_colors: false)) {
+      left = radius_or_zero(pot, Spot { ring, column: 0 })
+      right = radius_or_zero(pot, Spot { ring, column: 8 })
       expect offsets == List.filled_by(left + right, at => at - left)
     }
   }
@@ -110,12 +111,13 @@ test "without colors, a pot for an order with marks is solid too, however it cam
   ticks: u8,
   path: List<Step>,
 ) {
-  var work = Studio.new()
-  for _ in 0..4 { work.step(:walk(:up)) }
-  for _ in 0..3 * Int(ticks) { work.tick() }
-  for step in path.first_items(30) { work.step(step) }
+  var player = Player.new()
+  player.press("UUUU")
+  player.skip(3 * Int(ticks))
+  for step in path.first_items(30) { player.act(:step(step)) }
+  pot = player.app.work.pot
   for order in [Order.mug, :jug, :planter] {
-    for offsets in inked_offsets(portrait(work.pot, order, is_glazed: false, has_colors: false)) {
+    for offsets in inked_offsets(portrait(pot, order, is_glazed: false, has_colors: false)) {
       expect offsets == List.filled_by(offsets.size, at => offsets[0] + at)
     }
   }

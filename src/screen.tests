@@ -94,8 +94,8 @@ fn expect_true_pointer(screen: Screen, work: Studio) {
   expect screen.text_at(16, 0, 32) == (if work.place is :floor(_) { "^" } else { "" })
   along = screen.lines[16].find('^') else return
   var climber = work
-  while climber.place != :floor(studio.wheel_tile) { climber.step(:walk(:right)) }
-  climber.step(:walk(:up))
+  while climber.place != :floor(studio.wheel_tile) { climber.act(:step(:walk(:right))) }
+  climber.act(:step(:walk(:up)))
   expect climber.place is :wall(feet, _)
     and along == (2 * feet.column + work.wheel.angle / 1000) % 32
 }

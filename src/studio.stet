@@ -205,7 +205,7 @@ pub fn Studio.act(edit self, action: Action) {
   }
 }
 
-pub fn Studio.step(edit self, step: Step) {
+fn Studio.step(edit self, step: Step) {
   // Only the arc that was announced is pressed.
   claim every spot: Spot {
     ((old self).next_arc() is some(shown) and shown.covers(spot))
@@ -388,17 +388,6 @@ fn Studio.pour(edit self) {
   @pot.pour(arc)
   @has_water = false
   @announce(:poured)
-}
-
-// A whole tick, with no action in it.
-pub fn Studio.tick(edit self) {
-  // Time alone never moves a wall that's within the limit.
-  claim every spot: Spot {
-    (old @pot).is_overloaded(spot) or stands((old @pot).at(spot), @pot.at(spot))
-  }
-
-  @begin_tick()
-  @end_tick()
 }
 
 // A tick has two halves, so that an action can go between them. This one has the slump, and leaves

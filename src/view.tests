@@ -7,12 +7,12 @@ test "each key does its job" {
   var player = Player.new(), work = studio.Studio.new()
   player.press("k{fetch_water}UUU_Dxw")
   work.act(:kick)
-  for _ in 0..4 { work.step(:walk(:left)) }
-  for _ in 0..4 { work.step(:walk(:right)) }
-  for _ in 0..3 { work.step(:walk(:up)) }
-  work.step(:pull)
-  work.step(:walk(:down))
-  work.step(:tamp)
+  for _ in 0..4 { work.act(:step(:walk(:left))) }
+  for _ in 0..4 { work.act(:step(:walk(:right))) }
+  for _ in 0..3 { work.act(:step(:walk(:up))) }
+  work.act(:step(:pull))
+  work.act(:step(:walk(:down)))
+  work.act(:step(:tamp))
   work.act(:pour)
   expect player.app.work == work
 }

@@ -1,8 +1,8 @@
 import random
 import ./grid { Spot }
-import ./studio { Action, ticks_per_second }
+import ./studio { Action }
 import ./player { Player }
-import /test/keys { use_a_thimble }
+import /test/keys { fetch_water, use_a_thimble }
 
 test "space isn't said to raise a ring where it would only narrow the rim" {
   (rings_raised, pulls, reason) = each((5, 1, "too thin"), (6, 3, "no higher"))
@@ -17,12 +17,6 @@ test "she isn't sent to a bowl that's empty" {
   var player = Player.new()
   player.press("{use_a_thimble.repeat(4)}Uw")
   expect not player.screen().contains("She fills it") and player.screen().contains("bowl is empty")
-}
-
-fn advice(work: Studio) -> Text {
-  var frame = Frame.new((80, 24))
-  draw(edit frame, work, :cup, :true_color)
-  frame.text().lines()[21]
 }
 
 fn after(take work: Studio, action: Action) -> Studio {
@@ -41,8 +35,7 @@ fn expect_whole_pot_wetted(work: Studio) {
   }
 }
 
-fn expect_advice_to_work(work: Studio) {
-  words = advice(work)
+fn expect_to_work(words: Str, work: Studio) {
   if words.contains("the bowl") { expect work.thimbles_in_bowl > 0 and not work.has_water }
   if words.contains("Press Enter") { expect Order.cup.stars(work.pot) > 0 }
 
@@ -61,20 +54,29 @@ fn expect_advice_to_work(work: Studio) {
   if words.contains("wet the whole pot") and work.pot.is_rim(feet) { expect_whole_pot_wetted(work) }
 }
 
+// A notice hides the hint, so this tries both.
+fn Player.expect_advice_to_work(edit self) {
+  work = copy @app.work
+  words = hint(work, @app.order.target(work.pot, work.her_column()), @app.order.score(work.pot))
+  expect_to_work(words, work)
+  if work.notice is some(notice) {
+    expect_to_work(notice.message, work)
+  } else if @app.phase is :working {
+    expect @screen().lines()[21] == words
+  }
+}
+
 test "a pour from the low side of a ragged rim isn't said to wet the whole pot" {
   is_ragged = each(false, true)
-  var work = Studio.new()
-  for _ in 0..4 { work.step(:walk(:left)) }
-  for _ in 0..4 { work.step(:walk(:right)) }
-  for _ in 0..55 * ticks_per_second { work.tick() }
-  for _ in 0..6 { work.step(:walk(:up)) }
-  work.step(:walk(:left))
-  if is_ragged { work.step(:pull) }
-  for _ in 0..6 { work.step(:walk(:down)) }
-  for _ in 0..4 { work.act(:kick) }
-  for _ in 0..6 { work.step(:walk(:up)) }
-  expect advice(work).starts_with("Pour") and advice(work).contains("whole pot") != is_ragged
-  expect_advice_to_work(work)
+  var player = Player.new()
+  player.press(fetch_water)
+  player.skip_seconds(55)
+  player.press("UUUUUUL")
+  if is_ragged { player.press("_") }
+  player.press("DDDDDDkkkkUUUUUU")
+  expect player.screen().lines()[21].starts_with("Pour")
+  expect player.screen().lines()[21].contains("whole pot") != is_ragged
+  player.expect_advice_to_work()
 }
 
 const careless_actions: List<Action> = [
@@ -90,27 +92,27 @@ const careless_actions: List<Action> = [
 ]
 
 test "whatever the hint line advises works" (seed: u32) {
-  var rng = random.new(seed), work = Studio.new()
+  var rng = random.new(seed), player = Player.new()
 
   // Each trip is to the bowl, up to the rim for a while, and back down.
   for _ in 0..6 {
-    expect_advice_to_work(work)
-    for _ in 0..4 { work.step(:walk(:left)) }
-    for _ in 0..4 { work.step(:walk(:right)) }
-    for _ in 0..rng.between(4, 30) * ticks_per_second { work.tick() }
-    for _ in 0..rng.below(4) { work.act(:kick) }
-    expect_advice_to_work(work)
-    for _ in 0..6 { work.step(:walk(:up)) }
+    player.expect_advice_to_work()
+    for _ in 0..4 { player.act(:step(:walk(:left))) }
+    for _ in 0..4 { player.act(:step(:walk(:right))) }
+    player.skip_seconds(rng.between(4, 30))
+    for _ in 0..rng.below(4) { player.act(:kick) }
+    player.expect_advice_to_work()
+    for _ in 0..6 { player.act(:step(:walk(:up))) }
     for _ in 0..rng.between(1, 5) {
-      work.act(rng.choice(careless_actions) else panic("there are choices"))
-      expect_advice_to_work(work)
-      while work.notice is not none { work.tick() }
-      work.step(:pull)
-      work.step(:walk(:up))
+      player.act(rng.choice(careless_actions) else panic("there are choices"))
+      player.expect_advice_to_work()
+      while player.app.work.notice is not none and player.app.phase is :working { player.skip(1) }
+      player.act(:step(:pull))
+      player.act(:step(:walk(:up)))
     }
 
-    while work.place is :wall(_, side) {
-      work.step(:walk(if side is :inside { :up } else { :down }))
+    while player.app.work.place is :wall(_, side) {
+      player.act(:step(:walk(if side is :inside { :up } else { :down })))
     }
   }
 }
