@@ -1,4 +1,5 @@
 // b halves the wheel's speed.
+import ./layout
 import ./pot { Pot }
 import ./player { Player }
 
@@ -41,7 +42,7 @@ test "a brake that arrives with a tick acts before the wheel slows" {
 
 test "the line of keys and the help give b" {
   var player = Player.new()
-  keys = player.screen().lines()[23]
+  keys = player.line(layout.keys_row)
   expect keys.contains("b brake") and keys.ends_with("q quit")
   player.press("p")
   expect player.screen().contains("b       Brake the wheel")

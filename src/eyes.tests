@@ -1,6 +1,7 @@
 // Reads the screen of play as a player sees it, in the colors that a terminal was sent.
 import extra/tui { Color, Frame }
 import ./grid { Ring }
+import ./layout
 
 data Glyph { mark: Char, ink: Color, paper: Color }
 
@@ -17,7 +18,7 @@ fn shown(color: Color, usual: Color) -> Color {
 }
 
 fn glyphs(screen: Frame, ring: Ring) -> List<Glyph> {
-  row = screen.runs()[15 - ring].flat_map(run => {
+  row = screen.runs()[layout.ring_row(ring)].flat_map(run => {
     (ink, paper) = (shown(run.style.color, :white), shown(run.style.background, :black))
     run.text.char_list().map(mark => Glyph { mark, ink, paper })
   })

@@ -8,6 +8,7 @@ import ./eyes { is_wall_unlike_hollow, visible_surface }
 import ./orders { Order }
 import ./player { Player }
 import /test/keys { cup, jug_shape, mug_shape, spout, thumb_rest, typed, waist }
+import ./layout
 
 with Env = FakeEnv { vars: Map.of_pairs([("TERM", "xterm-256color")]) },
   Log = FakeLog.new(),
@@ -37,7 +38,7 @@ test "a second q returns to the pause, and the program runs on" {
   expect main() == 0
 
   question = "Quit? This pot will be lost.   y yes   any other key no"
-  last_lines = drawn_screens()[2..].map(screen => "{screen.lines()[23].trim()}")
+  last_lines = drawn_screens()[2..].map(screen => "{screen.lines()[layout.keys_row].trim()}")
   expect last_lines == [question, "p carry on   r start again   o orders   q quit", question]
 }
 
@@ -73,15 +74,21 @@ test "Esc pauses, even if a step comes hard on its heels" {
   expect main() == 130 and Stdout.out.contains("Paused")
 }
 
-// Each different screen that a terminal would have shown, in order.
-fn drawn_screens() -> List<Text> {
+// Each frame that a terminal would have shown, in order.
+fn drawn_frames() -> List<tui.Frame> {
   output = Stdout.out.utf8_lossy()
-  var pane = tui.Pane.new(80, 24, 0), screens = List<Text>()
+  var pane = tui.Pane.new(80, 24, 0), frames = List<tui.Frame>()
   for frame in output.split_text(end_of_frame).list().first_items(output.count(end_of_frame)) {
     _ = pane.push(frame + end_of_frame)
-    screens.push(pane.frame(0).text())
+    frames.push(pane.frame(0))
   }
 
+  frames
+}
+
+// Their text, without repeats.
+fn drawn_screens() -> List<Text> {
+  var screens = drawn_frames().map(frame => frame.text())
   screens.dedup()
   screens
 }
@@ -138,7 +145,7 @@ test "three steps that arrive together each have their arc drawn first" {
 
   var rows = drawn_screens().filter_map(text => text.lines().find_where(line => line.contains("═")))
   rows.dedup()
-  expect rows == [15, 14, 13]
+  expect rows == [0, 1, 2].map(layout.ring_row)
 }
 
 test "Esc and a quick step can't press the clay from behind the help" {
@@ -151,17 +158,19 @@ test "Esc and a quick step can't press the clay from behind the help" {
 }
 
 // What's on the screen, some time after these keys.
-fn screen_after(keys: Str, wait: Duration = 1s) -> Text {
+fn frame_after(keys: Str, wait: Duration) -> tui.Frame {
   press_at(1s, keys)
   press_at(1s + wait, "\x03")
   expect main() == 130
-  drawn_screens().last() else panic("nothing was drawn")
+  drawn_frames().last() else panic("nothing was drawn")
 }
+
+fn screen_after(keys: Str, wait: Duration = 1s) -> Text { frame_after(keys, wait).text() }
 
 // The shelf is 24 characters wide, and starts at column `shelf_left`.
 fn expect_solid_pot(screen: Str, shelf_left: Int, left_radii: [Int], right_radii: [Int]) {
   for ring, radius in left_radii {
-    marks = screen.lines()[16 - ring].pad_end(80).char_list()
+    marks = screen.lines()[layout.ring_row_on_shelf(ring)].pad_end(80).char_list()
     left_half = "▐".repeat(radius % 2) + "█".repeat(radius / 2)
     right_half = "█".repeat(right_radii[ring] / 2) + "▌".repeat(right_radii[ring] % 2)
     row = left_half.pad_start(12) + right_half.pad_end(12)
@@ -213,22 +222,13 @@ test "in color, the shading still changes every half character" {
   run_as_written()
   Env.vars["TERM"] = each("xterm", "xterm-256color")
   (keys, pots) = each(("\r{cup}\r", 2), ("", 1))
-  expect screen_after(keys).lines()[16].count("▐▌▌▌▐▐▐▌") == pots
-}
-
-// The last screen that was drawn after these keys, with its colors.
-fn frame_after(keys: Str) -> tui.Frame {
-  _ = screen_after(keys, wait: 10ms)
-  frames = Stdout.out.utf8_lossy().split_text(end_of_frame).map(frame => frame + end_of_frame)
-  var pane = tui.Pane.new(80, 24, 0)
-  _ = pane.push(frames[..frames.size - 1].join(""))
-  pane.frame(0)
+  expect screen_after(keys).lines()[layout.ring_row_on_shelf(0)].count("▐▌▌▌▐▐▐▌") == pots
 }
 
 test "with 16 colors, dents and flecks can be seen, and the wall differs from its hollow" {
   run_as_written()
   Env.vars["TERM"] = each("xterm", "screen", "linux")
-  screen = frame_after("\rkUUUbbbLLL")
+  screen = frame_after("\rkUUUbbbLLL", wait: 10ms)
   expect visible_surface(screen, 2).contains("()()()")
   for ring in 0..6 {
     expect visible_surface(screen, ring).contains("~") and is_wall_unlike_hollow(screen, ring)
@@ -238,7 +238,7 @@ test "with 16 colors, dents and flecks can be seen, and the wall differs from it
 test "with 16 colors, a finished thumb rest can be seen" {
   run_as_written()
   Env.vars["TERM"] = "xterm"
-  screen = frame_after("UUU\r{mug_shape}{thumb_rest}")
+  screen = frame_after("UUU\r{mug_shape}{thumb_rest}", wait: 10ms)
   expect visible_surface(screen, 3).contains("()()") and visible_surface(screen, 2).contains("@═()")
 }
 

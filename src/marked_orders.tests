@@ -3,11 +3,11 @@ import ./grid { Ring, Spot, columns, rings }
 import ./orders { Order }
 import ./player { Player }
 import /test/keys { cup, jug_shape, mug_shape, planter_shape }
+import ./layout
 
 fn Player.expect_scores(edit self, shape: Int, marks: Int) {
-  lines = @screen().lines().map(line => "{line}")
-  expect lines[0].contains("match {min(shape, marks)}% ")
-  expect lines[2].trim() == "shape {shape}%  marks {marks}%"
+  expect @line(layout.order_row).contains("match {min(shape, marks)}% ")
+  expect @line(layout.scores_row).trim() == "shape {shape}%  marks {marks}%"
 }
 
 fn Player.radii(self, ring: Ring) -> List<Int> {
@@ -16,7 +16,7 @@ fn Player.radii(self, ring: Ring) -> List<Int> {
 
 // The numbers on the surface, from left to right, of a ring that's counted from 0.
 fn Player.numbers(edit self, ring: Ring) -> Text {
-  marks = @screen().lines()[15 - ring].pad_end(32).char_list()[..32].map(mark => "{mark}")
+  marks = @line(layout.ring_row(ring)).pad_end(32).char_list()[..32].map(mark => "{mark}")
   numbers = List.filled_by(32, at => marks[at] + marks[(at + 1) % 32])
   numbers.filter(number => number[0] is '-' | '+').join(" ")
 }
@@ -24,11 +24,9 @@ fn Player.numbers(edit self, ring: Ring) -> Text {
 // The characters of a ring's surface that start just above the ^.
 fn Player.above_pointer(edit self, ring: Ring, length: Int) -> Text {
   lines = @screen().lines().map(line => line.char_list())
-  along = lines[16].find('^') else panic("there's no ^")
-  lines[15 - ring][along..along + length].map(mark => "{mark}").join("")
+  along = lines[layout.pointer_row].find('^') else panic("there's no ^")
+  lines[layout.ring_row(ring)][along..along + length].map(mark => "{mark}").join("")
 }
-
-fn Player.next_step(edit self) -> Text { @screen().lines()[20] }
 
 fn Player.expect_three_stars(edit self) {
   expect @screen().count(" ok ") == @app.order.radii.size
@@ -170,8 +168,6 @@ test "a pot that dries shows both scores in its verdict" {
   expect player.screen().contains("The clay has dried.  ☆☆☆  12% match")
   expect player.screen().contains("shape 25%  marks 12%")
 }
-
-fn Player.hint(edit self) -> Text { @screen().lines()[21] }
 
 test "once the shape is made, the hint says how to make the marks, at any speed" {
   (order, shape, advice) = each(

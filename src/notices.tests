@@ -6,7 +6,7 @@ import /test/keys { fetch_water, play_keys, too_narrow_waist, use_a_thimble }
 
 // It's none if the line has a hint.
 fn Player.notice(edit self) -> Notice? {
-  line: Text = @screen().lines()[21]
+  line = @hint()
   expect not line.is_blank()
   try Notice.all.first_where(notice => notice.message == line)
 }

@@ -14,6 +14,7 @@ import ./orders { Order }
 import ./studio { Action }
 import ./view
 import /test/keys { typed }
+import ./layout
 
 // The tests keep their own idea of how fast the game's clock runs.
 pub const ticks_per_second = 20
@@ -41,6 +42,13 @@ pub fn Player.frame(edit self, support: ColorSupport) -> Frame {
 }
 
 pub fn Player.screen(edit self) -> Text { @frame(:true_color).text() }
+
+pub fn Player.line(edit self, row: Int) -> Text { @screen().lines()[row] }
+
+pub fn Player.next_step(edit self) -> Text { @line(layout.next_step_row) }
+
+// A notice takes the hint's place while it lasts.
+pub fn Player.hint(edit self) -> Text { @line(layout.hint_row) }
 
 fn Player.advance(edit self, time: Duration) {
   @now += time

@@ -8,6 +8,7 @@ import ./pot { Cell, Pot }
 import ./studio { Studio }
 import ./player { Player, ticks_per_second }
 import /test/keys { play_keys }
+import ./layout
 
 data Reading { overhang: Int, wetness: Int, thickness: Int, strain: Int }
 
@@ -27,15 +28,14 @@ fn Screen.text_at(self, row: Int, from: Int, to: Int) -> Text {
 }
 
 fn Screen.limit(self) -> Int {
-  number = @text_at(17, 56, 80).strip_prefix("slumps if strain > ") else panic("there's no limit")
+  line = @text_at(layout.limit_row, 56, 80)
+  number = line.strip_prefix("slumps if strain > ") else panic("there's no limit")
   number.to_int() else panic("the limit isn't a number")
 }
 
-fn row_of(ring: Int) -> Int { 15 - ring }
-
 // Each number is read from below its heading.
 fn Screen.reading(self, ring: Int) -> Reading? {
-  row = row_of(ring)
+  row = layout.ring_row(ring)
   Reading {
     overhang: try @text_at(row, 62, 65).to_int(),
     wetness: try @text_at(row, 65, 69).to_int(),
@@ -47,7 +47,7 @@ fn Screen.reading(self, ring: Int) -> Reading? {
 // The two characters of a cell on the surface, which slides along as the wheel turns.
 fn Screen.marks(self, spot: Spot, work: Studio) -> (Char, Char) {
   along = 2 * spot.column + work.wheel.angle / 1000
-  line = @lines[row_of(spot.ring)]
+  line = @lines[layout.ring_row(spot.ring)]
   (line[along % 32], line[(along + 1) % 32])
 }
 
@@ -91,8 +91,9 @@ fn expect_true_surface(screen: Screen, work: Studio) {
 
 // The ^ is where she'd appear if she climbed on.
 fn expect_true_pointer(screen: Screen, work: Studio) {
-  expect screen.text_at(16, 0, 32) == (if work.place is :floor(_) { "^" } else { "" })
-  along = screen.lines[16].find('^') else return
+  expect screen.text_at(layout.pointer_row, 0, 32)
+    == (if work.place is :floor(_) { "^" } else { "" })
+  along = screen.lines[layout.pointer_row].find('^') else return
   var climber = work
   while climber.place != :floor(studio.wheel_tile) { climber.act(:step(:walk(:right))) }
   climber.act(:step(:walk(:up)))
@@ -101,7 +102,7 @@ fn expect_true_pointer(screen: Screen, work: Studio) {
 }
 
 fn expect_true_next_step(screen: Screen, work: Studio) {
-  line = screen.text_at(20, 0, 80)
+  line = screen.text_at(layout.next_step_row, 0, 80)
   length = arc_spots(work).size
   expect line.contains(match length {
     0 => "nothing"
@@ -144,17 +145,17 @@ fn expect_true_marks(screen: Screen, work: Studio, order: Order) {
     }
   }
 
-  line = screen.text_at(20, 0, 80)
+  line = screen.text_at(layout.next_step_row, 0, 80)
   expect line.ends_with(ending) and line.contains(". ") == (ending != "")
 }
 
 fn expect_true_readings(screen: Screen, clay: Pot) {
-  expect screen.text_at(3, 56, 80) == "need over wet thk strain"
+  expect screen.text_at(layout.headings_row, 56, 80) == "need over wet thk strain"
   for ring in 0..rings {
     readings = ring_spots(ring).filter_map(spot => true_reading(clay, spot))
     if screen.reading(ring) is some(shown) {
       expect readings.has(shown) and readings.all(reading => reading.strain <= shown.strain)
-      expect (screen.lines[row_of(ring)][79] == '!') == (shown.strain > screen.limit())
+      expect (screen.lines[layout.ring_row(ring)][79] == '!') == (shown.strain > screen.limit())
     } else {
       expect readings.is_empty()
     }
@@ -188,7 +189,7 @@ fn expect_press_as_shown(screen: Screen, before: Studio, after: Pot, due: [Spot]
     for spot in ring_spots(ring) {
       (was, now) = (before.pot.at(spot), after.at(spot))
       if due.has(spot) {
-        expect screen.lines[row_of(ring)][79] == '!'
+        expect screen.lines[layout.ring_row(ring)][79] == '!'
       } else if now.clay < was.clay or (was.clay > 0 and now.radius != was.radius) {
         expect screen.marks(spot, before).1 == '═'
       }
@@ -348,9 +349,9 @@ test "the ^ stays under the column where she'd climb on, for a whole turn of the
   witness.press("L", each(0, 4))
   for _ in 0..60 { witness.tick() }
   witness.press("R", 4)
-  along = witness.screen.lines[16].find('^')
+  along = witness.screen.lines[layout.pointer_row].find('^')
   witness.press("U")
-  expect along is not none and witness.screen.lines[15].find('@') == along
+  expect along is not none and witness.screen.lines[layout.ring_row(0)].find('@') == along
 }
 
 test "a ring's reading is that of its one deep dent, which then slumps" {

@@ -4,6 +4,7 @@ import ./pot { Cell, Pot }
 import ./studio { Studio }
 import ./player { Player }
 import /test/keys { cup, fetch_water, mug_shape, thumb_rest, too_narrow_waist }
+import ./layout
 
 fn work_after(keys: Str) -> Studio {
   var player = Player.new()
@@ -21,7 +22,7 @@ fn Player.expect_ring(self, ring: Ring, radius: Int, thickness: Int, wetness: In
 fn Player.expect_refusal(edit self, notice: Str) {
   before = copy @app.work
   @press("z")
-  expect @screen().lines()[21] == notice
+  expect @hint() == notice
 
   after = @app.work
   expect after.pot == before.pot and after.place == before.place and after.wheel == before.wheel
@@ -233,7 +234,7 @@ test "z works after a slump from one of the step's cells to another" {
 
 test "the line of keys and the help give z, and every other key" {
   var player = Player.new()
-  expect player.screen().lines()[23]
+  expect player.line(layout.keys_row)
     == "arrows walk  space pull  x tamp  z undo  k kick  b brake  w wet  p pause  q quit"
   player.press("p")
   help = player.screen()

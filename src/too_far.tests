@@ -6,8 +6,6 @@ import ./grid
 import ./player { Player }
 import /test/keys { jug_shape, mug_shape, planter_shape, spout, thumb_rest }
 
-fn Player.hint(edit self) -> Text { @screen().lines()[21] }
-
 // She's on one of the marks, and the wheel is slow.
 fn Player.finished(order: Order) -> Player {
   var player = Player.new(order)

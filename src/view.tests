@@ -2,6 +2,7 @@ import ./app { Phase }
 import ./surface
 import ./player { Player }
 import /test/keys { cup, fetch_water, play_keys }
+import ./layout
 
 test "each key does its job" {
   var player = Player.new(), work = studio.Studio.new()
@@ -127,7 +128,7 @@ test "the screen gives the limit, and says what the next step will press" {
   expect player.screen().contains("Next step: dents 1 of the ring's 16 cells out")
 }
 
-fn Player.meters(edit self) -> Text { @screen().lines()[1].words().list().join(" ") }
+fn Player.meters(edit self) -> Text { @line(layout.meters_row).words().list().join(" ") }
 
 test "the meters follow the wheel, the clay's average wetness and the water" {
   var player = Player.new()

@@ -8,6 +8,7 @@ import ./studio { Action }
 import ./model
 import ./player { Player }
 import /test/keys { fetch_water }
+import ./layout
 
 // The terminal library rounds each color to the nearest that the terminal has.
 fn as_sent(frame: Frame, support: ColorSupport) -> Frame {
@@ -27,7 +28,7 @@ fn Player.expect_all_visible(edit self) {
     screen = as_sent(@frame(support), support)
     for ring in 0..rings {
       expect (support, without_grooves(visible_surface(screen, ring)))
-        == (support, drawn[15 - ring])
+        == (support, drawn[layout.ring_row(ring)])
       if @app.work.pot.ring(ring).size == grid.columns {
         expect (support, is_wall_unlike_hollow(screen, ring)) == (support, true)
       }

@@ -5,10 +5,11 @@ import ./pot { Cell }
 import ./studio { Action }
 import ./player { Player, ticks_per_second }
 import /test/keys { fetch_water, too_narrow_waist, waist }
+import ./layout
 
 // The strain that's shown beside a ring.
 fn Player.strain(edit self, ring: Ring) -> Text {
-  line = @screen().lines()[15 - ring]
+  line = @line(layout.ring_row(ring))
   line.words().list().last() else panic("the ring has no reading")
 }
 

@@ -62,7 +62,7 @@ fn Player.expect_advice_to_work(edit self) {
   if work.notice is some(notice) {
     expect_to_work(notice.message, work)
   } else if @app.phase is :working {
-    expect @screen().lines()[21] == words
+    expect @hint() == words
   }
 }
 
@@ -74,8 +74,8 @@ test "a pour from the low side of a ragged rim isn't said to wet the whole pot" 
   player.press("UUUUUUL")
   if is_ragged { player.press("_") }
   player.press("DDDDDDkkkkUUUUUU")
-  expect player.screen().lines()[21].starts_with("Pour")
-  expect player.screen().lines()[21].contains("whole pot") != is_ragged
+  expect player.hint().starts_with("Pour")
+  expect player.hint().contains("whole pot") != is_ragged
   player.expect_advice_to_work()
 }
 
