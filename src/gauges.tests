@@ -1,6 +1,5 @@
-import ./grid { Arc }
 import ./orders { Order }
-import ./pot { Press }
+import ./pot { tread }
 
 fn reading(clay: Pot, order: Order, ring: Ring) -> Text {
   draw(clay, order.target(clay, start: 0)).text().lines()[rings - 1 - ring].words().list().join(" ")
@@ -22,15 +21,13 @@ test "each ring says what it needs" {
 test "a ring's need leaves out its marked cells" {
   var clay = Pot.new()
   for (column, advice) in [(0, "ok"), (4, "ok"), (8, "ok"), (12, "ok"), (13, "lumpy")] {
-    arc = Arc { center: Spot { ring: 0, column }, length: 1 }
-    for _ in 0..2 { clay.press(Press { arc, side: :outside, flow: :up }) }
+    for _ in 0..2 { tread(edit clay, 0, :outside, :up, length: 1, column) }
     expect reading(clay, :planter, 0).starts_with(advice)
   }
 
   // With the flutes counted in, the ring's mean would be 11, and it would need "out 3".
   for column in [0, 4, 8, 12] {
-    arc = Arc { center: Spot { ring: 1, column }, length: 1 }
-    for _ in 0..2 { clay.press(Press { arc, side: :outside, flow: :up }) }
+    for _ in 0..2 { tread(edit clay, 1, :outside, :up, length: 1, column) }
   }
 
   expect reading(clay, :planter, 1).starts_with("out 2")
@@ -38,7 +35,7 @@ test "a ring's need leaves out its marked cells" {
 
 test "one deep dent sets off its ring's warning" {
   var clay = Pot.new()
-  arc = Arc { center: Spot { ring: 3, column: each(0..columns) }, length: 1 }
-  for _ in 0..3 { clay.press(Press { arc, side: :outside, flow: :left }) }
+  column = each(0..columns)
+  for _ in 0..3 { tread(edit clay, 3, :outside, :left, length: 1, column) }
   expect reading(clay, :cup, 3) == "in 3 6 80 9 54!"
 }

@@ -1,3 +1,9 @@
+pub fn ring_spots(ring: Int) -> List<Spot> {
+  List.filled_by(columns, column => Spot { ring, column })
+}
+
+pub fn all_spots() -> List<Spot> { List.filled_by(rings, ring_spots).flat_map(ring => ring) }
+
 test "the wall joins up sideways, and ends at the top and the bottom" {
   corner = Spot { ring: 0, column: 0 }
   expect corner.neighbor(:left) == Spot { ring: 0, column: 15 }

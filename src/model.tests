@@ -1,6 +1,6 @@
 // A slow, plain judge, written from the words of the ticket that added marks. It shares no code
 // with the real one.
-import ./grid { Spot, columns, rings }
+import ./grid { Spot, columns, ring_spots, rings }
 import ./orders { Order }
 import ./pot { Pot }
 
@@ -17,10 +17,6 @@ table mark_at(order: Order, ring: Int, offset: Int) -> Int {
 
 pub fn mark(order: Order, turn: Int, spot: Spot) -> Int {
   mark_at(order, spot.ring + 1, (spot.column - turn + columns) % columns)
-}
-
-pub fn ring_spots(ring: Int) -> List<Spot> {
-  List.filled_by(columns, column => Spot { ring, column })
 }
 
 pub fn relief(clay: Pot, spot: Spot) -> Int {

@@ -1,11 +1,7 @@
 import random
-import ./grid { Arc, ArcLength, Direction, Spot }
+import ./grid { Arc, Direction, Spot }
 import ./model
-import ./pot { Press, Side }
-
-fn tread(edit clay: Pot, ring: Ring, side: Side, flow: Direction, length: ArcLength = columns) {
-  clay.press(Press { arc: Arc { center: Spot { ring, column: 0 }, length }, side, flow })
-}
+import ./pot { Press, Side, tread }
 
 fn cup(too_wide_by: Int) -> Pot {
   var clay = Pot.new()
@@ -32,8 +28,7 @@ test "the stars come at 80%, 90% and 97%" {
     each((5, 97, 3), (6, 96, 2), (19, 90, 2), (20, 89, 1), (38, 80, 1), (39, 79, 0))
   var clay = cup(0)
   for at in 0..dents {
-    arc = Arc { center: Spot { ring: at / columns, column: at % columns }, length: 1 }
-    clay.press(Press { arc, side: :outside, flow: :left })
+    tread(edit clay, at / columns, :outside, :left, length: 1, column: at % columns)
   }
 
   expect Order.cup.score(clay).percent_match() == percent and Order.cup.stars(clay) == stars

@@ -1,7 +1,15 @@
 import ./grid { ArcLength, Column }
 
-fn Pot.tread(edit self, ring: Ring, side: Side, flow: Direction, length: ArcLength = columns) {
-  @press(Press { arc: Arc { center: Spot { ring, column: 0 }, length }, side, flow })
+// One step, without the sprite or the wheel. Other modules' tests shape their pots with this too.
+pub fn tread(
+  edit pot: Pot,
+  ring: Ring,
+  side: Side,
+  flow: Direction,
+  length: ArcLength = columns,
+  column: Column = 0,
+) {
+  pot.press(Press { arc: Arc { center: Spot { ring, column }, length }, side, flow })
 }
 
 fn Pot.cell(self, ring: Ring, column: Column) -> Cell { @at(Spot { ring, column }) }
@@ -12,8 +20,8 @@ fn Pot.is_round(self, ring: Ring, clay: Int, radius: Int) -> Bool {
 
 test "a whole ring narrows from outside, and widens from inside" {
   var pot = Pot.new()
-  pot.tread(1, :outside, :left)
-  pot.tread(3, :inside, :up)
+  tread(edit pot, 1, :outside, :left)
+  tread(edit pot, 3, :inside, :up)
   expect pot.is_round(1, clay: 12, radius: 11)
   expect pot.is_round(3, clay: 11, radius: 13)
   expect pot.is_round(4, clay: 13, radius: 12)
@@ -21,7 +29,7 @@ test "a whole ring narrows from outside, and widens from inside" {
 
 test "a short arc leaves a dent, with its clay beside it" {
   var pot = Pot.new()
-  pot.tread(2, :outside, :left, length: 1)
+  tread(edit pot, 2, :outside, :left, length: 1)
   expect pot.cell(2, 0) == Cell { clay: 11, radius: 10, wetness: 80 }
   expect pot.cell(2, 15) == Cell { clay: 13, radius: 12, wetness: 80 }
   expect pot.cell(2, 1) == starting_cell
@@ -33,7 +41,7 @@ test "a cell passes on one unit, and about a third of any more that it has than 
   thicker = Spot { ring: 2, column: if surplus > 0 { 0 } else { 1 } }
   pot.move_clay(Spot { ring: 0, column: 8 }, thicker, surplus.abs())
   before = copy pot
-  pot.tread(2, :outside, :right, length: 1)
+  tread(edit pot, 2, :outside, :right, length: 1)
   expect pot.cell(2, 0).clay == before.cell(2, 0).clay - passed
   expect pot.cell(2, 1).clay == before.cell(2, 1).clay + passed
 }
@@ -41,7 +49,7 @@ test "a cell passes on one unit, and about a third of any more that it has than 
 test "relief is measured from the ring's median, which is the larger of two middle radii" {
   (length, pressed, untouched) = each((7, -1, 0), (8, -1, 0), (9, 0, 1))
   var pot = Pot.new()
-  pot.tread(2, :outside, :left, length)
+  tread(edit pot, 2, :outside, :left, length)
   expect pot.relief(Spot { ring: 2, column: 0 }) == pressed
   expect pot.relief(Spot { ring: 2, column: 8 }) == untouched
   expect pot.relief(Spot { ring: 6, column: 0 }) is none
@@ -49,24 +57,24 @@ test "relief is measured from the ring's median, which is the larger of two midd
 
 test "pressing the whole ring takes a dent out" {
   var pot = Pot.new()
-  pot.tread(2, :outside, :up, length: 1)
-  for _ in 0..2 { pot.tread(2, :inside, :right) }
+  tread(edit pot, 2, :outside, :up, length: 1)
+  for _ in 0..2 { tread(edit pot, 2, :inside, :right) }
   expect pot.ring(2).all(cell => cell.radius == 12)
 }
 
 test "clay squeezed past the rim makes a new ring, which can be trodden down again" {
   var pot = Pot.new()
-  pot.tread(5, :outside, :up)
+  tread(edit pot, 5, :outside, :up)
   expect pot.is_round(5, clay: 7, radius: 11) and pot.is_round(6, clay: 5, radius: 11)
-  for _ in 0..5 { pot.tread(6, :outside, :down) }
+  for _ in 0..5 { tread(edit pot, 6, :outside, :down) }
   expect pot.is_round(5, clay: 12, radius: 11) and pot.ring(6).is_empty()
 }
 
 test "the wall stops at its narrowest and its widest" {
   var pot = Pot.new()
   for _ in 0..30 {
-    pot.tread(0, :outside, :down)
-    pot.tread(2, :inside, :up)
+    tread(edit pot, 0, :outside, :down)
+    tread(edit pot, 2, :inside, :up)
   }
 
   expect pot.is_round(0, clay: 12, radius: 4) and pot.is_round(2, clay: 1, radius: 22)
@@ -86,7 +94,7 @@ test "no presses make a hole, or leave clay in the air" (presses: List<(Press, u
 // The top ring stands out by `overhang`.
 fn flared(overhang: Int) -> Pot {
   var pot = Pot.new()
-  for _ in 0..overhang { pot.tread(5, :inside, :left) }
+  for _ in 0..overhang { tread(edit pot, 5, :inside, :left) }
   pot
 }
 
@@ -113,16 +121,16 @@ test "a wall holds at the limit, and slumps just over it" {
 
 test "a slump that overloads the ring above leaves it a second of its own" {
   var pot = flared(10)
-  for _ in 0..10 { pot.tread(4, :inside, :left) }
-  pot.tread(5, :inside, :up)
-  pot.tread(5, :inside, :up)
+  for _ in 0..10 { tread(edit pot, 4, :inside, :left) }
+  tread(edit pot, 5, :inside, :up)
+  tread(edit pot, 5, :inside, :up)
   expect pot.ticks_to_slump() == 21 and pot.cell(4, 0).radius == 17 and pot.cell(5, 0).radius == 22
   expect pot.ticks_to_slump() == 21 and pot.cell(5, 0).radius == 19
 }
 
 test "a cell that's still over the limit after it slumps gets another second" {
   var pot = flared(10)
-  for _ in 0..3 { pot.tread(5, :inside, :down) }
+  for _ in 0..3 { tread(edit pot, 5, :inside, :down) }
   expect pot.ticks_to_slump() == 21 and pot.strain(Spot { ring: 5, column: 0 }) > 50
   expect pot.ticks_to_slump() == 21
 }
@@ -131,16 +139,16 @@ test "only a tick that finds a cell within the limit starts its count again" {
   (ticks_within, ticks_left) = each((0, 11), (1, 21))
   var pot = flared(8)
   for _ in 0..10 { expect not pot.tick() }
-  pot.tread(5, :outside, :left)
+  tread(edit pot, 5, :outside, :left)
   for _ in 0..ticks_within { expect not pot.tick() }
-  pot.tread(5, :inside, :left)
+  tread(edit pot, 5, :inside, :left)
   expect pot.ticks_to_slump() == ticks_left
 }
 
 test "clay that starts a new cell doesn't bring its count along" {
   var pot = flared(8)
   for _ in 0..10 { expect not pot.tick() }
-  pot.tread(5, :inside, :up)
+  tread(edit pot, 5, :inside, :up)
   expect pot.ticks_over(Spot { ring: 5, column: 0 }) == 10
   expect pot.ring(6).size == columns and pot.ticks_over(Spot { ring: 6, column: 0 }) == 0
 }

@@ -1,8 +1,8 @@
 // Reads the screen back after every event of a game, and compares it with the pot, and with what
 // the next event does to the pot. The numbers are worked out here afresh, from the cells alone.
 import random
-import ./grid { Spot, columns, rings }
-import ./model { ring_spots }
+import ./grid { Spot, all_spots, columns, ring_spots, rings }
+import ./model
 import ./orders { Order }
 import ./pot { Cell, Pot }
 import ./studio { Studio }
@@ -72,19 +72,17 @@ fn arc_spots(work: Studio) -> List<Spot> {
 fn expect_true_surface(screen: Screen, work: Studio) {
   arc = arc_spots(work)
   limit = screen.limit()
-  for ring in 0..rings {
-    for spot in ring_spots(ring) {
-      marks = screen.marks(spot, work)
-      if work.place is :wall(feet, _) and spot == feet {
-        expect marks == ('@', '═')
-      } else if arc.has(spot) {
-        expect marks == ('═', '═')
-      } else if true_reading(work.pot, spot) is some(reading) {
-        expect marks.0 is not ' ' | '@' | '═' and marks.1 is not ' ' | '@' | '═'
-        expect (marks == ('!', '!')) == (reading.strain > limit)
-      } else {
-        expect marks == (' ', ' ')
-      }
+  for spot in all_spots() {
+    marks = screen.marks(spot, work)
+    if work.place is :wall(feet, _) and spot == feet {
+      expect marks == ('@', '═')
+    } else if arc.has(spot) {
+      expect marks == ('═', '═')
+    } else if true_reading(work.pot, spot) is some(reading) {
+      expect marks.0 is not ' ' | '@' | '═' and marks.1 is not ' ' | '@' | '═'
+      expect (marks == ('!', '!')) == (reading.strain > limit)
+    } else {
+      expect marks == (' ', ' ')
     }
   }
 }
@@ -124,24 +122,22 @@ fn expect_true_marks(screen: Screen, work: Studio, order: Order) {
   her_column = if work.place is :wall(feet, _) { feet.column } else { work.wheel.nearest_column() }
   turn = model.judge(order, work.pot, her_column).turn
   var ending = "", arc = arc_spots(work)
-  for ring in 0..rings {
-    for spot in ring_spots(ring) {
-      reading = true_reading(work.pot, spot) else continue
-      mark = model.mark(order, turn, spot)
-      miss = if mark == 0 { 0 } else { mark - model.relief(work.pot, spot) }
-      if mark != 0 and work.place is :wall(feet, _) and spot == feet {
-        ending = if miss == 0 { "is right" } else { "needs {signed(miss)}" }
-      }
+  for spot in all_spots() {
+    reading = true_reading(work.pot, spot) else continue
+    mark = model.mark(order, turn, spot)
+    miss = if mark == 0 { 0 } else { mark - model.relief(work.pot, spot) }
+    if mark != 0 and work.place is :wall(feet, _) and spot == feet {
+      ending = if miss == 0 { "is right" } else { "needs {signed(miss)}" }
+    }
 
-      if arc.has(spot) or reading.strain > 50 { continue }
-      (first, second) = screen.marks(spot, work)
-      if miss != 0 {
-        expect "{first}{second}" == signed(miss.clamp(-9, 9))
-      } else if mark != 0 {
-        expect "{first}{second}" == if mark < 0 { "()" } else { "/\\" }
-      } else {
-        expect first is not '-' | '+' and not second.is_digit()
-      }
+    if arc.has(spot) or reading.strain > 50 { continue }
+    (first, second) = screen.marks(spot, work)
+    if miss != 0 {
+      expect "{first}{second}" == signed(miss.clamp(-9, 9))
+    } else if mark != 0 {
+      expect "{first}{second}" == if mark < 0 { "()" } else { "/\\" }
+    } else {
+      expect first is not '-' | '+' and not second.is_digit()
     }
   }
 
@@ -185,14 +181,12 @@ fn expect_slump_as_shown(screen: Screen, before: Pot, after: Pot, due: [Spot]) -
 
 // Only a cell that was marked, or one that was due to slump in a ring that was flagged, can give.
 fn expect_press_as_shown(screen: Screen, before: Studio, after: Pot, due: [Spot]) {
-  for ring in 0..rings {
-    for spot in ring_spots(ring) {
-      (was, now) = (before.pot.at(spot), after.at(spot))
-      if due.has(spot) {
-        expect screen.lines[layout.ring_row(ring)][79] == '!'
-      } else if now.clay < was.clay or (was.clay > 0 and now.radius != was.radius) {
-        expect screen.marks(spot, before).1 == '═'
-      }
+  for spot in all_spots() {
+    (was, now) = (before.pot.at(spot), after.at(spot))
+    if due.has(spot) {
+      expect screen.lines[layout.ring_row(spot.ring)][79] == '!'
+    } else if now.clay < was.clay or (was.clay > 0 and now.radius != was.radius) {
+      expect screen.marks(spot, before).1 == '═'
     }
   }
 }
@@ -225,8 +219,8 @@ fn Witness.look(edit self) {
 
 fn Witness.overloaded_spots(self) -> List<Spot> {
   limit = @screen.limit()
-  spots = List.filled_by(rings, ring => ring_spots(ring)).flat_map(ring => ring)
-  spots.filter(spot => true_reading(@player.app.work.pot, spot) is some(it) and it.strain > limit)
+  all_spots()
+    .filter(spot => true_reading(@player.app.work.pot, spot) is some(it) and it.strain > limit)
 }
 
 // The cells that the next tick should slump.

@@ -1,3 +1,4 @@
+import ./grid { all_spots }
 import ./studio { Step }
 import ./player { Player }
 
@@ -33,12 +34,11 @@ test "a step presses just the cells that were marked" (ticks: u8, path: List<Ste
     turned = player.app.work.wheel.angle / 1000
     before = copy player.app.work.pot
     player.act(:step(step))
-    for ring in 0..rings {
-      for column in 0..columns {
-        (was, now) =
-          (before.at(Spot { ring, column }), player.app.work.pot.at(Spot { ring, column }))
-        was_pressed = now.clay < was.clay or (was.clay > 0 and now.radius != was.radius)
-        if was_pressed { expect shown[ring][(2 * column + 1 + turned) % width] == '═' }
+    for spot in all_spots() {
+      (was, now) = (before.at(spot), player.app.work.pot.at(spot))
+      was_pressed = now.clay < was.clay or (was.clay > 0 and now.radius != was.radius)
+      if was_pressed {
+        expect shown[spot.ring][(2 * spot.column + 1 + turned) % width] == '═'
       }
     }
   }

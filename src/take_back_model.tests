@@ -1,15 +1,12 @@
 // Compares z with a plain model, written from its ticket's words, all through careless games.
 import random
-import ./grid { Direction, Spot, rings }
-import ./model { ring_spots }
+import ./grid { Direction, Spot, all_spots }
 import ./pot { Cell, Pot }
 import ./studio { Place, Step }
 import ./player { Player }
 
 // Only the cells that have clay.
 type Wall = Map<Spot, Cell>
-
-fn all_spots() -> List<Spot> { List.filled_by(rings, ring_spots).flat_map(ring => ring) }
 
 fn wall_of(clay: Pot) -> Wall {
   Map.of(all_spots().filter(spot => clay.has_clay(spot)), spot => (spot, clay.at(spot)))

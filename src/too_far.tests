@@ -2,7 +2,7 @@
 import ./model
 import ./orders { Order }
 import ./studio { Step }
-import ./grid
+import ./grid { all_spots }
 import ./player { Player }
 import /test/keys { jug_shape, mug_shape, planter_shape, spout, thumb_rest }
 
@@ -52,8 +52,8 @@ test "while any mark falls short, the usual advice stays" {
 fn Player.marked_cells(self) -> List<(Int, Int)> {
   (order, clay) = (@app.order, @app.work.pot)
   turn = model.judge(order, clay, @app.work.her_column()).turn
-  List.filled_by(grid.rings, model.ring_spots)
-    .flat_map(ring => ring.filter(spot => model.mark(order, turn, spot) != 0))
+  all_spots()
+    .filter(spot => model.mark(order, turn, spot) != 0)
     .map(spot => (model.mark(order, turn, spot), model.relief(clay, spot)))
 }
 

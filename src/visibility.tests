@@ -2,10 +2,9 @@
 import colors { ColorSupport }
 import extra/tui { Frame }
 import ./eyes { is_wall_unlike_hollow, visible_surface }
-import ./grid { rings }
+import ./grid { all_spots, rings }
 import ./orders { Order }
 import ./studio { Action }
-import ./model
 import ./player { Player }
 import /test/keys { fetch_water }
 import ./layout
@@ -42,9 +41,8 @@ const soak: Text = "{fetch_water}UUUUUUw"
 test "dents and bumps of every shade can be seen at every wetness, on any terminal" {
   var player = Player.new(:mug)
   player.press("{soak}bDDUUUDDbLLxLxxLDDLLxLUUUUULLDDLxLLxxxLLLLLL")
-  spots = List.filled_by(rings, model.ring_spots).flat_map(ring => ring)
   for relief in -3..=3 {
-    expect spots.any(spot => player.app.work.pot.relief(spot) == relief)
+    expect all_spots().any(spot => player.app.work.pot.relief(spot) == relief)
   }
 
   for mark in ["@═", "()", "/\\", "~", "-4", "!!"] { expect player.screen().contains(mark) }

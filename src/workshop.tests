@@ -1,5 +1,5 @@
 import random
-import ./grid { Spot }
+import ./grid { all_spots }
 import ./studio { Action }
 import ./player { Player }
 import /test/keys { fetch_water, use_a_thimble }
@@ -26,8 +26,7 @@ fn after(take work: Studio, action: Action) -> Studio {
 
 fn expect_whole_pot_wetted(work: Studio) {
   wetted = after(work, :pour).pot
-  for at in 0..rings * columns {
-    spot = Spot { ring: at / columns, column: at % columns }
+  for spot in all_spots() {
     cell = work.pot.at(spot)
     if cell.clay > 0 {
       expect wetted.at(spot).wetness == min(cell.wetness + 40, 100)
