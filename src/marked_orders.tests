@@ -2,13 +2,8 @@
 import ./grid { Ring, Spot, columns, rings }
 import ./orders { Order }
 import ./player { Player }
-import /test/keys { cup, jug_shape, mug_shape, planter_shape }
 import ./layout
-
-fn Player.expect_scores(edit self, shape: Int, marks: Int) {
-  expect @line(layout.order_row).contains("match {min(shape, marks)}% ")
-  expect @line(layout.scores_row).trim() == "shape {shape}%  marks {marks}%"
-}
+import /test/keys { cup, jug_shape, mug_shape }
 
 fn Player.radii(self, ring: Ring) -> List<Int> {
   @app.work.pot.ring(ring).map(cell => Int(cell.radius))
@@ -167,106 +162,6 @@ test "a pot that dries shows both scores in its verdict" {
   while player.app.phase is :working { player.skip(1) }
   expect player.screen().contains("The clay has dried.  ☆☆☆  12% match")
   expect player.screen().contains("shape 25%  marks 12%")
-}
-
-test "once the shape is made, the hint says how to make the marks, at any speed" {
-  (order, shape, advice) = each(
-    (
-      Order.mug,
-      mug_shape,
-      "For the thumb rest, brake with b to one cell, and tread each - from outside.",
-    ),
-    (
-      Order.jug,
-      jug_shape,
-      "For the spout, brake with b to one cell, and tread each + from inside.",
-    ),
-    (
-      Order.planter,
-      planter_shape,
-      "Flutes: kick, climb on as one passes ^, brake to one cell, tread up and down.",
-    ),
-  )
-  var player = Player.new(order)
-  player.press(shape)
-  for _ in 0..4 {
-    expect player.hint() == advice
-    player.press("b")
-  }
-}
-
-test "the hint for flutes says to brake to one cell, which keeps the planter's shape" {
-  var player = Player.new(:planter)
-  player.press(planter_shape)
-  player.expect_scores(100, 12)
-  expect player.hint().contains("brake to one cell") and player.hint().ends_with("up and down.")
-  player.press("kUbb")
-  expect not player.next_step().contains("dents 1 of")
-  player.press("b")
-  expect player.next_step().contains("dents 1 of")
-  player.press("UUUDDDD")
-  player.expect_scores(100, 34)
-}
-
-// She takes the hint at its word, so she brakes just once unless it says how far.
-fn Player.brake_as_told(edit self) {
-  hint = @hint()
-  expect hint.contains("brake") and hint.ends_with(".")
-  @press("b")
-  while hint.contains("to one cell") and not @next_step().contains("dents 1 of") { @press("b") }
-}
-
-test "braking as a hint says and then treading helps the marks, and doesn't harm the shape" {
-  order = each(Order.all.filter(it => not it.marks().is_empty()))
-  (to_first_mark, treading) = match order.decoration() else panic("it has marks") {
-    :thumb_rest => ("{mug_shape}", "RULD")
-    :spout => ("{jug_shape}", "RDUR")
-    :flutes => ("{planter_shape}kU", "UUUDDDD")
-  }
-
-  var player = Player.new(order)
-  player.press(to_first_mark)
-  player.skip(each(0..10) * 100)
-  before = order.score(player.app.work.pot)
-  player.brake_as_told()
-  player.press(treading)
-  after = order.score(player.app.work.pot)
-  expect after.shape == before.shape and after.percent_match() > before.percent_match()
-}
-
-test "the hint stays with the marks until they're as good as the shape" {
-  var player = Player.new(:mug)
-  player.press("{mug_shape}bbbRULDRUL")
-  player.expect_scores(100, 87)
-  expect player.hint().contains("thumb rest")
-  player.press("D")
-  expect player.hint().contains("all three stars")
-}
-
-test "the wheel is still said to be slow while the shape is what's lacking" {
-  (keys, shape, marks) = each(("kUUUbbb", 55, 0), ("kULLULULUUUDDDbbbRULDRULD", 96, 100))
-  var player = Player.new(:mug)
-  player.press(keys)
-  player.expect_scores(shape, marks)
-  expect player.hint().contains("The wheel is slow")
-}
-
-test "she isn't told to tread a spout that has no clay" {
-  var player = Player.new(:jug)
-  player.press(jug_shape)
-  while not player.radii(7).is_empty() { player.press("x") }
-  player.expect_scores(89, 12)
-  expect player.hint()
-    == "The wall is too low for the spout. Bring clay up, and raise it with space."
-  player.press("_")
-  expect player.hint().starts_with("For the spout, brake")
-}
-
-test "drying clay comes before the marks" {
-  var player = Player.new(:mug)
-  player.press(mug_shape)
-  player.skip_seconds(51)
-  expect player.hint().contains("Fetch water")
 }
 
 test "the help says to make marks last, and all of it fits" {

@@ -110,3 +110,9 @@ test "the notices of a slump, a full thimble and a pour last their three seconds
   player.press("RRRRbUUz")
   expect player.notice() == notice and player.outwait_notice() == ticks
 }
+
+test "she isn't sent to a bowl that's empty" {
+  var player = Player.new()
+  player.press("{use_a_thimble.repeat(4)}Uw")
+  expect not player.screen().contains("She fills it") and player.screen().contains("bowl is empty")
+}

@@ -94,3 +94,8 @@ pub fn Player.skip(edit self, ticks: Int) {
 }
 
 pub fn Player.skip_seconds(edit self, seconds: Int) { @skip(seconds * ticks_per_second) }
+
+pub fn Player.expect_scores(edit self, shape: Int, marks: Int) {
+  expect @line(layout.order_row).contains("match {min(shape, marks)}% ")
+  expect @line(layout.scores_row).trim() == "shape {shape}%  marks {marks}%"
+}

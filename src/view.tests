@@ -275,12 +275,3 @@ test "q quits at once while the terminal is too small, if no pot is under way" {
   player.press("q")
   expect player.session.has_quit()
 }
-
-test "she's still warned of a slow wheel once the pot is good enough" {
-  var player = Player.new()
-  player.press(cup)
-  player.press("LL")
-  expect player.screen().contains("go on for more stars")
-  player.skip_seconds(10)
-  expect player.screen().contains("The wheel is slow")
-}

@@ -167,7 +167,7 @@ fn advice_on_marks(clay: Pot, target: Target, score: Score) -> Text? {
   "A mark has gone too far, so brake to one cell, and {remedy(decoration)}."
 }
 
-fn hint(work: Studio, target: Target, score: Score) -> Text {
+pub fn hint(work: Studio, target: Target, score: Score) -> Text {
   stars = score.stars()
   if stars == 3 {
     return "That's worth all three stars. Press Enter to finish."
