@@ -1,4 +1,6 @@
+import ./layout
 import ./orders { Order }
+import ./player { Player }
 import ./pot { tread }
 
 fn reading(clay: Pot, order: Order, ring: Ring) -> Text {
@@ -38,4 +40,14 @@ test "one deep dent sets off its ring's warning" {
   column = each(0..columns)
   for _ in 0..3 { tread(edit clay, 3, :outside, :left, length: 1, column) }
   expect reading(clay, :cup, 3) == "in 3 6 80 9 54!"
+}
+
+test "a strain is gold above two thirds of the limit, and green below" {
+  (seconds, strain, color) = each((0, "34", palette.gold), (1, "33", palette.green))
+  var player = Player.new()
+  player.press("kkUUULLLLL")
+  player.skip_seconds(seconds)
+  row = player.frame(:true_color).runs()[layout.ring_row(3)]
+  number = row.last_where(run => not run.text.is_blank()) else panic("the row is blank")
+  expect number.text.trim() == strain and number.style.color == color
 }

@@ -8,6 +8,20 @@ import ./studio { Action, Step, Studio }
 import ./workshop { hint }
 import /test/keys { cup, fetch_water, jug_shape, mug_shape, planter_shape, spout, thumb_rest }
 
+fn hint_after(keys: Str) -> Text {
+  var player = Player.new()
+  player.press(keys)
+  player.hint()
+}
+
+test hint_after {
+  ""         => "Press ↑ beside the wheel to climb on. Another kick or two buys more time."
+  "U"        => "Walk ← or → to work this ring. The clay moves the way that she does."
+  "b"        => "Stand by the wheel, and kick it a few times with k."
+  "Ub"       => "The wheel is slow. Climb down and kick it."
+  "UUUUUUUb" => "The wheel is slow. The way down to it is back up and over the rim."
+}
+
 test "space isn't said to raise a ring where it would only narrow the rim" {
   (rings_raised, pulls, reason) = each((5, 1, "too thin"), (6, 3, "no higher"))
   var player = Player.new()
@@ -112,6 +126,26 @@ test "whatever the hint line advises works" (seed: u32) {
       player.act(:step(:walk(if side is :inside { :up } else { :down })))
     }
   }
+}
+
+const call_to_fetch = "The clay is drying. Fetch water from the bowl, left along the floor."
+
+test "dry clay under her feet comes before the call to fetch water" {
+  var player = Player.new()
+  player.press("{fetch_water}UwUU")
+  player.skip_seconds(79)
+  expect player.hint() == call_to_fetch
+  player.skip_seconds(1)
+  expect player.hint() == "The clay is dry here, and won't give without water."
+}
+
+test "three stars come before the call to fetch water, and that before a mark that's too deep" {
+  var player = Player.new(:mug)
+  player.press(mug_shape + thumb_rest)
+  player.skip_seconds(51)
+  expect player.hint() == "That's worth all three stars. Press Enter to finish."
+  player.press("L")
+  expect player.hint() == call_to_fetch
 }
 
 test "she's still warned of a slow wheel once the pot is good enough" {

@@ -167,6 +167,21 @@ fn frame_after(keys: Str, wait: Duration) -> tui.Frame {
 
 fn screen_after(keys: Str, wait: Duration = 1s) -> Text { frame_after(keys, wait).text() }
 
+// README.md walks a newcomer through these keys. A Session wouldn't take Ctrl-J for Enter.
+test "a first cup earns three stars, typed at once or as slowly as one key a second" {
+  run_as_written()
+  gap = each(0s, 350ms, 1s)
+  enter = each("\r", "\n")
+  var now = 1s
+  for key in "\rkkULLLLULLLULLULLULLULLU{enter}\x03".chars {
+    press_at(now, "{key}")
+    now += gap
+  }
+
+  expect main() == 130
+  expect drawn_screens().last() is some(page) and page.contains("The cup is done.  ★★★  100% match")
+}
+
 // The shelf is 24 characters wide, and starts at column `shelf_left`.
 fn expect_solid_pot(screen: Str, shelf_left: Int, left_radii: [Int], right_radii: [Int]) {
   for ring, radius in left_radii {

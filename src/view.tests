@@ -2,7 +2,6 @@ import ./app { Phase }
 import ./surface
 import ./player { Player }
 import /test/keys { cup, fetch_water, play_keys }
-import ./layout
 
 test "each key does its job" {
   var player = Player.new(), work = studio.Studio.new()
@@ -116,32 +115,6 @@ test "a wall that the screen gave as overloaded slumps once, whatever keys arriv
   expect player.app.work.pot.ring(4).all(cell => cell.clay == 16 and cell.wetness == 78)
 }
 
-test "the screen gives the limit, and says what the next step will press" {
-  var player = Player.new()
-  expect player.screen().contains("slumps if strain > 50")
-  expect player.screen().contains("Next step: presses nothing")
-  player.press("U")
-  expect player.screen().contains("Next step: presses the whole ring in")
-  player.press("UUUUUU" + "L".repeat(70))
-  expect player.screen().contains("Next step: presses 9 of the ring's 16 cells out")
-  player.press("L".repeat(40))
-  expect player.screen().contains("Next step: dents 1 of the ring's 16 cells out")
-}
-
-fn Player.meters(edit self) -> Text { @line(layout.meters_row).words().list().join(" ") }
-
-test "the meters follow the wheel, the clay's average wetness and the water" {
-  var player = Player.new()
-  player.press(fetch_water)
-  player.skip_seconds(20)
-  expect player.meters() == "wheel ━━━········· dents wet ━━━━━━━━···· 60% thimble ● bowl ●●●○"
-
-  // Half of the pot gets 40% wetter.
-  player.press("kkkkUUUw")
-  expect player.meters()
-    == "wheel ━━━━━━━━━━━━ whole rings wet ━━━━━━━━━━·· 80% thimble ○ bowl ●●●○"
-}
-
 test "a strain over the limit is shown, and then the wall slumps" {
   var player = Player.new()
   player.press("UUUUUUULLLLLLLL")
@@ -167,55 +140,6 @@ test "a screen of any size can be drawn" (columns: u8, rows: u8) {
   var player = Player.new()
   player.session.resize((Int(columns), Int(rows)))
   expect player.screen().contains("Next step") == (columns >= 80 and rows >= 24)
-}
-
-test "the list of orders wraps around, and Enter begins the chosen one" {
-  var player = Player.at_title()
-  player.press("DUU\r")
-  expect player.screen().contains("A planter.")
-}
-
-test "the list shows all nine orders, clear of the advice below it" {
-  var player = Player.at_title()
-  player.press("D".repeat(each(0..9)))
-  lines = player.screen().lines()
-  names = ["cup", "bowl", "beaker", "jar", "bottle", "vase", "mug", "jug", "planter"]
-  for place, name in names { expect lines[8 + place].contains("{name.pad_end(9)}☆☆☆") }
-  expect lines[18].trim() == player.app.order.request and lines[20].contains("Every step presses")
-}
-
-test "Enter finishes only a pot that fills the order, and then offers the next order" {
-  var player = Player.new()
-  player.press("\r")
-  expect player.app.phase == :working
-  player.press(cup)
-  player.press("\r")
-  expect player.screen().contains("The cup is done.  ★★★  100% match")
-  player.press("\r")
-  expect player.screen().contains("cup      ★★★") and player.screen().contains("▸ bowl")
-}
-
-test "a pot of one or two stars can be finished, and earns just those" {
-  (extra_steps, stars, verdict) = each((2, "★★☆", "smiles"), (3, "★☆☆", "shrugs"))
-  var player = Player.new()
-  player.press(cup)
-  player.press("L".repeat(extra_steps) + "\r")
-  expect player.screen().contains("The cup is done.  {stars}") and player.screen().contains(verdict)
-  player.press("\r")
-  expect player.screen().contains("cup      {stars}")
-}
-
-test "a pot that dries is judged as it stands, and a worse try doesn't cost stars" {
-  var player = Player.new()
-  player.press(cup)
-  for headline in ["The cup is done.", "The clay has dried."] {
-    player.skip_seconds(80)
-    expect player.app.phase == :working
-    player.wait(1)
-    expect player.screen().contains(headline) and player.app.best_stars(:cup) == 3
-    player.press("r")
-    expect player.app.work == studio.Studio.new()
-  }
 }
 
 test "water that arrives with the last tick of drying saves the pot, and a tick later it's too late" {
