@@ -38,7 +38,9 @@ fn Player.excess(self, ring: Ring) -> Int {
 
 fn Player.can_pull(self) -> Bool {
   cell = @app.work.pot.at(@stance().0)
-  cell.is_soft() and cell.clay >= 6 and @app.work.pot.ring(@app.order.radii.size - 1).is_empty()
+  cell.is_soft()
+    and cell.thickness >= 6
+    and @app.work.pot.ring(@app.order.radii.size - 1).is_empty()
 }
 
 // Treads her ring toward the order, while there's speed to get home on. She leaves it one too

@@ -7,22 +7,22 @@ import ./pot { Cell, Pot, Radius, strain_limit }
 
 pub const heading = "need over wet thk strain"
 
-pub fn draw(clay: Pot, target: Target) -> Frame {
+pub fn draw(pot: Pot, target: Target) -> Frame {
   var frame = Frame.new((heading.size, rings))
   for ring in 0..rings {
     row = rings - 1 - ring
     spots = List.filled_by(columns, column => Spot { ring, column })
-    unmarked = spots.filter(spot => target.mark(spot) is none).map(spot => clay.at(spot))
+    unmarked = spots.filter(spot => target.mark(spot) is none).map(spot => pot.at(spot))
     (advice, style) = need(unmarked, target.order.radius(ring))
     frame.put(0, row, advice, style)
-    if clay.ring(ring).is_empty() { continue }
+    if pot.ring(ring).is_empty() { continue }
 
-    spot = weakest_spot(clay, ring)
-    cell = clay.at(spot)
-    frame.put(6, row, padded(clay.overhang(spot), 3), palette.faint)
-    frame.append(padded(cell.wetness, 4) + padded(cell.clay, 4), palette.faint)
+    spot = weakest_spot(pot, ring)
+    cell = pot.at(spot)
+    frame.put(6, row, padded(pot.overhang(spot), 3), palette.faint)
+    frame.append(padded(cell.wetness, 4) + padded(cell.thickness, 4), palette.faint)
 
-    strain = clay.strain(spot)
+    strain = pot.strain(spot)
     flag: Str = if strain > strain_limit { "!" } else { "" }
     frame.put(19, row, "{padded(strain, 4)}{flag}", strain_style(strain))
   }
@@ -32,25 +32,25 @@ pub fn draw(clay: Pot, target: Target) -> Frame {
 
 fn padded(number: Int, width: Size) -> Text { "{number}".pad_start(width) }
 
-fn weakest_spot(clay: Pot, ring: Ring) -> Spot {
+fn weakest_spot(pot: Pot, ring: Ring) -> Spot {
   // The ring's one reading never hides a cell that's about to slump.
   claim result.ring == ring
   claim every column in 0..columns {
-    if clay.is_overloaded(Spot { ring, column }) { clay.strain(result) > strain_limit }
+    if pot.is_overloaded(Spot { ring, column }) { pot.strain(result) > strain_limit }
   }
 
   // It's a cell of the wall, and no other in the ring is under more strain.
   claim every column in 0..columns {
     spot = Spot { ring, column }
-    if clay.has_clay(spot) {
-      clay.has_clay(result) and clay.strain(spot) <= clay.strain(result)
+    if pot.has_clay(spot) {
+      pot.has_clay(result) and pot.strain(spot) <= pot.strain(result)
     }
   }
 
   var weakest = Spot { ring, column: 0 }
   for column in 0..columns {
     spot = Spot { ring, column }
-    if not clay.has_clay(weakest) or clay.strain(spot) > clay.strain(weakest) { weakest = spot }
+    if not pot.has_clay(weakest) or pot.strain(spot) > pot.strain(weakest) { weakest = spot }
   }
 
   weakest
@@ -63,7 +63,7 @@ fn strain_style(strain: Int) -> Style {
 
 // `cells` are the ring's unmarked ones, with clay or without.
 fn need(cells: [Cell], wanted: Radius?) -> (Text, Style) {
-  filled = cells.count(cell => cell.clay > 0)
+  filled = cells.count(cell => cell.thickness > 0)
   radius = wanted else return (if filled == 0 { "" } else { "tamp" }, palette.plain)
   if filled < cells.size { return ("raise", palette.plain) }
   if cells.all(cell => cell.radius == radius) { return ("ok", palette.ink(palette.green)) }

@@ -40,7 +40,7 @@ fn expect_whole_pot_wetted(work: Studio) {
   wetted = after(work, :pour).pot
   for spot in all_spots() {
     cell = work.pot.at(spot)
-    if cell.clay > 0 {
+    if cell.thickness > 0 {
       expect wetted.at(spot).wetness == min(cell.wetness + 40, 100)
     }
   }
@@ -301,11 +301,11 @@ test "while any mark falls short, the usual advice stays" {
 
 // Each marked cell's mark and its relief, by the plain judge. They all have to have clay.
 fn Player.marked_cells(self) -> List<(Int, Int)> {
-  (order, clay) = (@app.order, @app.work.pot)
-  turn = model.judge(order, clay, @app.work.her_column()).turn
+  (order, pot) = (@app.order, @app.work.pot)
+  turn = model.judge(order, pot, @app.work.her_column()).turn
   all_spots()
     .filter(spot => model.mark(order, turn, spot) != 0)
-    .map(spot => (model.mark(order, turn, spot), model.relief(clay, spot)))
+    .map(spot => (model.mark(order, turn, spot), model.relief(pot, spot)))
 }
 
 fn Player.expect_useful_hint(edit self) {

@@ -19,9 +19,9 @@ pub fn mark(order: Order, turn: Int, spot: Spot) -> Int {
   mark_at(order, spot.ring + 1, (spot.column - turn + columns) % columns)
 }
 
-pub fn relief(clay: Pot, spot: Spot) -> Int {
-  radii = ring_spots(spot.ring).filter(it => clay.at(it).clay > 0).map(it => clay.at(it).radius)
-  clay.at(spot).radius - radii.sorted()[radii.size / 2]
+pub fn relief(pot: Pot, spot: Spot) -> Int {
+  radii = ring_spots(spot.ring).filter(it => pot.at(it).thickness > 0).map(it => pot.at(it).radius)
+  pot.at(spot).radius - radii.sorted()[radii.size / 2]
 }
 
 fn points(miss: Int) -> Int { [10, 8, 5, 2].get(miss.abs()) else 0 }
@@ -34,18 +34,18 @@ pub data Tally {
   shape_cells: Int = 0,
 }
 
-fn tally(order: Order, clay: Pot, turn: Int) -> Tally {
+fn tally(order: Order, pot: Pot, turn: Int) -> Tally {
   var sums = Tally { turn }
   for ring in 0..rings {
     for spot in ring_spots(ring) {
-      (cell, wanted) = (clay.at(spot), mark(order, turn, spot))
+      (cell, wanted) = (pot.at(spot), mark(order, turn, spot))
       if wanted != 0 {
         sums.marked_cells += 1
-        if cell.clay > 0 { sums.mark_points += points(wanted - relief(clay, spot)) }
+        if cell.thickness > 0 { sums.mark_points += points(wanted - relief(pot, spot)) }
       } else if ring < order.radii.size {
         sums.shape_cells += 1
-        if cell.clay > 0 { sums.shape_points += points(order.radii[ring] - cell.radius) }
-      } else if cell.clay > 0 {
+        if cell.thickness > 0 { sums.shape_points += points(order.radii[ring] - cell.radius) }
+      } else if cell.thickness > 0 {
         sums.shape_cells += 1
       }
     }
@@ -54,9 +54,9 @@ fn tally(order: Order, clay: Pot, turn: Int) -> Tally {
   sums
 }
 
-pub fn judge(order: Order, clay: Pot, her_column: Int) -> Tally {
+pub fn judge(order: Order, pot: Pot, her_column: Int) -> Tally {
   going_left =
-    List.filled_by(columns, steps => tally(order, clay, (her_column - steps + columns) % columns))
+    List.filled_by(columns, steps => tally(order, pot, (her_column - steps + columns) % columns))
   going_left.sorted_by(it => (-it.mark_points, -it.shape_points))[0]
 }
 

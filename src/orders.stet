@@ -48,9 +48,9 @@ table points_for(miss: Int) -> Int {
 }
 
 // A cell earns points by how close its radius is to the one that was asked for.
-fn Order.shape_points_at(self, clay: Pot, spot: Spot) -> Int {
+fn Order.shape_points_at(self, pot: Pot, spot: Spot) -> Int {
   wanted = @radius(spot.ring) else return 0
-  if clay.has_clay(spot) { points_for((clay.at(spot).radius - wanted).abs()) } else { 0 }
+  if pot.has_clay(spot) { points_for((pot.at(spot).radius - wanted).abs()) } else { 0 }
 }
 
 // An order, turned so that its leftmost mark is in column `turn`.
@@ -68,41 +68,41 @@ pub fn Target.radius(self, spot: Spot) -> Radius? {
 }
 
 // A marked cell's mark less its relief. It's none if the cell isn't marked, or has no clay.
-pub fn Target.miss(self, clay: Pot, spot: Spot) -> Int? {
-  (try @mark(spot)) - (try clay.relief(spot))
+pub fn Target.miss(self, pot: Pot, spot: Spot) -> Int? {
+  (try @mark(spot)) - (try pot.relief(spot))
 }
 
 // Whether a marked cell has further to go the way of its mark.
-pub fn Target.falls_short(self, clay: Pot, spot: Spot) -> Bool {
-  @mark(spot) is some(mark) and @miss(clay, spot) is some(miss) and miss.sign() == mark.sign()
+pub fn Target.falls_short(self, pot: Pot, spot: Spot) -> Bool {
+  @mark(spot) is some(mark) and @miss(pot, spot) is some(miss) and miss.sign() == mark.sign()
 }
 
-fn Target.mark_points(self, clay: Pot) -> Int {
+fn Target.mark_points(self, pot: Pot) -> Int {
   claim 0 <= result <= full_points * @order.marks().size
 
-  @order.marks().sum(mark => points_for_mark(mark, clay, @turn))
+  @order.marks().sum(mark => points_for_mark(mark, pot, @turn))
 }
 
-fn points_for_mark(mark: Mark, clay: Pot, turn: Column) -> Int {
-  relief = clay.relief(mark.spot(turn)) else return 0
+fn points_for_mark(mark: Mark, pot: Pot, turn: Column) -> Int {
+  relief = pot.relief(mark.spot(turn)) else return 0
   points_for((mark.relief - relief).abs())
 }
 
 // What the marked cells would have earned for shape, if they weren't left out of it.
-fn Target.forgone_points(self, clay: Pot) -> Int {
+fn Target.forgone_points(self, pot: Pot) -> Int {
   claim 0 <= result <= full_points * @order.marks().size
 
-  @order.marks().sum(mark => @order.shape_points_at(clay, mark.spot(@turn)))
+  @order.marks().sum(mark => @order.shape_points_at(pot, mark.spot(@turn)))
 }
 
 // Finds the turn with the most points for marks, and then for shape. If turns tie, it's the first
 // that's found going left from `start`.
-pub fn Order.target(self, clay: Pot, start: Column) -> Target {
+pub fn Order.target(self, pot: Pot, start: Column) -> Target {
   claim result.order == self
   claim every turn: Column {
     other = Target { order: self, turn }
-    other.rank(clay) < result.rank(clay)
-      or (other.rank(clay) == result.rank(clay)
+    other.rank(pot) < result.rank(pot)
+      or (other.rank(pot) == result.rank(pot)
         and columns_rightward(result.turn, start) <= columns_rightward(turn, start))
   }
 
@@ -112,49 +112,49 @@ pub fn Order.target(self, clay: Pot, start: Column) -> Target {
     invariant every turn: Column {
       other = Target { order: self, turn }
       columns_rightward(turn, start) >= steps
-        or other.rank(clay) < best.rank(clay)
-        or (other.rank(clay) == best.rank(clay)
+        or other.rank(pot) < best.rank(pot)
+        or (other.rank(pot) == best.rank(pot)
           and columns_rightward(best.turn, start) <= columns_rightward(turn, start))
     }
 
     next = Target { order: self, turn: grid.around(start - steps) }
-    if next.rank(clay) > best.rank(clay) { best = next }
+    if next.rank(pot) > best.rank(pot) { best = next }
   }
 
   best
 }
 
-fn Target.rank(self, clay: Pot) -> (Int, Int) { (@mark_points(clay), -@forgone_points(clay)) }
+fn Target.rank(self, pot: Pot) -> (Int, Int) { (@mark_points(pot), -@forgone_points(pot)) }
 
 // Both are percentages. An order that has no marks has no score for them.
 pub data Score { shape: Int, marks: Int? }
 
 // Turns that tie have the same score, so it doesn't matter where the search starts.
-pub fn Order.score(self, clay: Pot) -> Score { @target(clay, start: 0).score(clay) }
+pub fn Order.score(self, pot: Pot) -> Score { @target(pot, start: 0).score(pot) }
 
-fn Order.ring_points(self, clay: Pot, ring: Ring) -> Int {
+fn Order.ring_points(self, pot: Pot, ring: Ring) -> Int {
   claim 0 <= result <= full_points * columns
 
   wanted = @radius(ring) else return 0
-  clay.ring(ring).sum(cell => points_for((cell.radius - wanted).abs()))
+  pot.ring(ring).sum(cell => points_for((cell.radius - wanted).abs()))
 }
 
 // Clay above the requested rim counts against the shape, as a cell that earned no points.
-fn Order.judged_cells(self, clay: Pot, ring: Ring) -> Int {
+fn Order.judged_cells(self, pot: Pot, ring: Ring) -> Int {
   claim 0 <= result <= columns
 
-  if @radius(ring) is none { clay.ring(ring).size } else { columns }
+  if @radius(ring) is none { pot.ring(ring).size } else { columns }
 }
 
 const all_rings: List<Ring> = List.filled_by(rings, ring => ring)
 
-fn Target.score(self, clay: Pot) -> Score {
-  points = all_rings.sum(ring => @order.ring_points(clay, ring))
-  judged_cells = all_rings.sum(ring => @order.judged_cells(clay, ring))
+fn Target.score(self, pot: Pot) -> Score {
+  points = all_rings.sum(ring => @order.ring_points(pot, ring))
+  judged_cells = all_rings.sum(ring => @order.judged_cells(pot, ring))
   marked_cells = @order.marks().size
   Score {
-    shape: percent(points - @forgone_points(clay), judged_cells - marked_cells),
-    marks: if marked_cells == 0 { none } else { percent(@mark_points(clay), marked_cells) },
+    shape: percent(points - @forgone_points(pot), judged_cells - marked_cells),
+    marks: if marked_cells == 0 { none } else { percent(@mark_points(pot), marked_cells) },
   }
 }
 
@@ -169,4 +169,4 @@ pub type Stars = Int where 0 <= it <= 3
 
 pub fn Score.stars(self) -> Stars { star_marks.count(mark => @percent_match() >= mark) }
 
-pub fn Order.stars(self, clay: Pot) -> Stars { @score(clay).stars() }
+pub fn Order.stars(self, pot: Pot) -> Stars { @score(pot).stars() }

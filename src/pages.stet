@@ -103,14 +103,14 @@ table verdict(stars: Stars) -> Str {
   3 => "gazes at it, and leaves out a saucer of cream."
 }
 
-pub fn draw_verdict(edit frame: Frame, clay: Pot, order: Order, has_colors: Bool) {
-  score = order.score(clay)
+pub fn draw_verdict(edit frame: Frame, pot: Pot, order: Order, has_colors: Bool) {
+  score = order.score(pot)
   stars = score.stars()
   headline: Text = if stars == 0 { "The clay has dried." } else { "The {order.name} is done." }
   frame.put(2, 0, "{headline}  {star_row(stars)}  {score.percent_match()}% match", title)
   frame.put(2, 1, both_scores(score), plain)
   frame.put(2, 2, "In the morning the potter {verdict(stars)}", plain)
-  portrait = profile.portrait(clay, order, is_glazed: stars > 0, has_colors)
+  portrait = profile.portrait(pot, order, is_glazed: stars > 0, has_colors)
   put_on_shelf(edit frame, 12, portrait, "her pot")
   put_on_shelf(edit frame, 44, profile.sketch(order, has_colors), "the order")
   frame.put(2, 23, "Enter orders   r try again   q quit", faint)

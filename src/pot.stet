@@ -7,16 +7,15 @@ pub const max_radius = 22
 pub type Radius = Int where min_radius <= it <= max_radius
 pub type Wetness = Int where 0 <= it <= 100
 
-// `clay` counts whole units, and is the wall's thickness there. In a cell that has none, the other
-// fields mean nothing.
-pub data Cell { clay: Size, radius: Radius, wetness: Wetness }
+// `thickness` counts whole units of clay. In a cell that has none, the other fields mean nothing.
+pub data Cell { thickness: Size, radius: Radius, wetness: Wetness }
 
-pub fn Cell.is_soft(self) -> Bool { @clay > 0 and @wetness > 0 }
+pub fn Cell.is_soft(self) -> Bool { @thickness > 0 and @wetness > 0 }
 
 // The potter leaves a squat cylinder.
 const starting_rings = 6
-const starting_cell = Cell { clay: 12, radius: 12, wetness: 80 }
-pub const total_clay = starting_rings * columns * starting_cell.clay
+const starting_cell = Cell { thickness: 12, radius: 12, wetness: 80 }
+pub const total_clay = starting_rings * columns * starting_cell.thickness
 
 // A cell stands through this many ticks over the limit, which is a second, and slumps on the next.
 const warning_ticks = 20
@@ -31,15 +30,17 @@ pub type Pot { cells: List<Cell>, counts: List<TicksOver> }
   claim every method except [tick] { @counts == old @counts }
 
   // No clay is ever made or lost.
-  claim @cells.sum(cell => cell.clay) == total_clay
+  claim @cells.sum(cell => cell.thickness) == total_clay
 
   // The wall has no holes, and all of its clay rests on the wheel or on more clay.
-  claim every at in 0..columns { @cells[at].clay > 0 }
-  claim every at in columns..@cells.size { @cells[at].clay == 0 or @cells[at - columns].clay > 0 }
+  claim every at in 0..columns { @cells[at].thickness > 0 }
+  claim every at in columns..@cells.size {
+    @cells[at].thickness == 0 or @cells[at - columns].thickness > 0
+  }
 
 pub fn Pot.new() -> Pot {
   wall = List.filled(starting_rings * columns, starting_cell)
-  air = List.filled((rings - starting_rings) * columns, Cell { ..starting_cell, clay: 0 })
+  air = List.filled((rings - starting_rings) * columns, Cell { ..starting_cell, thickness: 0 })
   Pot { cells: wall + air, counts: List.filled(rings * columns, 0) }
 }
 
@@ -49,18 +50,18 @@ fn spot_at(at: Int) -> Spot { Spot { ring: at / columns, column: at % columns } 
 
 pub fn Pot.at(self, spot: Spot) -> Cell { @cells[index(spot)] }
 
-pub fn Pot.has_clay(self, spot: Spot) -> Bool { @at(spot).clay > 0 }
+pub fn Pot.has_clay(self, spot: Spot) -> Bool { @at(spot).thickness > 0 }
 
 // Whether there's no clay directly above this spot.
 pub fn Pot.is_rim(self, spot: Spot) -> Bool {
-  claim result == (spot.ring == rings - 1 or @cells[index(spot) + columns].clay == 0)
+  claim result == (spot.ring == rings - 1 or @cells[index(spot) + columns].thickness == 0)
 
   not (spot.neighbor(:up) is some(above) and @has_clay(above))
 }
 
 // Returns the cells of a ring that have clay.
 pub fn Pot.ring(self, ring: Ring) -> List<Cell> {
-  @cells[ring * columns..(ring + 1) * columns].filter(cell => cell.clay > 0)
+  @cells[ring * columns..(ring + 1) * columns].filter(cell => cell.thickness > 0)
 }
 
 // How far a cell stands out from its ring's median radius. It's none if the cell has no clay.
@@ -77,54 +78,56 @@ pub spec fn Pot.has_round_rings(self, ring_radii: [Int; rings]) -> Bool {
   }
 }
 
-pub proof fn round_rings_have_no_relief(clay: Pot, ring_radii: [Int; rings], spot: Spot) {
-  require clay.has_round_rings(ring_radii)
+pub proof fn round_rings_have_no_relief(pot: Pot, ring_radii: [Int; rings], spot: Spot) {
+  require pot.has_round_rings(ring_radii)
 
-  claim if clay.relief(spot) is some(relief) { relief == 0 }
+  claim if pot.relief(spot) is some(relief) { relief == 0 }
 
-  if not clay.has_clay(spot) { return }
+  if not pot.has_clay(spot) { return }
   radius = ring_radii[spot.ring]
-  prove clay.at(spot).radius == radius
-  row = clay.cells[spot.ring * columns..(spot.ring + 1) * columns]
-  prove every column in 0..columns { row[column].clay == 0 or row[column].radius == radius } by {
+  prove pot.at(spot).radius == radius
+  row = pot.cells[spot.ring * columns..(spot.ring + 1) * columns]
+  prove every column in 0..columns {
+    row[column].thickness == 0 or row[column].radius == radius
+  } by {
     other = Spot { ..spot, column }
-    prove row[column] == clay.at(other)
-    prove not clay.has_clay(other) or clay.at(other).radius == ring_radii[other.ring]
+    prove row[column] == pot.at(other)
+    prove not pot.has_clay(other) or pot.at(other).radius == ring_radii[other.ring]
   }
 
-  prove every cell in clay.ring(spot.ring) { cell.radius == radius }
-  radii = clay.ring(spot.ring).map(cell => cell.radius)
+  prove every cell in pot.ring(spot.ring) { cell.radius == radius }
+  radii = pot.ring(spot.ring).map(cell => cell.radius)
   prove every each_radius in radii.sorted() { each_radius == radius }
 }
 
 // The same pot, facing `angle` columns further right.
-pub spec fn is_turned(clay: Pot, turned: Pot, angle: Column) -> Bool {
-  every spot: Spot { turned.at(spot.turned(angle)) == clay.at(spot) }
+pub spec fn is_turned(pot: Pot, turned: Pot, angle: Column) -> Bool {
+  every spot: Spot { turned.at(spot.turned(angle)) == pot.at(spot) }
 }
 
-pub proof fn turning_keeps_cells(clay: Pot, turned: Pot, angle: Column, ring: Ring) {
-  require is_turned(clay, turned, angle)
+pub proof fn turning_keeps_cells(pot: Pot, turned: Pot, angle: Column, ring: Ring) {
+  require is_turned(pot, turned, angle)
 
-  claim is_permutation(clay.ring(ring), turned.ring(ring))
+  claim is_permutation(pot.ring(ring), turned.ring(ring))
 
-  row = clay.cells[ring * columns..(ring + 1) * columns]
+  row = pot.cells[ring * columns..(ring + 1) * columns]
   turned_row = turned.cells[ring * columns..(ring + 1) * columns]
   prove every column in 0..columns { turned_row[grid.around(column + angle)] == row[column] } by {
-    prove turned.at(Spot { ring, column }.turned(angle)) == clay.at(Spot { ring, column })
+    prove turned.at(Spot { ring, column }.turned(angle)) == pot.at(Spot { ring, column })
   }
 
   (front, back) = (row[..columns - angle], row[columns - angle..])
   prove turned_row == back + front
 }
 
-pub proof fn turning_keeps_relief(clay: Pot, turned: Pot, angle: Column, spot: Spot) {
-  require is_turned(clay, turned, angle)
+pub proof fn turning_keeps_relief(pot: Pot, turned: Pot, angle: Column, spot: Spot) {
+  require is_turned(pot, turned, angle)
 
-  claim turned.relief(spot.turned(angle)) == clay.relief(spot)
+  claim turned.relief(spot.turned(angle)) == pot.relief(spot)
 
-  turning_keeps_cells(clay, turned, angle, spot.ring)
-  permutation_map(clay.ring(spot.ring), turned.ring(spot.ring), cell => cell.radius)
-  radii = clay.ring(spot.ring).map(cell => cell.radius)
+  turning_keeps_cells(pot, turned, angle, spot.ring)
+  permutation_map(pot.ring(spot.ring), turned.ring(spot.ring), cell => cell.radius)
+  radii = pot.ring(spot.ring).map(cell => cell.radius)
   turned_radii = turned.ring(spot.ring).map(cell => cell.radius)
   prove is_permutation(radii.sorted(), turned_radii.sorted())
   permutation_sorted(radii.sorted(), turned_radii.sorted(), (a, b) => a < b)
@@ -161,8 +164,8 @@ pub fn Pot.press(edit self, press: Press) {
     }
 
     invariant every spot: Spot {
-      @at(spot).clay
-        == before.at(spot).clay
+      @at(spot).thickness
+        == before.at(spot).thickness
           - (if spot.column < column { before.outflow(press, spot) } else { 0 })
           + before.inflow(press, spot, column)
     }
@@ -178,15 +181,17 @@ pub fn Pot.press(edit self, press: Press) {
 // neighbor loses.
 pub spec fn is_pressed_once(before: Pot, after: Pot, press: Press) -> Bool {
   every spot: Spot {
-    after.at(spot).clay
-        == before.at(spot).clay - before.outflow(press, spot) + before.inflow(press, spot, columns)
+    after.at(spot).thickness
+        == before.at(spot).thickness
+          - before.outflow(press, spot)
+          + before.inflow(press, spot, columns)
       and has_pressed_shape(before, after.at(spot), press, spot)
   }
 }
 
 // A new cell has the radius and the wetness of the one that its clay came from.
 spec fn has_pressed_shape(before: Pot, after: Cell, press: Press, spot: Spot) -> Bool {
-  if before.at(spot).clay == 0 and after.clay == 0 { return true }
+  if before.at(spot).thickness == 0 and after.thickness == 0 { return true }
   origin = if before.has_clay(spot) {
     spot
   } else {
@@ -200,7 +205,7 @@ spec fn has_pressed_shape(before: Pot, after: Cell, press: Press, spot: Spot) ->
 
 // The cell may have gained clay, but the clay that it had is where it was.
 pub spec fn stands(before: Cell, after: Cell) -> Bool {
-  after.clay >= before.clay and (before.clay == 0 or after.radius == before.radius)
+  after.thickness >= before.thickness and (before.thickness == 0 or after.radius == before.radius)
 }
 
 // What a press squeezes into this spot from its neighbor, if that's in the first `done` columns.
@@ -212,11 +217,11 @@ spec fn Pot.inflow(self, press: Press, spot: Spot, done: Int) -> Int {
 // A pressed cell gives its neighbor one unit, and about a third of any more that it has than the
 // neighbor does, so walking evens a wall out.
 fn Pot.outflow(self, press: Press, spot: Spot) -> Size {
-  claim result <= @at(spot).clay
+  claim result <= @at(spot).thickness
   claim if not @is_soft_under(press.arc, spot) { result == 0 }
 
   // Soft clay always gives, if it has a unit to spare and a wall to push it into.
-  claim if press.arc.covers(spot) and @at(spot).wetness > 0 and @at(spot).clay > 1 {
+  claim if press.arc.covers(spot) and @at(spot).wetness > 0 and @at(spot).thickness > 1 {
     if spot.neighbor(press.flow) is some(next) and @has_clay(next) { result >= 1 }
   }
 
@@ -225,7 +230,7 @@ fn Pot.outflow(self, press: Press, spot: Spot) -> Size {
     == (@is_soft_under(press.arc, spot)
       and spot.neighbor(press.flow) is some(next)
       and (next.ring == 0 or @has_clay(Spot { ring: next.ring - 1, column: next.column }))
-      and (@at(spot).clay > 1 or (press.flow is :down and @is_rim(spot))))
+      and (@at(spot).thickness > 1 or (press.flow is :down and @is_rim(spot))))
 
   cell = @at(spot)
   if not press.arc.covers(spot) or not cell.is_soft() { return 0 }
@@ -233,21 +238,23 @@ fn Pot.outflow(self, press: Press, spot: Spot) -> Size {
   if to.neighbor(:down) is some(support) and not @has_clay(support) { return 0 }
 
   // Only the rim can be trodden away altogether, so the wall never gets a hole.
-  spare = if press.flow is :down and @is_rim(spot) { cell.clay } else { cell.clay - 1 }
-  surplus = max(cell.clay - @at(to).clay, 0)
+  spare = if press.flow is :down and @is_rim(spot) { cell.thickness } else { cell.thickness - 1 }
+  surplus = max(cell.thickness - @at(to).thickness, 0)
   min(1 + (surplus + 1) / 3, spare)
 }
 
 // Clay that starts a new cell brings its radius and its wetness along.
 fn Pot.move_clay(edit self, from: Spot, to: Spot, units: Size) {
-  proved require from != to and units <= @at(from).clay
-  proved require units == 0 or to.ring == 0 or @cells[index(to) - columns].clay > 0
-  proved require units == 0 or units < @at(from).clay or (to.ring < from.ring and @is_rim(from))
+  proved require from != to and units <= @at(from).thickness
+  proved require units == 0 or to.ring == 0 or @cells[index(to) - columns].thickness > 0
+  proved require units == 0
+    or units < @at(from).thickness
+    or (to.ring < from.ring and @is_rim(from))
 
   source = @at(from)
-  target = if @has_clay(to) { @at(to) } else { Cell { ..source, clay: 0 } }
-  @cells[index(from)].clay -= units
-  @cells[index(to)] = Cell { ..target, clay: target.clay + units }
+  target = if @has_clay(to) { @at(to) } else { Cell { ..source, thickness: 0 } }
+  @cells[index(from)].thickness -= units
+  @cells[index(to)] = Cell { ..target, thickness: target.thickness + units }
 }
 
 // On an arc this short, her weight sinks twice as deep.
@@ -256,7 +263,7 @@ pub const max_dent_length = 3
 // Her foot sinks in from the clay that stands out furthest toward it, and misses whatever lies
 // deeper. That's how a step on a fast wheel makes a dented ring round again.
 fn Pot.bend(edit self, arc: Arc, side: Side) {
-  claim every spot: Spot { @at(spot).clay == (old self).at(spot).clay }
+  claim every spot: Spot { @at(spot).thickness == (old self).at(spot).thickness }
   claim every spot: Spot { arc.covers(spot) or @at(spot) == (old self).at(spot) }
   claim every spot: Spot { @at(spot).wetness == (old self).at(spot).wetness }
   claim every spot: Spot {
@@ -294,7 +301,7 @@ pub spec fn prominence(radius: Int, side: Side) -> Int {
 }
 
 pub spec fn Pot.is_soft_under(self, arc: Arc, spot: Spot) -> Bool {
-  arc.covers(spot) and @at(spot).clay > 0 and @at(spot).wetness > 0
+  arc.covers(spot) and @at(spot).thickness > 0 and @at(spot).wetness > 0
 }
 
 // The greatest prominence of the arc's soft clay, in the first `done` columns.
@@ -351,16 +358,19 @@ pub fn Pot.erase(edit self, footprint: Footprint) -> Bool {
   proof owed_clay_adds_up(self, footprint, cells)
 
   // The sum can't overflow on the way, since no cell has more than all of the clay.
-  prove every cell in cells { cell.clay <= total_clay }
-  prove every n in 0..=cells.size { 0 <= cells[..n].sum(cell => cell.clay) <= n * total_clay }
-  if cells.sum(cell => cell.clay) != total_clay { return false }
+  prove every cell in cells { cell.thickness <= total_clay }
+  prove every n in 0..=cells.size {
+    0 <= cells[..n].sum(cell => cell.thickness) <= n * total_clay
+  }
+
+  if cells.sum(cell => cell.thickness) != total_clay { return false }
   @cells = cells
   true
 }
 
 fn Pot.cell_without(self, footprint: Footprint, spot: Spot) -> Cell {
   (was, pressed) = (footprint.before.at(spot), footprint.after.at(spot))
-  if was.clay == pressed.clay and was.radius == pressed.radius { return @at(spot) }
+  if was.thickness == pressed.thickness and was.radius == pressed.radius { return @at(spot) }
   if @has_clay(spot) { return Cell { ..was, wetness: @at(spot).wetness } }
 
   below = spot.neighbor(:down) else panic("the bottom ring always has clay")
@@ -378,22 +388,25 @@ spec fn Pot.shape_owed(self, footprint: Footprint, spot: Spot) -> Cell {
 }
 
 pub spec fn Pot.can_erase(self, footprint: Footprint) -> Bool {
-  range_list(0, rings * columns).sum(at => @shape_owed(footprint, spot_at(at)).clay) == total_clay
+  range_list(0, rings * columns).sum(at => @shape_owed(footprint, spot_at(at)).thickness)
+    == total_clay
 }
 
-proof fn owed_clay_adds_up(clay: Pot, footprint: Footprint, cells: [Cell]) {
+proof fn owed_clay_adds_up(pot: Pot, footprint: Footprint, cells: [Cell]) {
   require cells.size == rings * columns
-  require every at, cell in cells { cell.clay == clay.shape_owed(footprint, spot_at(at)).clay }
+  require every at, cell in cells {
+    cell.thickness == pot.shape_owed(footprint, spot_at(at)).thickness
+  }
 
-  claim clay.can_erase(footprint) == (cells.sum(cell => cell.clay) == total_clay)
+  claim pot.can_erase(footprint) == (cells.sum(cell => cell.thickness) == total_clay)
 }
 
-proof fn an_unmoved_wall_can_be_erased(clay: Pot, footprint: Footprint) {
-  claim if has_same_wall(footprint.after, clay) { clay.can_erase(footprint) }
+proof fn an_unmoved_wall_can_be_erased(pot: Pot, footprint: Footprint) {
+  claim if has_same_wall(footprint.after, pot) { pot.can_erase(footprint) }
 
-  if not has_same_wall(footprint.after, clay) { return }
+  if not has_same_wall(footprint.after, pot) { return }
 
-  owed_clay_adds_up(clay, footprint, footprint.before.cells)
+  owed_clay_adds_up(pot, footprint, footprint.before.cells)
 }
 
 // All that taking a step back does to the pot.
@@ -427,20 +440,21 @@ pub fn Pot.strain(self, spot: Spot) -> Int {
   claim (result > strain_limit) == @is_overloaded(spot)
   claim if @has_clay(spot) {
     load = @overhang(spot) * @at(spot).wetness
-    (result - 1) * @at(spot).clay < load <= result * @at(spot).clay
+    (result - 1) * @at(spot).thickness < load <= result * @at(spot).thickness
   } else {
     result == 0
   }
 
   cell = @at(spot)
-  if cell.clay == 0 { 0 } else { (@overhang(spot) * cell.wetness).ceil_div(cell.clay) }
+  if cell.thickness == 0 { 0 } else { (@overhang(spot) * cell.wetness).ceil_div(cell.thickness) }
 }
 
 pub spec fn Pot.is_overloaded(self, spot: Spot) -> Bool {
   if spot.ring == 0 { return false }
   cell = @at(spot)
   below = @at(Spot { ring: spot.ring - 1, column: spot.column })
-  cell.clay > 0 and (cell.radius - below.radius).abs() * cell.wetness > strain_limit * cell.clay
+  cell.thickness > 0
+    and (cell.radius - below.radius).abs() * cell.wetness > strain_limit * cell.thickness
 }
 
 pub fn Pot.ticks_over(self, spot: Spot) -> Int { @counts[index(spot)] }
@@ -515,7 +529,7 @@ fn Pot.slump(edit self) -> Bool {
       cell = before.at(from)
       support = before.at(below).radius
       @cells[at].radius = support + (cell.radius - support) / 2
-      @move_clay(from, below, cell.clay / 3)
+      @move_clay(from, below, cell.thickness / 3)
     }
   }
 
@@ -533,7 +547,7 @@ spec fn has_slumped(before: Pot, after: Cell, spot: Spot, done: Int) -> Bool {
   caught = if spot.neighbor(:up) is some(above) { before.dropped(above, done) } else { 0 }
   overhang = was.radius - before.support_radius(spot)
   sag = if before.falls(spot, done) { overhang - overhang / 2 } else { 0 }
-  after.clay == was.clay - before.dropped(spot, done) + caught
+  after.thickness == was.thickness - before.dropped(spot, done) + caught
     and after.radius == was.radius - sag
     and after.wetness == was.wetness
 }
@@ -541,7 +555,7 @@ spec fn has_slumped(before: Pot, after: Cell, spot: Spot, done: Int) -> Bool {
 spec fn Pot.falls(self, spot: Spot, done: Int) -> Bool { index(spot) < done and @is_due(spot) }
 
 spec fn Pot.dropped(self, spot: Spot, done: Int) -> Int {
-  if @falls(spot, done) { @at(spot).clay / 3 } else { 0 }
+  if @falls(spot, done) { @at(spot).thickness / 3 } else { 0 }
 }
 
 pub fn Pot.dry(edit self) {
@@ -573,7 +587,7 @@ pub spec fn is_watered_once(before: Pot, after: Pot, arc: Arc) -> Bool {
 }
 
 pub spec fn has_same_shape(before: Cell, after: Cell) -> Bool {
-  after.clay == before.clay and after.radius == before.radius
+  after.thickness == before.thickness and after.radius == before.radius
 }
 
 pub spec fn has_same_wall(before: Pot, after: Pot) -> Bool {
@@ -583,12 +597,12 @@ pub spec fn has_same_wall(before: Pot, after: Pot) -> Bool {
 // The average over all of the clay. It's rounded up, so it's 0 only once every cell is dry.
 pub fn Pot.wetness(self) -> Int {
   claim never panics
-  claim (result == 0) == every cell in @cells { cell.clay == 0 or cell.wetness == 0 }
+  claim (result == 0) == every cell in @cells { cell.thickness == 0 or cell.wetness == 0 }
 
   // The sum can't overflow on the way, since no cell has more than all of the clay.
   prove every n in 0..=@cells.size {
-    0 <= @cells[..n].sum(cell => cell.clay * cell.wetness) <= n * 100 * total_clay
+    0 <= @cells[..n].sum(cell => cell.thickness * cell.wetness) <= n * 100 * total_clay
   }
 
-  @cells.sum(cell => cell.clay * cell.wetness).ceil_div(total_clay)
+  @cells.sum(cell => cell.thickness * cell.wetness).ceil_div(total_clay)
 }

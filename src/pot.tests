@@ -14,24 +14,24 @@ pub fn tread(
 
 fn Pot.cell(self, ring: Ring, column: Column) -> Cell { @at(Spot { ring, column }) }
 
-fn Pot.is_round(self, ring: Ring, clay: Int, radius: Int) -> Bool {
-  @ring(ring).count(cell => cell.clay == clay and cell.radius == radius) == columns
+fn Pot.is_round(self, ring: Ring, thickness: Int, radius: Int) -> Bool {
+  @ring(ring).count(cell => cell.thickness == thickness and cell.radius == radius) == columns
 }
 
 test "a whole ring narrows from outside, and widens from inside" {
   var pot = Pot.new()
   tread(edit pot, 1, :outside, :left)
   tread(edit pot, 3, :inside, :up)
-  expect pot.is_round(1, clay: 12, radius: 11)
-  expect pot.is_round(3, clay: 11, radius: 13)
-  expect pot.is_round(4, clay: 13, radius: 12)
+  expect pot.is_round(1, thickness: 12, radius: 11)
+  expect pot.is_round(3, thickness: 11, radius: 13)
+  expect pot.is_round(4, thickness: 13, radius: 12)
 }
 
 test "a short arc leaves a dent, with its clay beside it" {
   var pot = Pot.new()
   tread(edit pot, 2, :outside, :left, length: 1)
-  expect pot.cell(2, 0) == Cell { clay: 11, radius: 10, wetness: 80 }
-  expect pot.cell(2, 15) == Cell { clay: 13, radius: 12, wetness: 80 }
+  expect pot.cell(2, 0) == Cell { thickness: 11, radius: 10, wetness: 80 }
+  expect pot.cell(2, 15) == Cell { thickness: 13, radius: 12, wetness: 80 }
   expect pot.cell(2, 1) == starting_cell
 }
 
@@ -42,8 +42,8 @@ test "a cell passes on one unit, and about a third of any more that it has than 
   pot.move_clay(Spot { ring: 0, column: 8 }, thicker, surplus.abs())
   before = copy pot
   tread(edit pot, 2, :outside, :right, length: 1)
-  expect pot.cell(2, 0).clay == before.cell(2, 0).clay - passed
-  expect pot.cell(2, 1).clay == before.cell(2, 1).clay + passed
+  expect pot.cell(2, 0).thickness == before.cell(2, 0).thickness - passed
+  expect pot.cell(2, 1).thickness == before.cell(2, 1).thickness + passed
 }
 
 test "relief is measured from the ring's median, which is the larger of two middle radii" {
@@ -65,9 +65,9 @@ test "pressing the whole ring takes a dent out" {
 test "clay squeezed past the rim makes a new ring, which can be trodden down again" {
   var pot = Pot.new()
   tread(edit pot, 5, :outside, :up)
-  expect pot.is_round(5, clay: 7, radius: 11) and pot.is_round(6, clay: 5, radius: 11)
+  expect pot.is_round(5, thickness: 7, radius: 11) and pot.is_round(6, thickness: 5, radius: 11)
   for _ in 0..5 { tread(edit pot, 6, :outside, :down) }
-  expect pot.is_round(5, clay: 12, radius: 11) and pot.ring(6).is_empty()
+  expect pot.is_round(5, thickness: 12, radius: 11) and pot.ring(6).is_empty()
 }
 
 test "the wall stops at its narrowest and its widest" {
@@ -77,7 +77,7 @@ test "the wall stops at its narrowest and its widest" {
     tread(edit pot, 2, :inside, :up)
   }
 
-  expect pot.is_round(0, clay: 12, radius: 4) and pot.is_round(2, clay: 1, radius: 22)
+  expect pot.is_round(0, thickness: 12, radius: 4) and pot.is_round(2, thickness: 1, radius: 22)
 }
 
 test "no presses make a hole, or leave clay in the air" (presses: List<(Press, u8)>) {
@@ -86,7 +86,7 @@ test "no presses make a hole, or leave clay in the air" (presses: List<(Press, u
     for _ in 0..=repeats % 16 { pot.press(press) }
     expect pot.ring(0).size == columns
     for at in columns..pot.cells.size {
-      expect pot.cells[at].clay == 0 or pot.cells[at - columns].clay > 0
+      expect pot.cells[at].thickness == 0 or pot.cells[at - columns].thickness > 0
     }
   }
 }
@@ -114,9 +114,9 @@ test "a wall holds at the limit, and slumps just over it" {
   var drier = copy pot
   drier.dry()
   expect drier.strain(rim) == 50 and pot.strain(rim) == 51
-  expect drier.ticks_to_slump() is none and drier.is_round(5, clay: 12, radius: 20)
+  expect drier.ticks_to_slump() is none and drier.is_round(5, thickness: 12, radius: 20)
   expect pot.ticks_to_slump() == 21
-  expect pot.is_round(5, clay: 8, radius: 16) and pot.is_round(4, clay: 16, radius: 12)
+  expect pot.is_round(5, thickness: 8, radius: 16) and pot.is_round(4, thickness: 16, radius: 12)
 }
 
 test "a slump that overloads the ring above leaves it a second of its own" {

@@ -70,15 +70,15 @@ pub fn cross_section(work: Studio, target: Target, support: ColorSupport) -> Fra
 }
 
 // Walls are drawn thinner than they are, so that there's always room for her inside.
-fn inner_radius(cell: Cell) -> Int { max(cell.radius - cell.clay.ceil_div(2), 2) }
+fn inner_radius(cell: Cell) -> Int { max(cell.radius - cell.thickness.ceil_div(2), 2) }
 
 fn section_pixel(cell: Cell, wanted: Radius?, distance: Int, support: ColorSupport) -> Pixel {
   if wanted is some(radius) and distance == radius {
-    is_met = cell.clay > 0 and cell.radius == radius
+    is_met = cell.thickness > 0 and cell.radius == radius
     return :solid(if is_met { palette.green } else { palette.chalk })
   }
 
-  if cell.clay == 0 or distance > cell.radius { return :backdrop(:usual) }
+  if cell.thickness == 0 or distance > cell.radius { return :backdrop(:usual) }
   if distance > inner_radius(cell) {
     :solid(palette.clay(cell.wetness))
   } else {
@@ -91,11 +91,11 @@ pub fn sketch(order: Order, has_colors: Bool) -> Frame {
   uncut(target, spot => target.radius(spot), spot => target.mark(spot), is_glazed: true, has_colors)
 }
 
-pub fn portrait(clay: Pot, order: Order, is_glazed: Bool, has_colors: Bool) -> Frame {
+pub fn portrait(pot: Pot, order: Order, is_glazed: Bool, has_colors: Bool) -> Frame {
   uncut(
-    order.target(clay, start: 0),
-    spot => if clay.has_clay(spot) { clay.at(spot).radius } else { none },
-    spot => clay.relief(spot),
+    order.target(pot, start: 0),
+    spot => if pot.has_clay(spot) { pot.at(spot).radius } else { none },
+    spot => pot.relief(spot),
     is_glazed,
     has_colors,
   )

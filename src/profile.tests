@@ -47,7 +47,7 @@ fn expect_true_edges(work: Studio, order: Order) {
     for (half, inner_half, column) in sides {
       cell = work.pot.at(Spot { ring, column })
       outline = (order.radii.get(ring) else 0) + model.mark(order, turn, Spot { ring, column })
-      edge = max(if cell.clay > 0 { cell.radius } else { 0 }, outline)
+      edge = max(if cell.thickness > 0 { cell.radius } else { 0 }, outline)
       if half.last_where(mark => mark != ' ') == '@' {
         expect work.place == :wall(Spot { ring, column }, :outside)
         expect inked_radius(half, inner_half) == cell.radius.round_up(2) + 2
@@ -84,8 +84,8 @@ fn inked_offsets(picture: Frame) -> List<List<Int>> {
   })
 }
 
-fn radius_or_zero(clay: Pot, spot: Spot) -> Int {
-  if clay.has_clay(spot) { clay.at(spot).radius } else { 0 }
+fn radius_or_zero(pot: Pot, spot: Spot) -> Int {
+  if pot.has_clay(spot) { pot.at(spot).radius } else { 0 }
 }
 
 test "without colors, any pot on the shelf is solid from edge to edge" (

@@ -51,14 +51,14 @@ fn Screen.marks(self, spot: Spot, work: Studio) -> (Char, Char) {
   (line[along % 32], line[(along + 1) % 32])
 }
 
-fn radius_below(clay: Pot, spot: Spot) -> Int {
-  clay.at(Spot { ..spot, ring: max(spot.ring - 1, 0) }).radius
+fn radius_below(pot: Pot, spot: Spot) -> Int {
+  pot.at(Spot { ..spot, ring: max(spot.ring - 1, 0) }).radius
 }
 
-fn true_reading(clay: Pot, spot: Spot) -> Reading? {
-  Cell { clay: thickness, radius, wetness } = clay.at(spot)
+fn true_reading(pot: Pot, spot: Spot) -> Reading? {
+  Cell { thickness, radius, wetness } = pot.at(spot)
   if thickness == 0 { return none }
-  overhang = (radius - radius_below(clay, spot)).abs()
+  overhang = (radius - radius_below(pot, spot)).abs()
   Reading { overhang, wetness, thickness, strain: (overhang * wetness + thickness - 1) / thickness }
 }
 
@@ -145,10 +145,10 @@ fn expect_true_marks(screen: Screen, work: Studio, order: Order) {
   expect line.ends_with(ending) and line.contains(". ") == (ending != "")
 }
 
-fn expect_true_readings(screen: Screen, clay: Pot) {
+fn expect_true_readings(screen: Screen, pot: Pot) {
   expect screen.text_at(layout.headings_row, 56, 80) == "need over wet thk strain"
   for ring in 0..rings {
-    readings = ring_spots(ring).filter_map(spot => true_reading(clay, spot))
+    readings = ring_spots(ring).filter_map(spot => true_reading(pot, spot))
     if screen.reading(ring) is some(shown) {
       expect readings.has(shown) and readings.all(reading => reading.strain <= shown.strain)
       expect (screen.lines[layout.ring_row(ring)][79] == '!') == (shown.strain > screen.limit())
@@ -185,7 +185,7 @@ fn expect_press_as_shown(screen: Screen, before: Studio, after: Pot, due: [Spot]
     (was, now) = (before.pot.at(spot), after.at(spot))
     if due.has(spot) {
       expect screen.lines[layout.ring_row(spot.ring)][79] == '!'
-    } else if now.clay < was.clay or (was.clay > 0 and now.radius != was.radius) {
+    } else if now.thickness < was.thickness or (was.thickness > 0 and now.radius != was.radius) {
       expect screen.marks(spot, before).1 == '═'
     }
   }

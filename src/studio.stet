@@ -287,10 +287,12 @@ spec fn has_remembered_step(before: Studio, after: Studio) -> Bool {
     and step.footprint.after == after.pot
 }
 
-spec fn is_soft_and_round(clay: Pot, ring: Int, radius: Int) -> Bool {
+spec fn is_soft_and_round(pot: Pot, ring: Int, radius: Int) -> Bool {
   every spot: Spot {
-    cell = clay.at(spot)
-    if spot.ring == ring { cell.clay > 0 and cell.wetness > 0 and cell.radius == radius }
+    cell = pot.at(spot)
+    if spot.ring == ring {
+      cell.thickness > 0 and cell.wetness > 0 and cell.radius == radius
+    }
   }
 }
 
@@ -303,12 +305,12 @@ fn flow_of(step: Step) -> Direction {
 }
 
 // If the rim is ragged, or she has trodden it away, she drops to the highest clay below her.
-fn landing(clay: Pot, feet: Spot, side: Side, step: Step) -> Place {
+fn landing(pot: Pot, feet: Spot, side: Side, step: Step) -> Place {
   aim = if step is :walk(direction) { feet.neighbor(direction) } else { some(feet) }
   if aim is none and side is :outside { return :floor(wheel_tile) }
 
   var foothold = aim else feet
-  while not clay.has_clay(foothold) {
+  while not pot.has_clay(foothold) {
     foothold = foothold.neighbor(:down) else panic("the bottom ring always has clay")
   }
 

@@ -18,8 +18,8 @@ test "the same step shapes a ring, an arc or a dent as the wheel coasts down" {
   player.skip_seconds(seconds)
   player.press("UU")
   bottom = player.app.work.pot.ring(0)
-  expect bottom.count(cell => cell.radius == radius and cell.clay == 11) == cells
-  expect bottom.count(cell => cell.radius == 12 and cell.clay == 12) == 16 - cells
+  expect bottom.count(cell => cell.radius == radius and cell.thickness == 11) == cells
+  expect bottom.count(cell => cell.radius == 12 and cell.thickness == 12) == 16 - cells
 }
 
 test "she drops off the end of a ragged rim" {

@@ -57,22 +57,22 @@ fn look(
 const digits: [Str; 9] = ["1", "2", "3", "4", "5", "6", "7", "8", "9"]
 
 fn clay_look(
-  clay: Pot,
+  pot: Pot,
   target: Target,
   spot: Spot,
   is_left_half: Bool,
   support: ColorSupport,
 ) -> (Str, Style) {
-  relief = clay.relief(spot) else return (" ", palette.plain)
-  if clay.strain(spot) > strain_limit { return ("!", palette.alarm) }
-  if target.miss(clay, spot) is some(miss) and miss != 0 {
+  relief = pot.relief(spot) else return (" ", palette.plain)
+  if pot.strain(spot) > strain_limit { return ("!", palette.alarm) }
+  if target.miss(pot, spot) is some(miss) and miss != 0 {
     sign: Str = if miss < 0 { "-" } else { "+" }
     return (if is_left_half { sign } else { digits[min(miss.abs(), 9) - 1] }, palette.unmade_mark)
   }
 
   // Without some flecks, a round pot wouldn't seem to turn.
   is_flecked = is_left_half and (spot.column * 3 + spot.ring * spot.ring) % 7 == 0
-  wetness = clay.at(spot).wetness
+  wetness = pot.at(spot).wetness
   mark: Str = match relief.sign() {
     -1 => if is_left_half { "(" } else { ")" }
     1 => if is_left_half { "/" } else { "\\" }

@@ -36,7 +36,8 @@ test "a step presses just the cells that were marked" (ticks: u8, path: List<Ste
     player.act(:step(step))
     for spot in all_spots() {
       (was, now) = (before.at(spot), player.app.work.pot.at(spot))
-      was_pressed = now.clay < was.clay or (was.clay > 0 and now.radius != was.radius)
+      was_pressed =
+        now.thickness < was.thickness or (was.thickness > 0 and now.radius != was.radius)
       if was_pressed {
         expect shown[spot.ring][(2 * spot.column + 1 + turned) % width] == '═'
       }

@@ -13,10 +13,10 @@ fn work_after(keys: Str) -> Studio {
 }
 
 // The cells that have clay, ring by ring.
-fn wall(clay: Pot) -> List<List<Cell>> { List.filled_by(rings, ring => clay.ring(ring)) }
+fn wall(pot: Pot) -> List<List<Cell>> { List.filled_by(rings, ring => pot.ring(ring)) }
 
 fn Player.expect_ring(self, ring: Ring, radius: Int, thickness: Int, wetness: Int = 80) {
-  expect @app.work.pot.ring(ring) == List.filled(columns, Cell { clay: thickness, radius, wetness })
+  expect @app.work.pot.ring(ring) == List.filled(columns, Cell { thickness, radius, wetness })
 }
 
 fn Player.expect_refusal(edit self, notice: Str) {
@@ -83,7 +83,7 @@ test "z brings back a ring that she wore away" {
   player.press("z")
   player.expect_ring(6, radius: 5, thickness: 1, wetness: 78)
   expect player.app.work.place is :wall(Spot { ring: 6, .. }, :outside)
-  expect player.app.work.pot.ring(5).all(cell => cell.clay == 12)
+  expect player.app.work.pot.ring(5).all(cell => cell.thickness == 12)
 }
 
 // She waters all but the rim, and then wears that down to its last unit.

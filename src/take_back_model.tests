@@ -8,16 +8,16 @@ import ./player { Player }
 // Only the cells that have clay.
 type Wall = Map<Spot, Cell>
 
-fn wall_of(clay: Pot) -> Wall {
-  Map.of(all_spots().filter(spot => clay.has_clay(spot)), spot => (spot, clay.at(spot)))
+fn wall_of(pot: Pot) -> Wall {
+  Map.of(all_spots().filter(spot => pot.has_clay(spot)), spot => (spot, pot.at(spot)))
 }
 
 fn shape(wall: Wall, spot: Spot) -> (Int, Int)? {
   cell = try wall.get(spot)
-  (cell.radius, cell.clay)
+  (cell.radius, cell.thickness)
 }
 
-fn total(wall: Wall) -> Int { wall.values().sum(cell => cell.clay) }
+fn total(wall: Wall) -> Int { wall.values().sum(cell => cell.thickness) }
 
 data Memory { place: Place, before: Wall, after: Wall }
 

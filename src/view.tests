@@ -111,8 +111,8 @@ test "a wall that the screen gave as overloaded slumps once, whatever keys arriv
   expect player.screen().contains("9  79  13    55!")
   player.press_with_tick("L".repeat(steps))
   expect player.screen().contains("The wall slumped!")
-  expect player.app.work.pot.ring(5).all(cell => cell.clay == 9 and cell.radius == 15 + steps)
-  expect player.app.work.pot.ring(4).all(cell => cell.clay == 16 and cell.wetness == 78)
+  expect player.app.work.pot.ring(5).all(cell => cell.thickness == 9 and cell.radius == 15 + steps)
+  expect player.app.work.pot.ring(4).all(cell => cell.thickness == 16 and cell.wetness == 78)
 }
 
 test "a strain over the limit is shown, and then the wall slumps" {

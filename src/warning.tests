@@ -14,7 +14,7 @@ fn Player.strain(edit self, ring: Ring) -> Text {
 }
 
 fn Player.shape(self, ring: Ring) -> List<(Int, Int)> {
-  @app.work.pot.ring(ring).map(cell => (cell.radius, cell.clay))
+  @app.work.pot.ring(ring).map(cell => (cell.radius, cell.thickness))
 }
 
 fn round(radius: Int, thickness: Int) -> List<(Int, Int)> {
@@ -92,7 +92,7 @@ type Timekeeper {
 }
 
 fn is_over_limit(cell: Cell, below: Cell) -> Bool {
-  cell.clay > 0 and (cell.radius - below.radius).abs() * cell.wetness > 50 * cell.clay
+  cell.thickness > 0 and (cell.radius - below.radius).abs() * cell.wetness > 50 * cell.thickness
 }
 
 fn Timekeeper.tick(edit self) {

@@ -154,16 +154,16 @@ table remedy(decoration: Decoration) -> Str {
 }
 
 // It's none until the shape is good enough, and once the marks have caught up with it.
-fn advice_on_marks(clay: Pot, target: Target, score: Score) -> Text? {
+fn advice_on_marks(pot: Pot, target: Target, score: Score) -> Text? {
   decoration = try target.order.decoration()
   if score.shape < star_marks[0] or (try score.marks) >= score.shape { return none }
   spots = decoration.marks.map(mark => mark.spot(target.turn))
-  if not spots.all(spot => clay.has_clay(spot)) {
+  if not spots.all(spot => pot.has_clay(spot)) {
     name = decoration.name.replace("_", " ")
     return "The wall is too low for the {name}. Bring clay up, and raise it with space."
   }
 
-  if spots.any(spot => target.falls_short(clay, spot)) { return recipe(decoration) }
+  if spots.any(spot => target.falls_short(pot, spot)) { return recipe(decoration) }
   "A mark has gone too far, so brake to one cell, and {remedy(decoration)}."
 }
 
@@ -192,7 +192,7 @@ pub fn hint(work: Studio, target: Target, score: Score) -> Text {
     :floor(_) => "Press ↑ beside the wheel to climb on. Another kick or two buys more time."
     :wall(feet, _) if feet.ring == rings - 1 =>
       "At the rim, ↑ crosses to the other side. The wall can go no higher."
-    :wall(feet, _) if work.pot.is_rim(feet) and work.pot.at(feet).clay == 1 =>
+    :wall(feet, _) if work.pot.is_rim(feet) and work.pot.at(feet).thickness == 1 =>
       "At the rim, ↑ crosses over. It's too thin to raise, until she brings clay up."
     :wall(feet, _) if work.pot.is_rim(feet) =>
       "At the rim, ↑ crosses to the other side, and space raises a new ring."
@@ -200,9 +200,9 @@ pub fn hint(work: Studio, target: Target, score: Score) -> Text {
   }
 }
 
-fn has_ragged_rim(clay: Pot) -> Bool {
+fn has_ragged_rim(pot: Pot) -> Bool {
   for ring in 0..rings {
-    if 0 < clay.ring(ring).size < columns { return true }
+    if 0 < pot.ring(ring).size < columns { return true }
   }
 
   false
