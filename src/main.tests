@@ -185,11 +185,11 @@ test "a first cup earns three stars, typed at once or as slowly as one key a sec
 // The shelf is 24 characters wide, and starts at column `shelf_left`.
 fn expect_solid_pot(screen: Str, shelf_left: Int, left_radii: [Int], right_radii: [Int]) {
   for ring, radius in left_radii {
-    marks = screen.lines()[layout.ring_row_on_shelf(ring)].pad_end(80).char_list()
+    glyphs = screen.lines()[layout.ring_row_on_shelf(ring)].pad_end(80).char_list()
     left_half = "▐".repeat(radius % 2) + "█".repeat(radius / 2)
     right_half = "█".repeat(right_radii[ring] / 2) + "▌".repeat(right_radii[ring] % 2)
     row = left_half.pad_start(12) + right_half.pad_end(12)
-    expect marks[shelf_left..shelf_left + 24] == row.char_list()
+    expect glyphs[shelf_left..shelf_left + 24] == row.char_list()
   }
 }
 

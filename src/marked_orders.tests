@@ -11,8 +11,8 @@ fn Player.radii(self, ring: Ring) -> List<Int> {
 
 // The numbers on the surface, from left to right, of a ring that's counted from 0.
 fn Player.numbers(edit self, ring: Ring) -> Text {
-  marks = @line(layout.ring_row(ring)).pad_end(32).char_list()[..32].map(mark => "{mark}")
-  numbers = List.filled_by(32, at => marks[at] + marks[(at + 1) % 32])
+  glyphs = @line(layout.ring_row(ring)).pad_end(32).char_list()[..32].map(glyph => "{glyph}")
+  numbers = List.filled_by(32, at => glyphs[at] + glyphs[(at + 1) % 32])
   numbers.filter(number => number[0] is '-' | '+').join(" ")
 }
 
@@ -20,7 +20,7 @@ fn Player.numbers(edit self, ring: Ring) -> Text {
 fn Player.above_pointer(edit self, ring: Ring, length: Int) -> Text {
   lines = @screen().lines().map(line => line.char_list())
   along = lines[layout.pointer_row].find('^') else panic("there's no ^")
-  lines[layout.ring_row(ring)][along..along + length].map(mark => "{mark}").join("")
+  lines[layout.ring_row(ring)][along..along + length].map(glyph => "{glyph}").join("")
 }
 
 fn Player.expect_three_stars(edit self) {

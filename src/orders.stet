@@ -163,10 +163,12 @@ fn percent(points: Int, cells: Int) -> Int { 100 * points / (full_points * cells
 pub fn Score.percent_match(self) -> Int { min(@shape, @marks else @shape) }
 
 // The match that earns each star. One star fills the order.
-pub const star_marks = [80, 90, 97]
+pub const star_thresholds = [80, 90, 97]
 
 pub type Stars = Int where 0 <= it <= 3
 
-pub fn Score.stars(self) -> Stars { star_marks.count(mark => @percent_match() >= mark) }
+pub fn Score.stars(self) -> Stars {
+  star_thresholds.count(threshold => @percent_match() >= threshold)
+}
 
 pub fn Order.stars(self, pot: Pot) -> Stars { @score(pot).stars() }

@@ -2,7 +2,7 @@
 import extra/tui { Frame, Run, Style }
 import ./app { App, Exit }
 import ./grid { rings }
-import ./orders { Order, Stars, star_marks }
+import ./orders { Order, Stars, star_thresholds }
 import ./palette { faint, ink, plain, strong }
 import ./pot { Pot, strain_limit }
 import ./profile
@@ -55,7 +55,7 @@ const help = """
   k       Kick the wheel, from the floor beside it.
   b       Brake the wheel to half its speed, from the pot or beside the wheel.
   w       Pour her thimble on the arc and below. Fill it at the bowl, far left.
-  Enter   Finish, once the match is {star_marks[0]}%. There are more stars at {star_marks[1]}% and {star_marks[2]}%.
+  Enter   Finish, once the match is {star_thresholds[0]}%. There are more stars at {star_thresholds[1]}% and {star_thresholds[2]}%.
 
   The profile's pale outline is the order. It turns green where it's met.
   Beside each ring are what it needs, and the overhang, wetness and thickness

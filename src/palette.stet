@@ -18,7 +18,7 @@ pub const alarm = Style { color: red, bold: true, reverse: true }
 
 pub const unmade_mark = Style { color: soot, background: chalk, bold: true }
 
-pub const sprite_mark = "@"
+pub const sprite_glyph = "@"
 pub const sprite = Style { color: soot, background: :rgb(170, 255, 235), bold: true }
 
 pub fn ink(color: Color) -> Style { Style { color } }

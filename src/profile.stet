@@ -27,13 +27,13 @@ fn paint(pixel_at: fn(Ring, Int) -> Pixel) -> Frame {
     for column in 0..width {
       offset = 2 * (column - axis) + (if column < axis { 0 } else { 1 })
       (left, right) = (pixel_at(ring, offset), pixel_at(ring, offset + 1))
-      (mark, style) = if column < axis {
-        glyph(left, "▌", right, "▐")
+      (glyph, style) = if column < axis {
+        character(left, "▌", right, "▐")
       } else {
-        glyph(right, "▐", left, "▌")
+        character(right, "▐", left, "▌")
       }
 
-      frame.put(column, rings - 1 - ring, mark, style)
+      frame.put(column, rings - 1 - ring, glyph, style)
     }
   }
 
@@ -41,11 +41,11 @@ fn paint(pixel_at: fn(Ring, Int) -> Pixel) -> Frame {
 }
 
 // If both halves are solid, the character is the outer one, so the edge shows without colors too.
-fn glyph(outer: Pixel, outer_mark: Str, inner: Pixel, inner_mark: Str) -> (Str, Style) {
+fn character(outer: Pixel, outer_glyph: Str, inner: Pixel, inner_glyph: Str) -> (Str, Style) {
   match (outer, inner) {
     (:solid(color), _) if outer == inner => ("█", Style { color, background: color })
-    (:solid(color), _) => (outer_mark, Style { color, background: inner.color() })
-    (_, :solid(color)) => (inner_mark, Style { color, background: outer.color() })
+    (:solid(color), _) => (outer_glyph, Style { color, background: inner.color() })
+    (_, :solid(color)) => (inner_glyph, Style { color, background: outer.color() })
     else => (" ", Style { background: outer.color() })
   }
 }
@@ -63,7 +63,7 @@ pub fn cross_section(work: Studio, target: Target, support: ColorSupport) -> Fra
   if work.place is :wall(feet, side) {
     cell = work.pot.at(feet)
     reach = if side is :outside { cell.radius.ceil_div(2) } else { inner_radius(cell) / 2 - 1 }
-    frame.put(axis + reach, rings - 1 - feet.ring, palette.sprite_mark, palette.sprite)
+    frame.put(axis + reach, rings - 1 - feet.ring, palette.sprite_glyph, palette.sprite)
   }
 
   frame

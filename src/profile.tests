@@ -31,9 +31,9 @@ test "a round pot isn't lopsided on a terminal that has no colors" {
 }
 
 // How far from the axis the characters reach. They're given from the axis outward.
-fn inked_radius(marks: [Char], inner_half: Char) -> Int {
-  at = marks.find_last_where(mark => mark != ' ') else return 0
-  2 * at + (if marks[at] == inner_half { 1 } else { 2 })
+fn inked_radius(glyphs: [Char], inner_half: Char) -> Int {
+  at = glyphs.find_last_where(glyph => glyph != ' ') else return 0
+  2 * at + (if glyphs[at] == inner_half { 1 } else { 2 })
 }
 
 fn expect_true_edges(work: Studio, order: Order) {
@@ -42,13 +42,13 @@ fn expect_true_edges(work: Studio, order: Order) {
   hers = if work.place is :wall(feet, _) { feet.column } else { near }
   turn = model.judge(order, work.pot, hers).turn
   for ring in 0..rings {
-    marks = lines[rings - 1 - ring].pad_end(width).char_list()
-    sides = [(marks[..axis].reversed(), '▐', (near + 8) % 16), (copy marks[axis..], '▌', hers)]
+    glyphs = lines[rings - 1 - ring].pad_end(width).char_list()
+    sides = [(glyphs[..axis].reversed(), '▐', (near + 8) % 16), (copy glyphs[axis..], '▌', hers)]
     for (half, inner_half, column) in sides {
       cell = work.pot.at(Spot { ring, column })
       outline = (order.radii.get(ring) else 0) + model.mark(order, turn, Spot { ring, column })
       edge = max(if cell.thickness > 0 { cell.radius } else { 0 }, outline)
-      if half.last_where(mark => mark != ' ') == '@' {
+      if half.last_where(glyph => glyph != ' ') == '@' {
         expect work.place == :wall(Spot { ring, column }, :outside)
         expect inked_radius(half, inner_half) == cell.radius.round_up(2) + 2
       } else {
@@ -75,9 +75,9 @@ fn inked_offsets(picture: Frame) -> List<List<Int>> {
   lines = picture.text().split('\n').list()
   List.filled_by(rings, ring => {
     var offsets = List<Int>()
-    for column, mark in lines[rings - 1 - ring].char_list() {
-      if mark is '█' | '▌' { offsets.push(2 * (column - axis)) }
-      if mark is '█' | '▐' { offsets.push(2 * (column - axis) + 1) }
+    for column, glyph in lines[rings - 1 - ring].char_list() {
+      if glyph is '█' | '▌' { offsets.push(2 * (column - axis)) }
+      if glyph is '█' | '▐' { offsets.push(2 * (column - axis) + 1) }
     }
 
     offsets

@@ -23,7 +23,7 @@ fn Screen.new(text: Str, size: (Int, Int)) -> Screen {
 
 fn Screen.text_at(self, row: Int, from: Int, to: Int) -> Text {
   var text = ""
-  for mark in @lines[row][from..to] { text.push_char(mark) }
+  for glyph in @lines[row][from..to] { text.push_char(glyph) }
   text.trim()
 }
 
@@ -45,7 +45,7 @@ fn Screen.reading(self, ring: Int) -> Reading? {
 }
 
 // The two characters of a cell on the surface, which slides along as the wheel turns.
-fn Screen.marks(self, spot: Spot, work: Studio) -> (Char, Char) {
+fn Screen.glyphs(self, spot: Spot, work: Studio) -> (Char, Char) {
   along = 2 * spot.column + work.wheel.angle / 1000
   line = @lines[layout.ring_row(spot.ring)]
   (line[along % 32], line[(along + 1) % 32])
@@ -73,16 +73,16 @@ fn expect_true_surface(screen: Screen, work: Studio) {
   arc = arc_spots(work)
   limit = screen.limit()
   for spot in all_spots() {
-    marks = screen.marks(spot, work)
+    glyphs = screen.glyphs(spot, work)
     if work.place is :wall(feet, _) and spot == feet {
-      expect marks == ('@', '═')
+      expect glyphs == ('@', '═')
     } else if arc.has(spot) {
-      expect marks == ('═', '═')
+      expect glyphs == ('═', '═')
     } else if true_reading(work.pot, spot) is some(reading) {
-      expect marks.0 is not ' ' | '@' | '═' and marks.1 is not ' ' | '@' | '═'
-      expect (marks == ('!', '!')) == (reading.strain > limit)
+      expect glyphs.0 is not ' ' | '@' | '═' and glyphs.1 is not ' ' | '@' | '═'
+      expect (glyphs == ('!', '!')) == (reading.strain > limit)
     } else {
-      expect marks == (' ', ' ')
+      expect glyphs == (' ', ' ')
     }
   }
 }
@@ -131,7 +131,7 @@ fn expect_true_marks(screen: Screen, work: Studio, order: Order) {
     }
 
     if arc.has(spot) or reading.strain > 50 { continue }
-    (first, second) = screen.marks(spot, work)
+    (first, second) = screen.glyphs(spot, work)
     if miss != 0 {
       expect "{first}{second}" == signed(miss.clamp(-9, 9))
     } else if mark != 0 {
@@ -179,14 +179,14 @@ fn expect_slump_as_shown(screen: Screen, before: Pot, after: Pot, due: [Spot]) -
   slumped_rings
 }
 
-// Only a cell that was marked, or one that was due to slump in a ring that was flagged, can give.
+// Only a cell of the arc, or one that was due to slump in a ring that was flagged, can give.
 fn expect_press_as_shown(screen: Screen, before: Studio, after: Pot, due: [Spot]) {
   for spot in all_spots() {
     (was, now) = (before.pot.at(spot), after.at(spot))
     if due.has(spot) {
       expect screen.lines[layout.ring_row(spot.ring)][79] == '!'
     } else if now.thickness < was.thickness or (was.thickness > 0 and now.radius != was.radius) {
-      expect screen.marks(spot, before).1 == '═'
+      expect screen.glyphs(spot, before).1 == '═'
     }
   }
 }

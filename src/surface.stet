@@ -12,7 +12,7 @@ import ./wheel { angle_per_column }
 const cell_width = 2
 pub const width = columns * cell_width
 
-pub const arc_mark = "═"
+pub const arc_glyph = "═"
 
 pub fn draw(work: Studio, target: Target, support: ColorSupport) -> Frame {
   var frame = Frame.new((width, rings))
@@ -20,8 +20,8 @@ pub fn draw(work: Studio, target: Target, support: ColorSupport) -> Frame {
   for ring in 0..rings {
     for along in 0..width {
       spot = Spot { ring, column: along / cell_width }
-      (mark, style) = look(work, target, spot, is_left_half: along % cell_width == 0, support)
-      frame.put((along + turned) % width, rings - 1 - ring, mark, style)
+      (glyph, style) = look(work, target, spot, is_left_half: along % cell_width == 0, support)
+      frame.put((along + turned) % width, rings - 1 - ring, glyph, style)
     }
   }
 
@@ -42,13 +42,13 @@ fn look(
   support: ColorSupport,
 ) -> (Str, Style) {
   // Nothing else is ever drawn in place of the arc, and nothing else looks like it.
-  claim (result.0 == arc_mark or result.0 == palette.sprite_mark)
+  claim (result.0 == arc_glyph or result.0 == palette.sprite_glyph)
     == (work.next_arc() is some(arc) and arc.covers(spot))
 
   if work.next_arc() is some(arc) and arc.covers(spot) {
-    if spot == arc.center and is_left_half { return (palette.sprite_mark, palette.sprite) }
-    if not work.pot.at(spot).is_soft() { return (arc_mark, palette.ink(palette.gold)) }
-    return (arc_mark, Style { color: palette.soot, background: palette.gold })
+    if spot == arc.center and is_left_half { return (palette.sprite_glyph, palette.sprite) }
+    if not work.pot.at(spot).is_soft() { return (arc_glyph, palette.ink(palette.gold)) }
+    return (arc_glyph, Style { color: palette.soot, background: palette.gold })
   }
 
   clay_look(work.pot, target, spot, is_left_half, support)
@@ -73,13 +73,13 @@ fn clay_look(
   // Without some flecks, a round pot wouldn't seem to turn.
   is_flecked = is_left_half and (spot.column * 3 + spot.ring * spot.ring) % 7 == 0
   wetness = pot.at(spot).wetness
-  mark: Str = match relief.sign() {
+  glyph: Str = match relief.sign() {
     -1 => if is_left_half { "(" } else { ")" }
     1 => if is_left_half { "/" } else { "\\" }
     else => if is_flecked { "~" } else { "─" }
   }
 
   light = 100 + 10 * relief.clamp(-3, 3)
-  color = if mark == "─" { palette.clay(wetness, 88) } else { palette.crease(wetness, support) }
-  (mark, Style { color, background: palette.clay(wetness, light) })
+  color = if glyph == "─" { palette.clay(wetness, 88) } else { palette.crease(wetness, support) }
+  (glyph, Style { color, background: palette.clay(wetness, light) })
 }

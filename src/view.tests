@@ -33,7 +33,7 @@ fn Player.at_last_whole_ring() -> Player {
 
 test "a key that arrives together with a tick presses the arc that was on the screen" {
   var player = Player.at_last_whole_ring()
-  expect player.screen().count(surface.arc_mark) == 31
+  expect player.screen().count(surface.arc_glyph) == 31
   player.press_with_tick("U")
   expect player.app.work.pot.ring(0).all(cell => cell.radius == 11)
   expect player.app.work.wheel.speed == 395
@@ -42,7 +42,7 @@ test "a key that arrives together with a tick presses the arc that was on the sc
 test "a key that arrives just after a tick presses the shorter arc that the tick drew" {
   var player = Player.at_last_whole_ring()
   player.wait(1)
-  expect player.screen().count(surface.arc_mark) == 29
+  expect player.screen().count(surface.arc_glyph) == 29
   player.press("U")
   expect player.app.work.pot.ring(0).count(cell => cell.radius == 11) == 15
 }
@@ -178,8 +178,8 @@ test "whatever she does, the arc and the limit stay on the screen" (choices: Lis
     player.press(play_keys[choice % play_keys.size])
 
     screen = player.screen()
-    marks = if player.app.work.next_arc() is some(arc) { 2 * arc.length - 1 } else { 0 }
-    expect screen.count(surface.arc_mark) == marks
+    glyphs = if player.app.work.next_arc() is some(arc) { 2 * arc.length - 1 } else { 0 }
+    expect screen.count(surface.arc_glyph) == glyphs
     expect screen.contains("Next step") and screen.contains("slumps if strain > 50")
   }
 }

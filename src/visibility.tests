@@ -45,7 +45,7 @@ test "dents and bumps of every shade can be seen at every wetness, on any termin
     expect all_spots().any(spot => player.app.work.pot.relief(spot) == relief)
   }
 
-  for mark in ["@═", "()", "/\\", "~", "-4", "!!"] { expect player.screen().contains(mark) }
+  for glyphs in ["@═", "()", "/\\", "~", "-4", "!!"] { expect player.screen().contains(glyphs) }
 
   for wetness in reverse 0..=100 {
     expect player.app.work.pot.wetness() == wetness

@@ -4,7 +4,7 @@ import extra/tui { Color, Frame, Style }
 import ./gauges
 import ./grid { columns, rings }
 import ./marks { Decoration }
-import ./orders { Order, Score, Stars, Target, star_marks }
+import ./orders { Order, Score, Stars, Target, star_thresholds }
 import ./palette { faint, ink, plain, strong }
 import ./pot { Pot, max_dent_length, strain_limit }
 import ./profile
@@ -62,7 +62,7 @@ fn draw_order(edit frame: Frame, order: Order, score: Score) {
   frame.append(order.request, faint)
   frame.put(gauges_left, 0, "match {score.percent_match()}% ", strong)
   frame.append(star_row(score.stars()), ink(palette.gold))
-  frame.append(" goal {star_marks[0]}%", faint)
+  frame.append(" goal {star_thresholds[0]}%", faint)
   frame.put(gauges_left, 2, both_scores(score), plain)
 }
 
@@ -117,7 +117,7 @@ fn draw_floor(edit frame: Frame, work: Studio) {
   frame.append("/", wood)
   frame.put(0, pot_bottom + 3, "▔".repeat(gauges_left - 1), faint)
   if work.place is :floor(tile) {
-    frame.put(17 + 4 * tile, pot_bottom + 2, palette.sprite_mark, palette.sprite)
+    frame.put(17 + 4 * tile, pot_bottom + 2, palette.sprite_glyph, palette.sprite)
     frame.put(surface.left_edge(work, work.her_column()), pot_bottom, "^", ink(palette.gold))
   }
 }
@@ -156,7 +156,7 @@ table remedy(decoration: Decoration) -> Str {
 // It's none until the shape is good enough, and once the marks have caught up with it.
 fn advice_on_marks(pot: Pot, target: Target, score: Score) -> Text? {
   decoration = try target.order.decoration()
-  if score.shape < star_marks[0] or (try score.marks) >= score.shape { return none }
+  if score.shape < star_thresholds[0] or (try score.marks) >= score.shape { return none }
   spots = decoration.marks.map(mark => mark.spot(target.turn))
   if not spots.all(spot => pot.has_clay(spot)) {
     name = decoration.name.replace("_", " ")
