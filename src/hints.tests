@@ -4,8 +4,7 @@ import ./grid { all_spots }
 import ./model
 import ./orders { Order }
 import ./player { Player }
-import ./studio { Action, Step, Studio }
-import ./workshop { hint }
+import ./studio { Action, Step }
 import /test/keys { cup, fetch_water, jug_shape, mug_shape, planter_shape, spout, thumb_rest }
 
 fn hint_after(keys: Str) -> Text {

@@ -2,11 +2,11 @@
 import extra/tui { Frame, Run, Style }
 import ./app { App, Exit }
 import ./grid { rings }
+import ./labels { both_scores, star_row }
 import ./orders { Order, Stars, star_thresholds }
 import ./palette { faint, ink, plain, strong }
 import ./pot { Pot, strain_limit }
 import ./profile
-import ./workshop { both_scores, star_row }
 
 const title = Style { color: palette.gold, bold: true }
 

@@ -3,6 +3,7 @@
 import colors { ColorSupport }
 import extra/tui { Frame, Style }
 import ./grid { Column, Spot, columns, rings }
+import ./labels { sign_of_miss }
 import ./orders { Target }
 import ./palette
 import ./pot { Pot, strain_limit }
@@ -66,8 +67,8 @@ fn clay_look(
   relief = pot.relief(spot) else return (" ", palette.plain)
   if pot.strain(spot) > strain_limit { return ("!", palette.alarm) }
   if target.miss(pot, spot) is some(miss) and miss != 0 {
-    sign: Str = if miss < 0 { "-" } else { "+" }
-    return (if is_left_half { sign } else { digits[min(miss.abs(), 9) - 1] }, palette.unmade_mark)
+    glyph = if is_left_half { sign_of_miss(miss) } else { digits[min(miss.abs(), 9) - 1] }
+    return (glyph, palette.unmade_mark)
   }
 
   // Without some flecks, a round pot wouldn't seem to turn.

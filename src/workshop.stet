@@ -3,10 +3,11 @@ import colors { ColorSupport }
 import extra/tui { Color, Frame, Style }
 import ./gauges
 import ./grid { columns, rings }
-import ./marks { Decoration }
-import ./orders { Order, Score, Stars, Target, star_thresholds }
+import ./hints { hint }
+import ./labels { both_scores, sign_of_miss, star_row }
+import ./orders { Order, Score, Target, star_thresholds }
 import ./palette { faint, ink, plain, strong }
-import ./pot { Pot, max_dent_length, strain_limit }
+import ./pot { max_dent_length, strain_limit }
 import ./profile
 import ./studio { Studio, starting_thimbles }
 import ./surface
@@ -47,14 +48,6 @@ pub fn draw(edit frame: Frame, work: Studio, order: Order, support: ColorSupport
     "arrows walk  space pull  x tamp  z undo  k kick  b brake  w wet  p pause  q quit",
     faint,
   )
-}
-
-pub fn star_row(stars: Stars) -> Text { "★".repeat(stars) + "☆".repeat(3 - stars) }
-
-// It's empty for an order without marks, whose match is its only score.
-pub fn both_scores(score: Score) -> Text {
-  marks = score.marks else return ""
-  "shape {score.shape}%  marks {marks}%"
 }
 
 fn draw_order(edit frame: Frame, order: Order, score: Score) {
@@ -138,72 +131,5 @@ fn need_underfoot(work: Studio, target: Target) -> Text {
 
   // After the longest step, the line has no room for both "Her" and a second digit.
   cell: Str = if miss.abs() <= 9 { "Her cell" } else { "Cell" }
-  sign: Str = if miss < 0 { "-" } else { "+" }
-  ". {cell} needs {sign}{miss.abs()}"
-}
-
-table recipe(decoration: Decoration) -> Str {
-  :thumb_rest => "For the thumb rest, brake with b to one cell, and tread each - from outside."
-  :spout      => "For the spout, brake with b to one cell, and tread each + from inside."
-  :flutes     => "Flutes: kick, climb on as one passes ^, brake to one cell, tread up and down."
-}
-
-table remedy(decoration: Decoration) -> Str {
-  :thumb_rest or :flutes => "tread each + from inside"
-  :spout                 => "tread each - from outside"
-}
-
-// It's none until the shape is good enough, and once the marks have caught up with it.
-fn advice_on_marks(pot: Pot, target: Target, score: Score) -> Text? {
-  decoration = try target.order.decoration()
-  if score.shape < star_thresholds[0] or (try score.marks) >= score.shape { return none }
-  spots = decoration.marks.map(mark => mark.spot(target.turn))
-  if not spots.all(spot => pot.has_clay(spot)) {
-    name = decoration.name.replace("_", " ")
-    return "The wall is too low for the {name}. Bring clay up, and raise it with space."
-  }
-
-  if spots.any(spot => target.falls_short(pot, spot)) { return recipe(decoration) }
-  "A mark has gone too far, so brake to one cell, and {remedy(decoration)}."
-}
-
-pub fn hint(work: Studio, target: Target, score: Score) -> Text {
-  stars = score.stars()
-  if stars == 3 {
-    return "That's worth all three stars. Press Enter to finish."
-  }
-
-  is_slow = work.wheel.arc_length() < columns
-  needs_water = work.pot.wetness() < 30
-  match work.place {
-    :wall(feet, _) if not work.pot.at(feet).is_soft() =>
-      "The clay is dry here, and won't give without water."
-    _ if needs_water and not work.has_water and work.thimbles_in_bowl > 0 =>
-      "The clay is drying. Fetch water from the bowl, left along the floor."
-    _ if advice_on_marks(work.pot, target, score) is some(advice) => advice
-    :floor(_) if is_slow => "Stand by the wheel, and kick it a few times with k."
-    :wall(_, :inside) if is_slow =>
-      "The wheel is slow. The way down to it is back up and over the rim."
-    _ if is_slow => "The wheel is slow. Climb down and kick it."
-    _ if needs_water and work.has_water and has_ragged_rim(work.pot) =>
-      "Pour with w from the rim's highest point, since water only runs down."
-    _ if needs_water and work.has_water => "Pour from the rim with w, to wet the whole pot."
-    _ if stars > 0 => "That would fill the order. Press Enter to finish, or go on for more stars."
-    :floor(_) => "Press ↑ beside the wheel to climb on. Another kick or two buys more time."
-    :wall(feet, _) if feet.ring == rings - 1 =>
-      "At the rim, ↑ crosses to the other side. The wall can go no higher."
-    :wall(feet, _) if work.pot.is_rim(feet) and work.pot.at(feet).thickness == 1 =>
-      "At the rim, ↑ crosses over. It's too thin to raise, until she brings clay up."
-    :wall(feet, _) if work.pot.is_rim(feet) =>
-      "At the rim, ↑ crosses to the other side, and space raises a new ring."
-    else => "Walk ← or → to work this ring. The clay moves the way that she does."
-  }
-}
-
-fn has_ragged_rim(pot: Pot) -> Bool {
-  for ring in 0..rings {
-    if 0 < pot.ring(ring).size < columns { return true }
-  }
-
-  false
+  ". {cell} needs {sign_of_miss(miss)}{miss.abs()}"
 }
