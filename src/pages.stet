@@ -8,17 +8,28 @@ import ./palette { faint, ink, plain, strong }
 import ./pot { Pot, strain_limit }
 import ./profile
 
+const margin = 2
+
+// The rows that the pages use, from the top down.
+const title_row = 0
+const scores_row = 1
+const text_row = 2
+const top_ring_row = 5
+const first_order_row = 8
+const shelf_row = top_ring_row + rings
+const advice_row = 20
+const keys_row = 23
+
 const title = Style { color: palette.gold, bold: true }
 
 fn put_lines(edit frame: Frame, top: Int, text: Str) {
-  for row, line in text.lines() { frame.put(2, top + row, line, plain) }
+  for row, line in text.lines() { frame.put(margin, top + row, line, plain) }
 }
 
 fn put_on_shelf(edit frame: Frame, left: Size, picture: Frame, caption: Str) {
-  top = 5
-  frame.put_frame(left, top, picture)
-  frame.put(left, top + rings, "▀".repeat(profile.width), ink(palette.wood))
-  frame.put(left + (profile.width - caption.size) / 2, top + rings + 1, caption, faint)
+  frame.put_frame(left, top_ring_row, picture)
+  frame.put(left, shelf_row, "▀".repeat(profile.width), ink(palette.wood))
+  frame.put(left + (profile.width - caption.size) / 2, shelf_row + 1, caption, faint)
 }
 
 const story = """
@@ -32,17 +43,17 @@ const first_advice = """
   """
 
 pub fn draw_orders(edit frame: Frame, state: App, has_colors: Bool) {
-  frame.put(2, 0, "Footsteps on the Clay", title)
-  put_lines(edit frame, 2, story)
+  frame.put(margin, title_row, "Footsteps on the Clay", title)
+  put_lines(edit frame, text_row, story)
   for place, order in Order.all {
     (pointer, style) = if order == state.order { ("▸", strong) } else { (" ", plain) }
-    frame.put(8, 8 + place, "{pointer} {order.name.pad_end(9)}", style)
+    frame.put(8, first_order_row + place, "{pointer} {order.name.pad_end(9)}", style)
     frame.append(star_row(state.best_stars(order)), ink(palette.gold))
   }
 
   put_on_shelf(edit frame, 38, profile.sketch(state.order, has_colors), state.order.request)
-  put_lines(edit frame, 20, first_advice)
-  frame.put(2, 23, "↑↓ choose an order   Enter begin   q quit", faint)
+  put_lines(edit frame, advice_row, first_advice)
+  frame.put(margin, keys_row, "↑↓ choose an order   Enter begin   q quit", faint)
 }
 
 const help = """
@@ -69,13 +80,13 @@ const help = """
   """
 
 fn put_help(edit frame: Frame) {
-  frame.put(2, 0, "Paused", title)
-  put_lines(edit frame, 2, help)
+  frame.put(margin, title_row, "Paused", title)
+  put_lines(edit frame, text_row, help)
 }
 
 pub fn draw_pause(edit frame: Frame) {
   put_help(edit frame)
-  frame.put(2, 23, "p carry on   r start again   o orders   q quit", faint)
+  frame.put(margin, keys_row, "p carry on   r start again   o orders   q quit", faint)
 }
 
 table question(exit: Exit) -> Str {
@@ -93,7 +104,7 @@ pub fn question_row(exit: Exit) -> List<Run> {
 
 pub fn draw_question(edit frame: Frame, exit: Exit) {
   put_help(edit frame)
-  frame.put_row(2, 23, question_row(exit))
+  frame.put_row(margin, keys_row, question_row(exit))
 }
 
 table verdict(stars: Stars) -> Str {
@@ -107,11 +118,16 @@ pub fn draw_verdict(edit frame: Frame, pot: Pot, order: Order, has_colors: Bool)
   score = order.score(pot)
   stars = score.stars()
   headline: Text = if stars == 0 { "The clay has dried." } else { "The {order.name} is done." }
-  frame.put(2, 0, "{headline}  {star_row(stars)}  {score.percent_match()}% match", title)
-  frame.put(2, 1, both_scores(score), plain)
-  frame.put(2, 2, "In the morning the potter {verdict(stars)}", plain)
+  frame.put(
+    margin,
+    title_row,
+    "{headline}  {star_row(stars)}  {score.percent_match()}% match",
+    title,
+  )
+  frame.put(margin, scores_row, both_scores(score), plain)
+  frame.put(margin, text_row, "In the morning the potter {verdict(stars)}", plain)
   portrait = profile.portrait(pot, order, is_glazed: stars > 0, has_colors)
   put_on_shelf(edit frame, 12, portrait, "her pot")
   put_on_shelf(edit frame, 44, profile.sketch(order, has_colors), "the order")
-  frame.put(2, 23, "Enter orders   r try again   q quit", faint)
+  frame.put(margin, keys_row, "Enter orders   r try again   q quit", faint)
 }
