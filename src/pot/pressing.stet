@@ -171,7 +171,8 @@ spec fn Pot.peak(self, arc: Arc, side: Side, done: Int) -> Int {
   max(here, @peak(arc, side, done - 1))
 }
 
-// Where one step on this arc leaves a cell.
+// Where one step on this arc leaves a cell. The depths repeat those in `bend` on purpose, and the 3
+// repeats `max_dent_length`, so that a slip there fails a proof.
 spec fn Pot.prominence_after(self, arc: Arc, side: Side, spot: Spot) -> Int {
   was = prominence(@at(spot).radius, side)
   if not @is_soft_under(arc, spot) { return was }

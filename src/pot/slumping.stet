@@ -30,6 +30,7 @@ pub fn Pot.ticks_over(self, spot: Spot) -> Int { @counts[index(spot)] }
 
 // Whether the next tick slumps this cell.
 pub fn Pot.is_due(self, spot: Spot) -> Bool {
+  // The 20 repeats `warning_ticks` on purpose, so that a slip there fails a proof.
   claim result == (@is_overloaded(spot) and @ticks_over(spot) == 20)
 
   @ticks_over(spot) == warning_ticks and @strain(spot) > strain_limit
@@ -123,7 +124,8 @@ pub spec fn is_slumped_once(before: Pot, after: Pot) -> Bool {
   every spot: Spot { has_slumped(before, after.at(spot), spot, rings * columns) }
 }
 
-// Whether this is the cell at `spot`, once the first `done` cells have had their turn to slump.
+// Whether this is the cell at `spot`, once the first `done` cells have had their turn to slump. The
+// half here, and the third in `dropped`, repeat those in `slump` on purpose.
 spec fn has_slumped(before: Pot, after: Cell, spot: Spot, done: Int) -> Bool {
   was = before.at(spot)
   caught = if spot.neighbor(:up) is some(above) { before.dropped(above, done) } else { 0 }

@@ -35,6 +35,7 @@ pub fn Pot.wetness(self) -> Int {
   @cells.sum(cell => cell.thickness * cell.wetness).ceil_div(total_clay)
 }
 
+// The 40 repeats `wetness_per_thimble` on purpose, so that a slip there fails a proof.
 pub spec fn is_watered_once(before: Pot, after: Pot, arc: Arc) -> Bool {
   every spot: Spot {
     water = if spot.ring <= arc.center.ring and arc.spans(spot.column) { 40 } else { 0 }

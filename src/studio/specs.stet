@@ -1,4 +1,7 @@
 // The terms that the claims in studio.stet and app.stet use. The game runs none of this.
+//
+// They state each rule afresh, and don't share the helpers that carry it out, such as `flow_of` and
+// `landing`. Keep it so, or one slip would change both the game and its check.
 part of studio
 
 // All that an action does to the pot. A kick, the brake and a step on the floor do nothing to it.
@@ -31,7 +34,7 @@ spec fn Studio.step_to_take_back(self) -> WallStep? {
 }
 
 // What an action does to her and to the wheel. No action changes a cell's count, or the beat of
-// drying.
+// drying. The 4 and the 250 repeat the wheel's `drag_per_step` and `speed_per_kick` on purpose.
 pub spec fn has_obeyed(before: Studio, after: Studio, action: Action) -> Bool {
   if not has_same_counts(before.pot, after.pot) { return false }
   if after.tick_in_second != before.tick_in_second { return false }
@@ -113,6 +116,7 @@ spec fn is_soft_and_round(pot: Pot, ring: Int, radius: Int) -> Bool {
   }
 }
 
+// This repeats the column `is_refusal` on purpose.
 pub spec fn Studio.shows_refusal(self) -> Bool {
   @notice is some(notice) and notice is not :slumped | :thimble_filled | :poured
 }
@@ -138,7 +142,8 @@ pub spec fn has_begun_tick(before: Studio, after: Studio) -> Bool {
     and after.has_water == before.has_water
 }
 
-// The wheel slows on every tick, and the clay dries on the last tick of each second.
+// The wheel slows on every tick, and the clay dries on the last tick of each second. The speed that
+// it loses repeats the wheel's `drag_per_tick` on purpose.
 pub spec fn has_ended_tick(before: Studio, after: Studio) -> Bool {
   drying = if before.tick_in_second == 0 { 1 } else { 0 }
   has_same_wall(before.pot, after.pot)
