@@ -1,4 +1,5 @@
 // Draws the screens on which no time passes.
+import colors { ColorSupport }
 import extra/tui { Frame, Run, Style }
 import ./app { App, Exit }
 import ./grid { rings }
@@ -6,7 +7,8 @@ import ./labels { both_scores, star_row }
 import ./orders { Order, Stars, star_thresholds }
 import ./palette { faint, ink, plain, strong }
 import ./pot { Pot, strain_limit }
-import ./profile
+import ./shelf
+import ./side_view
 
 const margin = 2
 
@@ -28,8 +30,8 @@ fn put_lines(edit frame: Frame, top: Int, text: Str) {
 
 fn put_on_shelf(edit frame: Frame, left: Size, picture: Frame, caption: Str) {
   frame.put_frame(left, top_ring_row, picture)
-  frame.put(left, shelf_row, "▀".repeat(profile.width), ink(palette.wood))
-  frame.put(left + (profile.width - caption.size) / 2, shelf_row + 1, caption, faint)
+  frame.put(left, shelf_row, "▀".repeat(side_view.width), ink(palette.wood))
+  frame.put(left + (side_view.width - caption.size) / 2, shelf_row + 1, caption, faint)
 }
 
 const story = """
@@ -42,7 +44,7 @@ const first_advice = """
   A fast wheel shapes a ring, and a slow one dents it. In play, p shows more.
   """
 
-pub fn draw_orders(edit frame: Frame, state: App, has_colors: Bool) {
+pub fn draw_orders(edit frame: Frame, state: App, support: ColorSupport) {
   frame.put(margin, title_row, "Footsteps on the Clay", title)
   put_lines(edit frame, text_row, story)
   for place, order in Order.all {
@@ -51,7 +53,7 @@ pub fn draw_orders(edit frame: Frame, state: App, has_colors: Bool) {
     frame.append(star_row(state.best_stars(order)), ink(palette.gold))
   }
 
-  put_on_shelf(edit frame, 38, profile.sketch(state.order, has_colors), state.order.request)
+  put_on_shelf(edit frame, 38, shelf.sketch(state.order, support), state.order.request)
   put_lines(edit frame, advice_row, first_advice)
   frame.put(margin, keys_row, "↑↓ choose an order   Enter begin   q quit", faint)
 }
@@ -114,7 +116,7 @@ table verdict(stars: Stars) -> Str {
   3 => "gazes at it, and leaves out a saucer of cream."
 }
 
-pub fn draw_verdict(edit frame: Frame, pot: Pot, order: Order, has_colors: Bool) {
+pub fn draw_verdict(edit frame: Frame, pot: Pot, order: Order, support: ColorSupport) {
   score = order.score(pot)
   stars = score.stars()
   headline: Text = if stars == 0 { "The clay has dried." } else { "The {order.name} is done." }
@@ -126,8 +128,8 @@ pub fn draw_verdict(edit frame: Frame, pot: Pot, order: Order, has_colors: Bool)
   )
   frame.put(margin, scores_row, both_scores(score), plain)
   frame.put(margin, text_row, "In the morning the potter {verdict(stars)}", plain)
-  portrait = profile.portrait(pot, order, is_glazed: stars > 0, has_colors)
+  portrait = shelf.portrait(pot, order, is_glazed: stars > 0, support)
   put_on_shelf(edit frame, 12, portrait, "her pot")
-  put_on_shelf(edit frame, 44, profile.sketch(order, has_colors), "the order")
+  put_on_shelf(edit frame, 44, shelf.sketch(order, support), "the order")
   frame.put(margin, keys_row, "Enter orders   r try again   q quit", faint)
 }

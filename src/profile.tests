@@ -1,7 +1,7 @@
 import ./model
 import ./studio { Step }
+import ./orders { Order }
 import ./player { Player }
-import /test/keys { jug_shape, mug_shape, spout, thumb_rest }
 
 fn section(work: Studio, order: Order) -> Frame {
   cross_section(work, order.target(work.pot, work.her_column()), :true_color)
@@ -42,7 +42,7 @@ fn expect_true_edges(work: Studio, order: Order) {
   hers = if work.place is :wall(feet, _) { feet.column } else { near }
   turn = model.judge(order, work.pot, hers).turn
   for ring in 0..rings {
-    glyphs = lines[rings - 1 - ring].pad_end(width).char_list()
+    glyphs = lines[rings - 1 - ring].pad_end(side_view.width).char_list()
     sides = [(glyphs[..axis].reversed(), '▐', (near + 8) % 16), (copy glyphs[axis..], '▌', hers)]
     for (half, inner_half, column) in sides {
       cell = work.pot.at(Spot { ring, column })
@@ -67,95 +67,5 @@ test "the characters alone give each edge's radius" (order: Order, ticks: u8, pa
     player.act(:step(step))
     player.skip(1)
     expect_true_edges(player.app.work, order)
-  }
-}
-
-// The offsets from the axis that each row's characters cover, from the bottom ring up.
-fn inked_offsets(picture: Frame) -> List<List<Int>> {
-  lines = picture.text().split('\n').list()
-  List.filled_by(rings, ring => {
-    var offsets = List<Int>()
-    for column, glyph in lines[rings - 1 - ring].char_list() {
-      if glyph is '█' | '▌' { offsets.push(2 * (column - axis)) }
-      if glyph is '█' | '▐' { offsets.push(2 * (column - axis) + 1) }
-    }
-
-    offsets
-  })
-}
-
-fn radius_or_zero(pot: Pot, spot: Spot) -> Int {
-  if pot.has_clay(spot) { pot.at(spot).radius } else { 0 }
-}
-
-test "without colors, any pot on the shelf is solid from edge to edge" (
-  ticks: u8,
-  path: List<Step>,
-  is_glazed: Bool,
-) {
-  var player = Player.new()
-  player.press("UUUUUU")
-  player.skip(2 * Int(ticks))
-  for step in path.first_items(30) {
-    player.act(:step(step))
-    pot = player.app.work.pot
-    for ring, offsets in inked_offsets(portrait(pot, :cup, is_glazed, has_colors: false)) {
-      left = radius_or_zero(pot, Spot { ring, column: 0 })
-      right = radius_or_zero(pot, Spot { ring, column: 8 })
-      expect offsets == List.filled_by(left + right, at => at - left)
-    }
-  }
-}
-
-test "without colors, a pot for an order with marks is solid too, however it came out" (
-  ticks: u8,
-  path: List<Step>,
-) {
-  var player = Player.new()
-  player.press("UUUU")
-  player.skip(3 * Int(ticks))
-  for step in path.first_items(30) { player.act(:step(step)) }
-  pot = player.app.work.pot
-  for order in [Order.mug, :jug, :planter] {
-    for offsets in inked_offsets(portrait(pot, order, is_glazed: false, has_colors: false)) {
-      expect offsets == List.filled_by(offsets.size, at => offsets[0] + at)
-    }
-  }
-}
-
-// Waits until she'd climb on at this column.
-fn Player.facing(order: Order, column: Column) -> Player {
-  var player = Player.new(order)
-  while player.app.work.her_column() != column { player.skip(1) }
-  player
-}
-
-test "her finished pot looks just like the order, whichever way it faced" {
-  (order, keys) = each((Order.mug, mug_shape + thumb_rest), (Order.jug, jug_shape + spout))
-  var maker = Player.facing(order, each(0..columns))
-  maker.press(keys)
-  for has_colors in [false, true] {
-    picture = portrait(maker.app.work.pot, order, is_glazed: true, has_colors)
-    expect picture.runs() == sketch(order, has_colors).runs()
-  }
-}
-
-test "the shelf shows the one mark that she has made, whichever way it faced" {
-  (order, keys, right_radii) =
-    each((Order.planter, "bbUUUUDDDD", [8, 8, 8, 10]), (Order.mug, "bbUUUUDD", [10, 10, 8, 10]))
-  var maker = Player.facing(order, each(0..columns))
-  maker.press(keys)
-  rows = inked_offsets(portrait(maker.app.work.pot, order, is_glazed: false, has_colors: false))
-  for ring, radius in right_radii {
-    expect rows[ring] == List.filled_by(12 + radius, at => at - 12)
-  }
-}
-
-test "in color, a flute runs down the planter's face" {
-  darkest = palette.glaze(0)
-  for ring in 1..6 {
-    runs = sketch(:planter, has_colors: true).runs()[rings - 1 - ring]
-    styles = runs.flat_map(run => List.filled(run.text.char_count(), run.style))
-    expect (styles[axis - 1].color == darkest) == (ring < 3)
   }
 }

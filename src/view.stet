@@ -74,14 +74,13 @@ fn wait_for_room(edit app: App) {
 }
 
 fn draw(app: App, support: ColorSupport) -> Frame {
-  has_colors = support is not :plain | :no_color
   var frame = Frame.new((width, height))
   match app.phase {
-    :choosing => pages.draw_orders(edit frame, app, has_colors)
+    :choosing => pages.draw_orders(edit frame, app, support)
     :working => workshop.draw(edit frame, app.work, app.order, support)
     :paused => pages.draw_pause(edit frame)
     :asking(exit) => pages.draw_question(edit frame, exit)
-    :judged => pages.draw_verdict(edit frame, app.work.pot, app.order, has_colors)
+    :judged => pages.draw_verdict(edit frame, app.work.pot, app.order, support)
   }
 
   frame

@@ -9,6 +9,7 @@ import ./orders { Order, Score, Target, star_thresholds }
 import ./palette { faint, ink, plain, strong }
 import ./pot { max_dent_length, strain_limit }
 import ./profile
+import ./side_view
 import ./studio { Studio, starting_thimbles }
 import ./surface
 import ./wheel { angle_per_column, max_speed }
@@ -31,7 +32,7 @@ const keys_row = 23
 const limit_row = wheel_head_row + 1
 
 const profile_left = surface.width
-const gauges_left = profile_left + profile.width
+const gauges_left = profile_left + side_view.width
 
 pub fn draw(edit frame: Frame, work: Studio, order: Order, support: ColorSupport) {
   score = order.score(work.pot)
@@ -97,7 +98,7 @@ fn append_bar(edit frame: Frame, amount: Int, capacity: Int, color: Color) {
 
 fn draw_floor(edit frame: Frame, work: Studio) {
   wood = ink(palette.wood)
-  frame.put(profile_left + 1, wheel_head_row, "▀".repeat(profile.width - 2), wood)
+  frame.put(profile_left + 1, wheel_head_row, "▀".repeat(side_view.width - 2), wood)
   frame.put(profile_left + 11, wheel_head_row, "▜▛", wood)
   frame.put(profile_left + 11, shaft_row, "▐▌", wood)
   notch = work.wheel.angle / angle_per_column % 4
