@@ -2,9 +2,9 @@
 import ./grid { Ring, Spot, columns, rings }
 import ./model
 import ./orders { Order }
+import ./player { Player }
 import ./pot { Side }
 import ./wheel { max_speed, ring_speed }
-import ./player { Player }
 import /test/keys { fetch_water, jug_shape, mug_shape, planter_shape, spout, thumb_rest }
 
 const ticks_per_key = 7

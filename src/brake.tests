@@ -1,7 +1,7 @@
 // b halves the wheel's speed.
 import ./layout
-import ./pot { Pot }
 import ./player { Player }
+import ./pot { Pot }
 
 test "the brake shortens the arc, and presses nothing" {
   var player = Player.new()

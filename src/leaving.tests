@@ -1,6 +1,6 @@
 // A pot that's under way is only thrown away after a question.
-import ./studio { Studio }
 import ./player { Player }
+import ./studio { Studio }
 import /test/keys { waist }
 
 fn Player.at_waist() -> Player {

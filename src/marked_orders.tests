@@ -1,8 +1,8 @@
 // The orders with marks, played through their keys.
 import ./grid { Ring, Spot, columns, rings }
+import ./layout
 import ./orders { Order }
 import ./player { Player }
-import ./layout
 import /test/keys { cup, jug_shape, mug_shape }
 
 fn Player.radii(self, ring: Ring) -> List<Int> {

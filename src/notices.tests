@@ -1,7 +1,7 @@
 // A notice that refuses something goes at her next action. Rings count from 0 here.
 import ./grid { Spot }
-import ./studio { Notice }
 import ./player { Player }
+import ./studio { Notice }
 import /test/keys { fetch_water, play_keys, too_narrow_waist, use_a_thimble }
 
 // It's none if the line has a hint.

@@ -1,7 +1,7 @@
 import ./model
-import ./studio { Step }
 import ./orders { Order }
 import ./player { Player }
+import ./studio { Step }
 
 fn section(work: Studio, order: Order) -> Frame {
   cross_section(work, order.target(work.pot, work.her_column()), :true_color)

@@ -4,9 +4,9 @@ import random
 import ./grid { Spot, all_spots, columns, ring_spots, rings }
 import ./model
 import ./orders { Order }
+import ./player { Player, ticks_per_second }
 import ./pot { Cell, Pot }
 import ./studio { Studio }
-import ./player { Player, ticks_per_second }
 import /test/keys { play_keys }
 import ./layout
 

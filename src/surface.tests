@@ -1,6 +1,6 @@
 import ./grid { all_spots }
-import ./studio { Step }
 import ./player { Player }
+import ./studio { Step }
 
 const cup = Target { order: :cup, turn: 0 }
 

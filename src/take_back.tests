@@ -1,8 +1,8 @@
 // z takes back her last step. Rings count from 0 here.
 import ./grid { Ring, Spot, columns, rings }
+import ./player { Player }
 import ./pot { Cell, Pot }
 import ./studio { Studio }
-import ./player { Player }
 import /test/keys { cup, fetch_water, mug_shape, thumb_rest, too_narrow_waist }
 import ./layout
 

@@ -1,9 +1,9 @@
 // Compares z with a plain model, written from its ticket's words, all through careless games.
 import random
 import ./grid { Direction, Spot, all_spots }
+import ./player { Player }
 import ./pot { Cell, Pot }
 import ./studio { Place, Step }
-import ./player { Player }
 
 // Only the cells that have clay.
 type Wall = Map<Spot, Cell>

@@ -1,6 +1,7 @@
+// The keys and the clock, and what happens when they arrive together.
 import ./app { Phase }
-import ./surface
 import ./player { Player }
+import ./surface
 import /test/keys { cup, fetch_water, play_keys }
 
 test "each key does its job" {

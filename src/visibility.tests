@@ -4,8 +4,8 @@ import extra/tui { Frame }
 import ./eyes { is_wall_unlike_hollow, visible_surface }
 import ./grid { all_spots, rings }
 import ./orders { Order }
-import ./studio { Action }
 import ./player { Player }
+import ./studio { Action }
 import /test/keys { fetch_water }
 import ./layout
 

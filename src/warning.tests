@@ -1,9 +1,9 @@
 // A cell that goes over the limit has a second of its own before it slumps.
 import random
 import ./grid { Ring, Spot, columns, rings }
+import ./player { Player, ticks_per_second }
 import ./pot { Cell }
 import ./studio { Action }
-import ./player { Player, ticks_per_second }
 import /test/keys { fetch_water, too_narrow_waist, waist }
 import ./layout
 
