@@ -1,7 +1,7 @@
 // Draws whole pots, for the shelf in the list of orders and in the verdict.
 import colors { ColorSupport }
 import extra/tui { Color, Frame }
-import ./grid { Column, Ring, Spot, columns }
+import ./grid { Column, Ring, Spot, columns, rings }
 import ./orders { Order, Target }
 import ./palette
 import ./pot { Pot, Radius }
@@ -22,9 +22,10 @@ const columns_per_half_face = columns / 4
 
 fn Exhibit.draw(self, support: ColorSupport) -> Frame {
   (left, right) = @edges()
+  (left_radii, right_radii) = (@radii(left), @radii(right))
   paint((ring, offset) => {
-    edge = if offset < 0 { left } else { right }
-    radius = @radius(Spot { ring, column: edge }) else return :backdrop(:usual)
+    (edge, radii) = if offset < 0 { (left, left_radii[..]) } else { (right, right_radii[..]) }
+    radius = radii[ring] else return :backdrop(:usual)
     if offset.abs() > radius { return :backdrop(:usual) }
 
     // A character of two shades would lose the one that's its background, and leave a slit.
@@ -38,9 +39,13 @@ fn Exhibit.draw(self, support: ColorSupport) -> Frame {
   })
 }
 
-fn Exhibit.radius(self, spot: Spot) -> Radius? {
-  pot = @her_pot else return @target.radius(spot)
-  if pot.has_clay(spot) { pot.at(spot).radius } else { none }
+// One column's radii, from the bottom ring up. They're none above the rim.
+fn Exhibit.radii(self, column: Column) -> List<Radius?> {
+  List.filled_by(rings, ring => {
+    spot = Spot { ring, column }
+    pot = @her_pot else return @target.radius(spot)
+    if pot.has_clay(spot) { pot.at(spot).radius } else { none }
+  })
 }
 
 fn Exhibit.relief(self, spot: Spot) -> Int? {
